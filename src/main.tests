@@ -1,8 +1,10 @@
 // These tests run the real server on a simulated network, disk and clock.
 import multipart
+import tasks
 import server/access_test { Customer }
 import server/request_search
-import server/scenarios { Reply, TestClient, anonymous, as_user, day, wait }
+import server/scenarios { Reply, TestClient, anonymous, as_user, day, power_loss, start, wait }
+import server/two_worlds
 
 fn with_server(scenario: fn()) { scenarios.run(main, scenario) }
 
@@ -34,7 +36,44 @@ test "an upload needs a signed-in scientist and an export" with scenarios {
   })
 }
 
-// Creates one customer, which here is a single scientist. The next two tests find each route by
+test "the raw export comes back byte for byte, even after a power failure" with scenarios {
+  with_server(() => {
+    ann = sign_up("ann")
+    raw = concat(["Temperature: 25 ", [0xb0], "C\r\n", "densities"])  // This isn't UTF-8.
+    id = post_form(ann, [:file("export", "plate 7.txt", "text/plain", raw)]).text_at("id")
+
+    power_loss()
+    start([])
+    download = ann.get("/runs/{id}/export")
+    expect download.bytes() == raw
+    expect download.header("content-disposition").contains("plate 7.txt")
+    expect sign_up("bo").get("/runs/{id}/export").status() == 404
+  })
+}
+
+test "runs are listed newest first, a page at a time" with scenarios {
+  with_server(() => {
+    ann = sign_up("ann")
+    for name in ["first", "second", "third"] { expect upload(ann, name).status() == 202 }
+    page = ann.get("/runs?limit=2")
+    expect page.text_at("runs.0.name") == "third" and page.text_at("runs.1.name") == "second"
+    last_page = ann.get("/runs?limit=2&from={page.text_at("next")}")
+    expect last_page.text_at("runs.0.name") == "first" and last_page.json_at("next") == "null"
+  })
+}
+
+// With `only: []` there are no faults, and just the order of the server's tasks changes.
+test "when two requests delete the same run, only one succeeds" with scenarios {
+  with_server(() => {
+    ann = sign_up("ann")
+    id = upload(ann, "IL-6").text_at("id")
+    statuses = simulate(only: [], () => tasks.map_index(2, _ => ann.delete("/runs/{id}").status()))
+    expect statuses.has(204) and statuses.has(404)
+    expect ann.get("/runs/{id}/export").status() == 404
+  })
+}
+
+// Creates one customer, which here is a single scientist. The next three tests find each route by
 // themselves, but can't make up an upload.
 fn set_up_customer(name: Str) -> Customer {
   (owner, spare) = (sign_up(name), log_in(name))
@@ -52,6 +91,15 @@ test "each route keeps customers apart" with scenarios {
 // a panic or gets a 500.
 test "no sequence of requests breaks a rule" (seed: request_search.Seed) with scenarios {
   request_search.run(with_server, seed, set_up_customer)
+}
+
+// This runs in two worlds, and Ann uploads her plate in only one. Then Bo and a guest try every
+// route, and the test fails if they're sent anything different.
+test "nobody else can tell that Ann has a run" with scenarios {
+  two_worlds.run(with_server, worlds => {
+    (ann, bo) = (set_up_customer("ann").people[0], set_up_customer("bo").people[0])
+    _ = worlds.secretly(owner: ann, outsiders: [bo, anonymous()], () => upload(ann, "IL-6"))
+  })
 }
 
 test "an old session needs the password to delete the account" with scenarios {

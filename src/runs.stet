@@ -4,7 +4,7 @@ import json { Json }
 import multipart
 import streams
 import server/attachments
-import server/http { Accepted, Reply, Response, SignedIn }
+import server/http { Accepted, Reply, Request, Response, SignedIn }
 import server/private_rows { Private }
 import server/rules
 import server/verbs { Verbs }
@@ -18,6 +18,10 @@ pub fn add_routes(edit router: http.Router<Text>) {
   router.with(http.Options { max_body: max_upload_bytes }, group => {
     group.write("POST /runs", upload)
   })
+
+  router.read("GET /runs", list)
+  router.stream("GET /runs/:id/export", download_export)
+  router.write("DELETE /runs/:id", delete)
 }
 
 data Uploaded is Json { id: Text }
@@ -46,4 +50,46 @@ fn upload(caller: SignedIn<Text>, form: multipart.Form) -> Response {
 
 fn label(field: Str, text: Str) -> Label {
   error.check_field(field, Label.of(text), "has a name of over 200 characters")
+}
+
+type PageSize = Int where 1 <= it <= 200
+data Wanted is http.Query { from: Text = "", limit: PageSize = 50 }
+data Summary is Json { id: Text, name: Text, uploaded_at: Moment }
+
+data RunList { runs: List<Summary>, next: Text? }
+RunList is Json { writes_null = true }
+
+// Lists the caller's runs, newest first.
+fn list(caller: SignedIn<Text>, request: Request, wanted: Wanted) -> RunList {
+  database.read(request, state => {
+    viewer = access.viewer_for(caller)
+    rows = state.runs.all().under(viewer.customer()).reversed()
+    page = rows.page(wanted.from, wanted.limit, ((_, id), stored) => {
+      run = try access.read_run(viewer, stored)
+      Summary { id, name: run.name, uploaded_at: run.uploaded_at }
+    })
+
+    RunList { runs: page.items, next: page.next }
+  })
+}
+
+fn download_export(caller: SignedIn<Text>, edit out: http.Stream, request: Request, id: Str) {
+  run = database.read(request, state => access.run(state, access.viewer_for(caller), id))
+  attachments.send(
+    request,
+    database.upload_folder(),
+    run.raw_export,
+    "application/octet-stream",
+    run.file_name,
+    edit out,
+  )
+}
+
+fn delete(caller: SignedIn<Text>, request: Request, id: Str) -> Response {
+  database.write(request, caller, (state, tx) => {
+    viewer = access.writer_for(tx)
+    _ = access.run(state, viewer, id)  // This fails unless the viewer has such a run.
+    state.runs.remove(viewer.key(id))
+    http.empty(204)
+  })
 }
