@@ -1,0 +1,203 @@
+// A plate layout, which says what's in each well, and the CSV file that it's read from.
+import csv
+import error { Sentence }
+import server/store
+import ./plate { Block, Well, well_count }
+
+pub const min_levels = 5
+
+// These bounds suit any unit, and keep the arithmetic far from overflow.
+pub type Concentration = F64 where it == 0.0 or 1e-18 <= it <= 1e18
+pub type Dilution = F64 where 1.0 <= it <= 1e18
+pub type SampleName = Text where 1 <= it.char_count() <= 100
+
+// Wells whose roles are equal are replicates.
+pub type Role =
+  | blank
+  | standard(concentration: Concentration)
+  | control(sample: SampleName)
+  | unknown(sample: SampleName, dilution: Dilution)
+  | empty
+
+// `roles` is indexed by well, and `levels` has the standards' concentrations.
+pub type Layout { pub readonly roles: List<Role>, pub readonly levels: List<Concentration> }
+  claim @roles.size == well_count
+  // There are at least five different concentrations, and each one is really on the plate.
+  claim @levels.size >= 5
+  claim every i in 1..@levels.size { @levels[i - 1] < @levels[i] }
+  // allow(slow-guard): a plate has only 96 wells.
+  claim every level in @levels {
+    @roles.any(role => role is :standard(known) and known == level)
+  }
+
+pub Layout is store.Row
+
+pub type Problem =
+  | not_csv(csv.ParseError)
+  | bad_line(line: Int, why: Sentence)
+  | no_role(Well)
+  | two_roles(Well)
+  | too_few_levels(Int)
+  | no_blank
+
+pub fn Problem.message(self) -> Sentence {
+  match self {
+    :not_csv(failure) => "line {failure.line}: {failure.kind.message()}"
+    :bad_line(line, why) => "line {line}: {why}"
+    :no_role(well) => "well {plate.name(well)} has no role (mark an unused well as empty)"
+    :two_roles(well) => "well {plate.name(well)} is listed more than once"
+    :too_few_levels(count) => "needs {min_levels} distinct standard concentrations, and has {count}"
+    :no_blank => "needs at least one blank"
+  }
+}
+
+// One line of a layout file.
+data Entry { wells: Block, role: Role }
+
+pub fn parse(text: Str) -> Layout {
+  entries = read_entries(text) catch csv.ParseError(failure) { fail Problem.not_csv(failure) }
+  assemble(entries)
+}
+
+fn assemble(entries: [Entry]) -> Layout {
+  // Exactly one line of the file covers each well, and the well gets that line's role.
+  claim if succeeds {
+    every well in 0..well_count {
+      entries.count(entry => entry.wells.covers(well)) == 1
+        and entries.any(
+          entry => entry.wells.covers(well) and identical(entry.role, result.roles[well])
+        )
+    }
+  }
+
+  var roles = List<Role>()
+  for well in 0..well_count { roles.push(role_of(well, entries)) }
+
+  levels = distinct_levels(roles)
+  if levels.size < min_levels { fail Problem.too_few_levels(levels.size) }
+  if not roles.has(:blank) { fail Problem.no_blank }
+  Layout { roles, levels }
+}
+
+fn role_of(well: Well, entries: [Entry]) -> Role {
+  if entries.count(entry => entry.wells.covers(well)) > 1 { fail Problem.two_roles(well) }
+  found = entries.first_where(entry => entry.wells.covers(well)) else fail Problem.no_role(well)
+  found.role
+}
+
+// Returns each standard concentration once, from lowest to highest.
+fn distinct_levels(roles: [Role]) -> List<Concentration> {
+  claim every i in 1..result.size { result[i - 1] < result[i] }
+  claim every level in result { has_standard(roles, level) }
+
+  var levels = List<Concentration>()
+  while next_level(roles, above: levels.last() else -1.0) is some(level) { levels.push(level) }
+  levels
+}
+
+fn next_level(roles: [Role], above: F64) -> Concentration? {
+  claim if result is some(level) { level > above and has_standard(roles, level) }
+
+  var lowest: Concentration? = none
+  for role in roles {
+    :standard(known) = role else continue
+    if known > above and (lowest is not some(so_far) or known < so_far) { lowest = known }
+  }
+
+  lowest
+}
+
+spec fn has_standard(roles: [Role], level: F64) -> Bool {
+  roles.any(role => role is :standard(known) and known == level)
+}
+
+const columns: List<Text> = ["wells", "role", "sample", "concentration", "dilution"]
+
+fn read_entries(text: Str) -> List<Entry> {
+  var reader = csv.named_reader(text, csv.guess_separator(text), max_cells: 100)
+  reader.rename_columns(name => name.trim().lower_ascii())
+  if not columns.all(column => reader.names.has(column)) {
+    fail Problem.bad_line(1, "the columns must be wells, role, sample, concentration and dilution")
+  }
+
+  var entries = List<Entry>()
+  while reader.next() {
+    if reader.row.all(cell => cell.is_blank()) { continue }
+    entries.push(read_entry(reader) catch BadCell(bad) {
+      fail Problem.bad_line(reader.line, bad.why)
+    })
+
+    // Each entry covers a well, so these already overlap, however much of the file is left.
+    if entries.size > well_count { break }
+  }
+
+  entries
+}
+
+data BadCell { why: Sentence }
+
+fn read_entry(row: csv.Reader) -> Entry {
+  wells = plate.parse_block(cell(row, "wells"))
+    else fail BadCell { why: "wells must be one well, such as A1, or a block, such as A1:B3" }
+
+  role: Role = match cell(row, "role").lower_ascii() {
+    "blank" => :blank
+    "standard" => :standard(read_concentration(row))
+    "control" => :control(read_sample(row))
+    "unknown" => :unknown(read_sample(row), read_dilution(row))
+    "empty" => :empty
+    else => fail BadCell { why: "role must be blank, standard, control, unknown or empty" }
+  }
+
+  // A number that would be ignored probably means that the role is wrong.
+  if role is not :standard(_) and not cell(row, "concentration").is_empty() {
+    fail BadCell { why: "only a standard has a concentration" }
+  }
+
+  if role is not :unknown(_, _) and not cell(row, "dilution").is_empty() {
+    fail BadCell { why: "only an unknown has a dilution" }
+  }
+
+  Entry { wells, role }
+}
+
+fn cell(row: csv.Reader, column: Str) -> Str {
+  (row.get(column) else panic("the header has every column")).trim()
+}
+
+fn read_sample(row: csv.Reader) -> SampleName {
+  SampleName.of(cell(row, "sample"))
+    else fail BadCell { why: "sample must be a name of 1 to 100 characters" }
+}
+
+fn read_concentration(row: csv.Reader) -> Concentration {
+  if read_number(row, "concentration") is some(number) and Concentration.of(number) is some(known) {
+    return known
+  }
+
+  fail BadCell { why: "concentration must be 0, or a number from 1e-18 to 1e18" }
+}
+
+fn read_dilution(row: csv.Reader) -> Dilution {
+  if read_number(row, "dilution") is some(number) and Dilution.of(number) is some(factor) {
+    return factor
+  }
+
+  fail BadCell { why: "dilution must be a factor from 1 to 1e18, such as 10 for 1 in 10" }
+}
+
+fn read_number(row: csv.Reader, column: Str) -> F64? {
+  text = cell(row, column)
+  if may_have_thousands_comma(text) {
+    fail BadCell {
+      why: "a number such as 1,000 is ambiguous, so leave out the comma or use a point",
+    }
+  }
+
+  plate.parse_number(text)
+}
+
+fn may_have_thousands_comma(number: Str) -> Bool {
+  (whole, rest) = number.cut(',')
+  rest is some(digits) and digits.size == 3 and not whole.starts_with("0")
+}
