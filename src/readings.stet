@@ -1,0 +1,118 @@
+// The optical densities in a plate reader's export.
+//
+// Readers put a grid of 8 rows and 12 columns among lines about the instrument and the protocol.
+// This finds the grid by its column numbers, and ignores the rest.
+import csv
+import error { Sentence }
+import server/store
+import ./plate { Row, Well, column_count, row_count, well_count }
+
+// No reader measures much beyond 6, so a number outside these bounds isn't an optical density.
+pub type Density = F64 where -100.0 <= it <= 100.0
+
+pub type Reading = density(Density) | saturated | missing
+
+// `wells` is indexed by well.
+pub type Readings { pub readonly wells: List<Reading> } where wells.size == well_count
+pub Readings is store.Row
+
+pub type Problem = no_grid | second_grid(line: Int) | bad_row(line: Int, row: Row) | bad_cell(Well)
+
+pub fn Problem.message(self) -> Sentence {
+  match self {
+    :no_grid => "has no line with the column numbers 1 to 12"
+    :second_grid(line) => "line {line}: a second grid begins, and a run is one read of one plate"
+    :bad_row(line, row) => "line {line}: expected row {plate.row_letter(row)} and its 12 cells"
+    :bad_cell(well) => "well {plate.name(well)} isn't an optical density from -100 to 100"
+  }
+}
+
+pub fn parse(bytes: [u8]) -> Readings {
+  text = decode(bytes).replace("\r\n", "\n").replace("\r", "\n")
+  lines = text.lines()
+  (at, header) = find_header(lines)
+
+  var wells = List<Reading>()
+  for row in 0..row_count {
+    line = at + 1 + row
+    cells = header.cells_of(row, lines.get(line) else "") else fail Problem.bad_row(line + 1, row)
+    for column, cell in cells {
+      wells.push(parse_reading(cell) else fail Problem.bad_cell(plate.well_at(row, column)))
+    }
+  }
+
+  Readings { wells }
+}
+
+// Some readers write UTF-16, with a byte-order mark. The rest write ASCII in the grid, so it does
+// no harm to lose a degree sign above it.
+fn decode(bytes: [u8]) -> Text {
+  units = bytes.strip_prefix([0xff, 0xfe]) else return bytes.utf8_lossy()
+  var text = ""
+  for unit in units.chunks(2) {
+    text.push_char(if unit is [low, 0] { Char(low) } else { '\u{fffd}' })
+  }
+
+  text
+}
+
+// The line of column numbers. Each row's letter is in the cell at `letter_at`, just before
+// column 1.
+data Header { separator: csv.Separator, letter_at: Size }
+
+const separators: List<csv.Separator> = ['\t', ';', ',']
+
+// Returns the position of the only header. Choosing among several could read the wrong wavelength.
+fn find_header(lines: [Str]) -> (Int, Header) {
+  var found: (Int, Header)? = none
+  for at, line in lines {
+    for separator in separators {
+      header = parse_header(line, separator) else continue
+      if found is not none { fail Problem.second_grid(at + 1) }
+      found = (at, header)
+    }
+  }
+
+  found else fail Problem.no_grid
+}
+
+fn parse_header(line: Str, separator: csv.Separator) -> Header? {
+  cells = try split(line, separator)
+  letter_at = try Size.of(try cells.find_last_where(cell => not cell.is_empty()) - column_count)
+  for number in 1..=column_count {
+    if cells[letter_at + number].to_int() != number { return none }
+  }
+
+  Header { separator, letter_at }
+}
+
+// Returns the row's 12 cells. A row with more is refused, because a stray separator would move
+// every reading after it to the wrong well.
+fn Header.cells_of(self, row: Row, line: Str) -> List<Text>? {
+  cells = try split(line, @separator)
+  (first, end) = (@letter_at + 1, @letter_at + 1 + column_count)
+  if cells.size < end or not cells[end..].all(cell => cell.is_empty()) { return none }
+  if not cells[@letter_at].equals_no_case_ascii("{plate.row_letter(row)}") { return none }
+  copy cells[first..end]
+}
+
+// Returns none for a line that isn't CSV, as the instrument's own lines needn't be.
+fn split(line: Str, separator: csv.Separator) -> List<Text>? {
+  var reader = csv.reader(line, separator)
+  has_row = reader.next() catch _ { return none }
+  if has_row { reader.row.map(cell => copy cell.trim()) } else { none }
+}
+
+// What readers write for a well that's too dark to measure, besides stars or a bound such as >4.0.
+const saturation_marks: List<Text> = ["over", "overflow", "ovrflw", "#sat"]
+
+fn parse_reading(cell: Str) -> Reading? {
+  if cell.is_empty() { return :missing }
+  if saturation_marks.has(cell.lower_ascii())
+      or cell.starts_with(">")
+      or cell.trim_chars("*").is_empty() {
+    return :saturated
+  }
+
+  :density(try Density.of(try plate.parse_number(cell)))
+}
