@@ -1,0 +1,158 @@
+// Fits a curve to the standards by Levenberg-Marquardt, with every well weighted equally.
+//
+// The search moves a, ln b, ln c and d, which keeps b and c positive.
+import extra/dual { Dual }
+import server/store
+import ./curve { Curve, Finite, Positive }
+import ./layout { Concentration, min_levels }
+
+// One standard's well. Its response is its density less the mean of the blanks.
+pub data Point { concentration: Concentration, response: F64 }
+
+// Only `fit` can make one of these, so a curve that's reported has passed its checks.
+pub type Fit {
+  pub readonly curve: Curve,
+  pub readonly iterations: Int,
+  pub readonly sum_of_squares: F64,
+}
+
+pub Fit is store.Row
+
+pub type Failure = too_few_standards | not_converged | not_monotone
+
+// Most plates take a few dozen steps. Standards that never level off take about 5,000, as the far
+// asymptote has to recede until it makes no difference.
+const usual_max_iterations = 20_000
+
+pub fn fit(points: [Point], max_iterations: Int = usual_max_iterations) -> Fit {
+  claim if succeeds { has_converged(points, result.curve) }
+  claim if succeeds { result.curve.is_monotone_over(levels_of(points)) }
+
+  levels = levels_of(points)
+  if levels.size < min_levels { fail Failure.too_few_standards }
+
+  (best, iterations) = descend(points, first_guess(points, levels), max_iterations)
+  if not has_converged(points, best) { fail Failure.not_converged }
+  if not best.is_monotone_over(levels) { fail Failure.not_monotone }
+  Fit { curve: best, iterations, sum_of_squares: sum_of_squares(points, best) }
+}
+
+// Returns each concentration once, from lowest to highest.
+pub fn levels_of(points: [Point]) -> List<F64> {
+  var levels = points.map(point => F64(point.concentration)).sorted_by(level => level)
+  levels.dedup()
+  levels
+}
+
+// Puts the asymptotes at the lowest and highest standards' responses, and the midpoint at the
+// standard that's nearest to halfway between them.
+fn first_guess(points: [Point], levels: [F64]) -> Curve {
+  (a, d) = (mean_response(points, levels[0]), mean_response(points, levels[levels.size - 1]))
+  c = levels[1..].min_by(level => (mean_response(points, level) - (a + d) / 2.0).abs())
+    else panic("there are several levels")
+  Curve { a, b: 1.0, c, d }
+}
+
+fn mean_response(points: [Point], level: F64) -> F64 {
+  replicates = points.filter(point => point.concentration == level)
+  replicates.sum(point => point.response) / F64(replicates.size)
+}
+
+const min_damping = 1e-15
+const max_damping = 1e15
+
+// Returns the best curve that it reached, and how many steps it tried. It may not have converged.
+fn descend(points: [Point], start: Curve, max_iterations: Int) -> (Curve, Int) {
+  var best = start, damping = 1e-3, iterations = 0
+  while iterations < max_iterations and damping < max_damping and not has_converged(points, best) {
+    iterations += 1
+    if step_from(points, best, damping) is some(next)
+        and sum_of_squares(points, next) < sum_of_squares(points, best) {
+      best = next
+      damping = max(damping / 3.0, min_damping)
+    } else {
+      damping *= 4.0
+    }
+  }
+
+  (best, iterations)
+}
+
+fn sum_of_squares(points: [Point], fitted: Curve) -> F64 {
+  points.sum(point => (point.response - fitted.response_at(point.concentration)).powi(2))
+}
+
+// The sum of squares can't show an improvement much smaller than this, because of rounding.
+const tolerance = 1e-7
+
+// A fit has converged when the residuals are at right angles to every column of the Jacobian, so
+// that no parameter can reduce them. Stalling or running out of steps doesn't count.
+fn has_converged(points: [Point], fitted: Curve) -> Bool {
+  Linearized { normal, gradient } = linearize(points, fitted)
+  allowed = tolerance * points.sum(point => point.response.powi(2)).sqrt()
+  [0, 1, 2, 3].all(i => gradient[i].abs() <= allowed * normal[i][i].sqrt())
+}
+
+type Vector = [F64; 4]
+type Matrix = [Vector; 4]
+
+// With J as the Jacobian and r as the residuals, `normal` is JᵀJ and `gradient` is Jᵀr.
+data Linearized { normal: Matrix, gradient: Vector }
+
+fn linearize(points: [Point], at: Curve) -> Linearized {
+  [a, ln_b, ln_c, d] = Dual.variables([at.a, at.b.ln(), at.c.ln(), at.d])
+  var normal: Matrix = [[0.0; 4]; 4], gradient: Vector = [0.0; 4]
+  for point in points {
+    predicted = curve.logistic(a, ln_b.exp(), ln_c, d, point.concentration)
+    for i in 0..4 {
+      gradient[i] += predicted.d[i] * (point.response - predicted.v)
+      for j in 0..4 { normal[i][j] += predicted.d[i] * predicted.d[j] }
+    }
+  }
+
+  Linearized { normal, gradient }
+}
+
+// Takes one damped step. Returns none if it has no solution, or goes too far.
+fn step_from(points: [Point], from: Curve, damping: F64) -> Curve? {
+  Linearized { normal, gradient } = linearize(points, from)
+  var damped = copy normal
+  for i in 0..4 {
+    // The floor keeps the system solvable where a parameter has no effect, as b has none if a == d.
+    damped[i][i] += damping * max(normal[i][i], 1e-30)
+  }
+
+  [a, ln_b, ln_c, d] = try solve(damped, gradient)
+
+  // A parameter that has little effect is barely damped, and one leap could take it so far that it
+  // has none, and never comes back.
+  if ln_b.abs() > 1.0 or ln_c.abs() > 5.0 { return none }
+
+  Curve {
+    a: try Finite.of(from.a + a),
+    b: try Positive.of(from.b * ln_b.exp()),
+    c: try Positive.of(from.c * ln_c.exp()),
+    d: try Finite.of(from.d + d),
+  }
+}
+
+// Solves a symmetric system by Gaussian elimination. Returns none unless it's positive definite,
+// in which case it needs no pivoting.
+fn solve(matrix: Matrix, right: Vector) -> Vector? {
+  var m = copy matrix, x = right
+  for pivot in 0..4 {
+    if not (m[pivot][pivot] > 0.0) { return none }
+    for row in pivot + 1..4 {
+      factor = m[row][pivot] / m[pivot][pivot]
+      for column in pivot..4 { m[row][column] -= factor * m[pivot][column] }
+      x[row] -= factor * x[pivot]
+    }
+  }
+
+  for row in reverse 0..4 {
+    for column in row + 1..4 { x[row] -= m[row][column] * x[column] }
+    x[row] /= m[row][row]
+  }
+
+  x
+}

@@ -1,0 +1,151 @@
+import random
+
+fn textbook(truth: Curve, x: F64) -> F64 {
+  truth.d + (truth.a - truth.d) / (1.0 + (x / truth.c).pow(truth.b))
+}
+
+data Assay { truth: Curve, points: List<Point> }
+
+// Makes up a plausible assay: sandwich or competitive, in any unit, with 5 to 12 levels in a serial
+// dilution. Its midpoint may lie beyond the top standard, so that it never reaches a plateau.
+fn random_assay(seed: u64, noise: F64) -> Assay {
+  var rng = random.new(seed)
+  (level_count, factor) = (5 + rng.below(8), 2.0 + F64(rng.below(2)))
+  top = 10.0.powi(rng.below(19) - 9)
+  (low, high) = (0.1 * rng.float(), 0.5 + 3.0 * rng.float())
+  (a, d) = if rng.below(3) == 0 { (high, low) } else { (low, high) }
+  c = top / factor.pow(F64(level_count) * rng.float() - 1.5)
+  truth = Curve { a, b: 0.6 + 1.4 * rng.float(), c, d }
+
+  var levels = List.filled_by(level_count, i => top / factor.powi(i)), points = List<Point>()
+  if rng.below(2) == 0 { levels.push(0.0) }
+  replicates = 1 + rng.below(3)
+  for x in levels {
+    for _ in 0..replicates {
+      y = textbook(truth, x)
+      points.push(Point {
+        concentration: x,
+        response: y + noise * (y + 0.1) * (2.0 * rng.float() - 1.0),
+      })
+    }
+  }
+
+  Assay { truth, points }
+}
+
+fn plain_sum_of_squares(points: [Point], guess: Curve) -> F64 {
+  points.sum(point => (point.response - textbook(guess, point.concentration)).powi(2))
+}
+
+fn points_of(pairs: [(F64, F64)]) -> List<Point> {
+  pairs.map(((concentration, response)) => Point { concentration, response })
+}
+
+// A published ELISA: run 1 of the DNase data in Davidian and Giltinan (1995).
+const dnase = points_of([
+  (0.04882812, 0.017),
+  (0.04882812, 0.018),
+  (0.1953125, 0.121),
+  (0.1953125, 0.124),
+  (0.390625, 0.206),
+  (0.390625, 0.215),
+  (0.78125, 0.377),
+  (0.78125, 0.374),
+  (1.5625, 0.614),
+  (1.5625, 0.609),
+  (3.125, 1.019),
+  (3.125, 1.001),
+  (6.25, 1.334),
+  (6.25, 1.364),
+  (12.5, 1.730),
+  (12.5, 1.710),
+])
+
+// R's `nls` with `SSfpl` calls ln c "xmid", and 1 / b "scal".
+test "the DNase assay gives the parameters that R does" {
+  found = fit(each(dnase, dnase.reversed()))
+  expect found.curve.a.is_near(-0.007897, 1e-5) and found.curve.d.is_near(2.377239, 1e-4)
+  expect found.curve.c.ln().is_near(1.507403, 1e-4)
+    and (1.0 / found.curve.b).is_near(1.062579, 1e-4)
+  expect found.sum_of_squares.is_near(0.004707, 1e-6)
+}
+
+test "exact standards are fitted to within a tenth of what a reader can see" (seed: u64) {
+  Assay { truth, points } = random_assay(seed, noise: 0.0)
+  found = fit(points).curve
+  expect points.all(
+    point => found.response_at(point.concentration)
+      .is_near(textbook(truth, point.concentration), 1e-4)
+  )
+}
+
+test "noisy standards nearly always get a fit, which is at least as close as the true curve" {
+  var refused = 0
+  for seed in 0..500 {
+    Assay { truth, points } = random_assay(u64(seed), noise: 0.02)
+    found = fit(points) catch _ {
+      refused += 1
+      continue
+    }
+
+    expect plain_sum_of_squares(points, found.curve) <= plain_sum_of_squares(points, truth)
+  }
+
+  // In those few, only the top standard rises above the noise, so the best fit is a step.
+  expect refused <= 5
+}
+
+test "standards that never level off still get a curve through them" {
+  straight = points_of([(0.0, 0.0), (1.0, 0.11), (2.0, 0.2), (4.0, 0.39), (8.0, 0.8), (16.0, 1.62)])
+  found = fit(straight).curve
+  expect straight.all(point => found.response_at(point.concentration).is_near(point.response, 0.02))
+}
+
+test "the gradient agrees with finite differences" {
+  (at, h) = (Curve { a: 0.1, b: 1.3, c: 2.0, d: 2.0 }, 1e-6)
+  nudged = [
+    Curve { ..at, a: at.a + h },
+    Curve { ..at, b: at.b * h.exp() },
+    Curve { ..at, c: at.c * h.exp() },
+    Curve { ..at, d: at.d + h },
+  ]
+
+  i = each(0..4)
+  slope = (plain_sum_of_squares(dnase, nudged[i]) - plain_sum_of_squares(dnase, at)) / h
+  expect linearize(dnase, at).gradient[i].is_near(-slope / 2.0, 1e-4)
+}
+
+test "a curve that's off in any parameter hasn't converged" {
+  best = fit(dnase).curve
+  expect not has_converged(
+    dnase,
+    each(
+      Curve { ..best, a: best.a + 1e-4 },
+      Curve { ..best, b: best.b * 1.0001 },
+      Curve { ..best, c: best.c * 1.0001 },
+      Curve { ..best, d: best.d + 1e-4 },
+    ),
+  )
+}
+
+expect fit(dnase, max_iterations: 2) fails :not_converged
+expect fit(dnase[..8]) fails :too_few_standards
+
+test "flat standards, or a step, aren't monotone" {
+  (low, high) = each((0.0, 0.0), (0.7, 0.7), (0.0, 2.0))
+  expect fit(points_of([
+    (0.0, low),
+    (1e-6, low),
+    (1.0, low),
+    (2.0, high),
+    (4.0, high),
+  ])) fails :not_monotone
+}
+
+type Response = F64 where -200.0 <= it <= 200.0
+
+test "any standards get a finite fit or a refusal" (wells: [(Concentration, Response); 8]) {
+  points = wells.map(((concentration, response)) => Point { concentration, response })
+  found = fit(points, max_iterations: 500) catch _ { return }
+  expect found.sum_of_squares.is_finite()
+}
