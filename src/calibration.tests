@@ -1,0 +1,86 @@
+const truth = Curve { a: 0.0, b: 1.0, c: 20.0, d: 2.0 }
+
+// Duplicates at 0, 1, 2, 4 … 128. Each well really holds `actual(nominal, replicate)`.
+fn standards(actual: fn(F64, Int) -> F64) -> List<Point> {
+  var points = List<Point>()
+  for concentration in [0.0, 1.0, 2.0, 4.0, 8.0, 16.0, 32.0, 64.0, 128.0] {
+    for replicate in 0..2 {
+      points.push(Point {
+        concentration,
+        response: truth.response_at(actual(concentration, replicate)),
+      })
+    }
+  }
+
+  points
+}
+
+test "good standards are quantifiable from the lowest above zero to the highest" {
+  calibration = calibrate(standards((nominal, _) => nominal), 20.0)
+  expect calibration.range == Range { lloq: 1.0, uloq: 128.0 }
+  expect calibration.levels.all(
+    level => level.recovery_percent is some(it) and it.is_near(100.0, 0.01)
+  )
+}
+
+test "a standard that reads back wrong is left out of the range" {
+  points = standards((nominal, _) => if nominal == 1.0 { 1.8 } else { nominal })
+  expect calibrate(points, 20.0).range == Range { lloq: 2.0, uloq: 128.0 }
+}
+
+test "a standard whose replicates spread too far is left out of the range" {
+  points = standards((nominal, replicate) => if nominal == 1.0 {
+    0.8 + 0.4 * F64(replicate)
+  } else {
+    nominal
+  })
+
+  expect calibrate(points, 20.0).range?.lloq == 2.0
+  expect calibrate(points, 30.0).range?.lloq == 1.0
+}
+
+test "a level is acceptable from 80% to 120% recovery" {
+  (actual, is_acceptable) = each((7.99, false), (8.01, true), (11.99, true), (12.01, false))
+  point = Point { concentration: 10.0, response: truth.response_at(actual) }
+  expect judge_level(truth, [point], 10.0, 20.0).is_acceptable == is_acceptable
+}
+
+test "a level with a point beyond an asymptote has no recovery" {
+  points = [
+    Point { concentration: 20.0, response: 1.0 },
+    Point { concentration: 20.0, response: 2.0 },
+  ]
+  expect judge_level(truth, points, 20.0, 20.0)
+    == Level { concentration: 20.0, recovery_percent: none, is_acceptable: false }
+}
+
+test "the range is the longest run of acceptable levels" (acceptable: [Bool; 7]) {
+  levels = List.filled_by(7, at => Level {
+    concentration: F64(at),
+    recovery_percent: none,
+    is_acceptable: acceptable[at],
+  })
+
+  // This tries every span, longest and lowest first.
+  for width in reverse 1..7 {
+    for low in 0..7 - width {
+      if acceptable[low..low + width + 1].all(is_good => is_good) {
+        expect quantifiable_range(levels) == Range { lloq: F64(low), uloq: F64(low + width) }
+        return
+      }
+    }
+  }
+
+  expect quantifiable_range(levels) is none
+}
+
+test "the limits themselves are quantifiable" {
+  range = Range { lloq: 1.0, uloq: 128.0 }
+  expect range_flag(range, each(1.0, 128.0)) is none
+  expect range_flag(range, 0.999) == :below_lloq and range_flag(range, 128.001) == :above_uloq
+  expect range_flag(none, 5.0) == :no_quantifiable_range
+}
+
+test "a number that overflows isn't a concentration" {
+  expect back_calculate(Curve { ..truth, b: 0.001 }, each(0.1, 1.9)) == :refused(:off_scale)
+}
