@@ -2,15 +2,8 @@
 import server/store
 import ./curve { Curve }
 import ./fitting { Fit, Point }
+import ./flags { Flag }
 import ./replicates { MaxCv }
-
-pub type Flag =
-  | beyond_zero_asymptote
-  | beyond_infinite_asymptote
-  | off_scale
-  | below_lloq
-  | above_uloq
-  | no_quantifiable_range
 
 // The lower and upper limits of quantitation. They apply to what's in the well, before dilution.
 pub data Range { lloq: F64, uloq: F64 }

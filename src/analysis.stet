@@ -1,0 +1,128 @@
+// Turns a plate's densities into concentrations.
+import server/store
+import ./calibration { Calibration, is_between_asymptotes, is_quantifiable }
+import ./fitting { Point }
+import ./flags { Flag }
+import ./layout { Layout, Role }
+import ./plate { well_count }
+import ./readings { Reading, Readings }
+import ./replicates { MaxCv }
+
+// `measured` is what was in the well, and `concentration` is that times the dilution.
+pub data Amount { measured: F64, concentration: F64 }
+
+// `response` is the density less the mean of the blanks. A standard's `residual` is its response
+// less the curve's.
+pub data WellResult {
+  role: Role,
+  density: F64? = none,
+  response: F64? = none,
+  residual: F64? = none,
+  amount: Amount? = none,
+  flags: List<Flag> = [],
+}
+
+// `wells` is indexed by well.
+pub type Report {
+  pub readonly blank_mean: F64,
+  pub readonly calibration: Calibration,
+  pub readonly wells: List<WellResult>,
+}
+
+pub Report is store.Row
+
+pub type Rejection = no_blank_reading | too_few_standards | not_converged | not_monotone
+
+pub fn analyze(plan: Layout, plate_readings: Readings, max_cv: MaxCv) -> Report {
+  claim if succeeds { result.wells.size == well_count }
+  claim if succeeds {
+    every well in result.wells { is_sound(well, result.calibration) }
+  }
+
+  blank_mean =
+    replicates.mean(blank_densities(plan, plate_readings)) else fail Rejection.no_blank_reading
+  points = standard_points(plan, plate_readings, blank_mean)
+  calibrated = calibration.calibrate(points, max_cv) catch failure { fail rejection_for(failure) }
+
+  var wells = List<WellResult>()
+  for well in 0..well_count {
+    wells.push(read_well(plan.roles[well], plate_readings.wells[well], blank_mean, calibrated))
+  }
+
+  Report { blank_mean, calibration: calibrated, wells }
+}
+
+// A response that isn't between the asymptotes has no concentration, and a flag says so. Any
+// concentration is quantifiable or flagged.
+spec fn is_sound(well: WellResult, calibrated: Calibration) -> Bool {
+  is_back_calculable =
+    well.response is some(response) and is_between_asymptotes(calibrated.fit.curve, response)
+  match well.amount {
+    some(amount) => is_back_calculable
+      and (is_quantifiable(calibrated.range, amount.measured) or well.flags.size > 0)
+    none => well.role is :blank | :empty or well.flags.size > 0
+  }
+}
+
+table rejection_for(failure: fitting.Failure) -> Rejection {
+  :too_few_standards => :too_few_standards
+  :not_converged     => :not_converged
+  :not_monotone      => :not_monotone
+}
+
+fn blank_densities(plan: Layout, plate_readings: Readings) -> List<F64> {
+  var densities = List<F64>()
+  for well, role in plan.roles {
+    if role is :blank and plate_readings.wells[well] is :density(density) {
+      densities.push(density)
+    }
+  }
+
+  densities
+}
+
+fn standard_points(plan: Layout, plate_readings: Readings, blank_mean: F64) -> List<Point> {
+  var points = List<Point>()
+  for well, role in plan.roles {
+    if role is :standard(concentration) and plate_readings.wells[well] is :density(density) {
+      points.push(Point { concentration, response: density - blank_mean })
+    }
+  }
+
+  points
+}
+
+fn read_well(role: Role, reading: Reading, blank_mean: F64, calibrated: Calibration) -> WellResult {
+  claim is_sound(result, calibrated)
+
+  if role is :empty { return WellResult { role } }
+  density = match reading {
+    :density(value) => value
+    :saturated => return WellResult { role, flags: [:saturated] }
+    :missing => return WellResult { role, flags: [:no_reading] }
+  }
+
+  response = density - blank_mean
+  var well = WellResult { role, density, response }
+  if role is :blank { return well }
+  if role is :standard(known) {
+    well.residual = response - calibrated.fit.curve.response_at(known)
+  }
+
+  match calibration.back_calculate(calibrated.fit.curve, response) {
+    :refused(flag) => well.flags.push(flag)
+    :measured(measured) => {
+      well.amount = amount_of(role, measured)
+      if calibration.range_flag(calibrated.range, measured) is some(flag) { well.flags.push(flag) }
+    }
+  }
+
+  well
+}
+
+fn amount_of(role: Role, measured: F64) -> Amount {
+  Amount {
+    measured,
+    concentration: if role is :unknown(_, dilution) { measured * dilution } else { measured },
+  }
+}

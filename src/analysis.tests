@@ -1,0 +1,84 @@
+import ./sample_plate { at, density, export_text, layout_text }
+
+fn analyzed(changes: [(Text, Text)] = []) -> Report {
+  analyze(layout.parse(layout_text), readings.parse(export_text(changes)), 20.0)
+}
+
+fn is_about(found: F64?, wanted: F64) -> Bool {
+  found is some(value) and (value / wanted).is_near(1.0, 1e-4)
+}
+
+test "the mean of the blanks is subtracted before the fit" {
+  report = analyzed()
+  expect is_about(report.blank_mean, 0.05)
+  expect report.calibration.fit.curve.a.is_near(0.0, 1e-5)
+    and is_about(report.calibration.fit.curve.d, 2.0)
+  expect report.wells[at("B8")].density == 0.06 and is_about(report.wells[at("B8")].response, 0.01)
+  expect report.wells[at("B8")].amount is none
+}
+
+test "each sample is read off the curve and multiplied by its dilution" {
+  (name, measured, concentration) =
+    each(("A9", 5.0, 5.0), ("C10", 30.0, 300.0), ("A11", 3.0, 300.0), ("A12", 12.0, 12.0))
+  well = analyzed().wells[at(name)]
+  expect is_about(well.amount?.measured, measured)
+    and is_about(well.amount?.concentration, concentration)
+  expect well.flags == []
+}
+
+test "the limits apply to what's in the well, however it was diluted" {
+  (measured, flag) = each((0.5, Flag.below_lloq), (70.0, Flag.above_uloq))
+  well = analyzed([("A11", density(measured))]).wells[at("A11")]
+  expect is_about(well.amount?.concentration, measured * 100.0) and well.flags == [flag]
+}
+
+test "a well that can't be read off the curve has a flag and no concentration" {
+  (cell, flag) = each(
+    ("0.01", Flag.beyond_zero_asymptote),
+    ("2.2", Flag.beyond_infinite_asymptote),
+    ("OVRFLW", Flag.saturated),
+    ("", Flag.no_reading),
+  )
+
+  well = analyzed([("A12", cell)]).wells[at("A12")]
+  expect well.amount is none and well.flags == [flag]
+}
+
+test "a competitive assay is read the other way up" {
+  var plan = layout.parse(layout_text), changes = List<(Text, Text)>()
+  for well, reading in readings.parse(export_text()).wells {
+    if plan.roles[well] is not :blank and reading is :density(value) {
+      changes.push(("{plate.name(well)}", "{2.2 - value}"))
+    }
+  }
+
+  well = analyzed(changes).wells[at("A10")]
+  expect is_about(well.amount?.concentration, 300.0) and well.flags == []
+}
+
+test "a standard's residual is its response less the curve's" {
+  wells = analyzed([("A5", "1.0")]).wells
+  expect wells[at("A5")].residual is some(above) and above > 0.03
+  expect wells[at("B5")].residual is some(below) and below < 0.0
+  expect wells[at("A10")].residual is none
+}
+
+test "a saturated standard is left out of the fit and the range" {
+  report = analyzed([("A7", "OVRFLW"), ("B7", "OVRFLW")])
+  expect report.calibration.range?.uloq == 32.0
+  expect is_about(report.wells[at("A10")].amount?.concentration, 300.0)
+}
+
+test "an empty well is ignored, whatever it reads" {
+  expect analyzed([("H12", each("OVRFLW", "1.0"))]) == analyzed()
+}
+
+expect analyzed([("A8", ""), ("B8", "OVER")]) fails :no_blank_reading
+
+test "a plate is rejected if under five standards were read, or they all read the same" {
+  wells = ["A1", "A2", "A3", "A4", "A5", "A6", "A7", "B1", "B2", "B3", "B4", "B5", "B6", "B7"]
+  expect analyzed(
+    wells.filter(name => name[1] > '4').map(name => (copy name, "OVER"))
+  ) fails :too_few_standards
+  expect analyzed(wells.map(name => (copy name, "0.5"))) fails :not_monotone
+}
