@@ -4,7 +4,7 @@ import ./calibration { Calibration, is_between_asymptotes, is_quantifiable }
 import ./fitting { Point }
 import ./flags { Flag }
 import ./layout { Layout, Role }
-import ./plate { well_count }
+import ./plate { Well, well_count }
 import ./readings { Reading, Readings }
 import ./replicates { MaxCv }
 
@@ -22,11 +22,16 @@ pub data WellResult {
   flags: List<Flag> = [],
 }
 
-// `wells` is indexed by well.
+// The standards, controls or unknowns that share a role. `mean` and `cv_percent` cover those of its
+// wells that have a concentration, and `flags` includes every one of its wells' flags.
+pub data Group { role: Role, wells: List<Well>, mean: Amount?, cv_percent: F64?, flags: List<Flag> }
+
+// `wells` is indexed by well, and `groups` is in the order of their first wells.
 pub type Report {
   pub readonly blank_mean: F64,
   pub readonly calibration: Calibration,
   pub readonly wells: List<WellResult>,
+  pub readonly groups: List<Group>,
 }
 
 pub Report is store.Row
@@ -39,6 +44,10 @@ pub fn analyze(plan: Layout, plate_readings: Readings, max_cv: MaxCv) -> Report 
     every well in result.wells { is_sound(well, result.calibration) }
   }
 
+  claim if succeeds {
+    every group in result.groups { is_sound_group(group, result.calibration, max_cv) }
+  }
+
   blank_mean =
     replicates.mean(blank_densities(plan, plate_readings)) else fail Rejection.no_blank_reading
   points = standard_points(plan, plate_readings, blank_mean)
@@ -49,7 +58,14 @@ pub fn analyze(plan: Layout, plate_readings: Readings, max_cv: MaxCv) -> Report 
     wells.push(read_well(plan.roles[well], plate_readings.wells[well], blank_mean, calibrated))
   }
 
-  Report { blank_mean, calibration: calibrated, wells }
+  var groups = List<Group>()
+  for role in plan.roles {
+    if role is :blank | :empty or groups.any(group => group.role == role) { continue }
+    groups.push(summarize(role, wells, calibrated, max_cv))
+  }
+
+  for group in groups { flag_replicates(edit wells, group) }
+  Report { blank_mean, calibration: calibrated, wells, groups }
 }
 
 // A response that isn't between the asymptotes has no concentration, and a flag says so. Any
@@ -62,6 +78,13 @@ spec fn is_sound(well: WellResult, calibrated: Calibration) -> Bool {
       and (is_quantifiable(calibrated.range, amount.measured) or well.flags.size > 0)
     none => well.role is :blank | :empty or well.flags.size > 0
   }
+}
+
+spec fn is_sound_group(group: Group, calibrated: Calibration, max_cv: F64) -> Bool {
+  is_unquantifiable =
+    group.mean is some(mean) and not is_quantifiable(calibrated.range, mean.measured)
+  is_spread = group.cv_percent is some(cv) and cv > max_cv
+  (not is_unquantifiable or group.flags.size > 0) and (not is_spread or group.flags.has(:high_cv))
 }
 
 table rejection_for(failure: fitting.Failure) -> Rejection {
@@ -118,6 +141,39 @@ fn read_well(role: Role, reading: Reading, blank_mean: F64, calibrated: Calibrat
   }
 
   well
+}
+
+fn summarize(role: Role, wells: [WellResult], calibrated: Calibration, max_cv: MaxCv) -> Group {
+  claim is_sound_group(result, calibrated, max_cv)
+
+  members = plate.all_wells.filter(well => wells[well].role == role)
+  measured = members.filter_map(well => wells[well].amount?.measured)
+  mean = replicates.mean(measured).map(value => amount_of(role, value))
+
+  var flags = List<Flag>()
+  for well in members {
+    for flag in wells[well].flags { flags.push_unique(flag) }
+  }
+
+  // Rounding can take a mean just past a limit that its wells are on.
+  if mean is some(amount)
+      and calibration.range_flag(calibrated.range, amount.measured) is some(flag) {
+    flags.push_unique(flag)
+  }
+
+  // Without this, a duplicate that's so far off as to have no concentration would leave its partner
+  // looking fine.
+  if 0 < measured.size < members.size { flags.push(:incomplete_replicates) }
+  if replicates.spread_exceeds(measured, max_cv) { flags.push(:high_cv) }
+  Group { role, wells: members, mean, cv_percent: replicates.cv_percent(measured), flags }
+}
+
+// Repeats a group's own flags on each of its wells that has a concentration.
+fn flag_replicates(edit wells: List<WellResult>, group: Group) {
+  shared_flags = group.flags.filter(flag => flag is :high_cv | :incomplete_replicates)
+  for well in group.wells {
+    if wells[well].amount is not none { wells[well].flags.extend(shared_flags) }
+  }
 }
 
 fn amount_of(role: Role, measured: F64) -> Amount {

@@ -82,3 +82,59 @@ test "a plate is rejected if under five standards were read, or they all read th
   ) fails :too_few_standards
   expect analyzed(wells.map(name => (copy name, "0.5"))) fails :not_monotone
 }
+
+fn group_at(report: Report, name: Str) -> Group {
+  report.groups.first_where(group => group.wells.has(at(name)))
+    else panic("that well is in a group")
+}
+
+test "replicates share a sample and a dilution, and get a mean and a CV" {
+  report = analyzed([("A10", density(27.0)), ("C10", density(33.0))])
+  serum = group_at(report, "A10")
+  expect serum.wells == [at("A10"), at("B10"), at("C10")] and serum.flags == []
+  expect is_about(serum.mean?.concentration, 300.0) and is_about(serum.cv_percent, 10.0)
+  expect group_at(report, "A11").wells == [at("A11")] and group_at(report, "A11").cv_percent is none
+  expect report.groups.size == 11
+}
+
+test "replicates that spread too far are all flagged, and no other well is" {
+  report = analyzed([("A10", density(23.0)), ("C10", density(37.0))])
+  expect group_at(report, "A10").flags == [:high_cv]
+  expect plate.all_wells.filter(well => report.wells[well].flags.has(:high_cv))
+    == [at("A10"), at("B10"), at("C10")]
+}
+
+test "a well whose duplicate has no concentration doesn't look fine" {
+  report = analyzed([("B9", each("2.5", "OVRFLW", ""))])
+  expect report.wells[at("A9")].flags == [:incomplete_replicates]
+  expect is_about(group_at(report, "A9").mean?.concentration, 5.0)
+  expect group_at(report, "A9").flags.has(:incomplete_replicates)
+}
+
+test "a mean that's in range keeps the flag of a well that isn't" {
+  report = analyzed([("A9", density(0.95)), ("B9", density(1.15))])
+  expect is_about(group_at(report, "A9").mean?.measured, 1.05)
+  expect group_at(report, "A9").flags == [:below_lloq]
+}
+
+type Thousandths = Int where 0 <= it <= 2_200
+
+// This works from the sample plate's true curve, and calls nothing that the analysis does.
+test "a result is unflagged just when it's in range and agrees with its replicates" (
+  cells: [Thousandths; 3],
+) {
+  names = ["A10", "B10", "C10"]
+  report = analyzed(List.filled_by(3, i => (copy names[i], "{F64(cells[i]) / 1000.0}")))
+  actual = cells.map(cell => 20.0 * F64(cell - 50) / F64(2_050 - cell))
+  mean = actual.sum() / 3.0
+  cv = 100.0 * (actual.sum(value => (value - mean).powi(2)) / 2.0).sqrt() / mean
+
+  for i, name in names {
+    well = report.wells[at(name)]
+    is_fine = cells.all(cell => 50 < cell < 2_050) and 1.0 <= actual[i] <= 64.0 and cv <= 20.0
+    expect well.flags.is_empty() == is_fine
+    if is_fine {
+      expect is_about(well.amount?.concentration, 10.0 * actual[i])
+    }
+  }
+}

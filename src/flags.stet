@@ -11,3 +11,6 @@ pub type Flag =
   | below_lloq
   | above_uloq
   | no_quantifiable_range
+  // Its replicates disagree, or some of them have no concentration to compare.
+  | high_cv
+  | incomplete_replicates

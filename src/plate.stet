@@ -11,6 +11,8 @@ pub type Column = Int where 0 <= it < column_count
 // Wells are numbered along each row in turn, so A1 is 0, A2 is 1 and H12 is 95.
 pub type Well = Int where 0 <= it < well_count
 
+pub const all_wells: List<Well> = List.filled_by(well_count, well => Well(well))
+
 pub table row_letter(row: Row) -> Literal {
   0 => "A"
   1 => "B"

@@ -13,8 +13,7 @@ test "what isn't on the plate isn't a well" {
 
 test "a block is the rectangle between its corners" {
   block = parse_block(each("A2:B3", "B3:A2", "A3 : B2")) else panic("that's a block")
-  expect List.filled_by(well_count, well => well).filter(well => block.covers(well))
-    == [1, 2, 13, 14]
+  expect all_wells.filter(well => block.covers(well)) == [1, 2, 13, 14]
 }
 
 expect parse_block("A1:") is none and parse_block("A1:B2:C3") is none
