@@ -5,6 +5,7 @@ import server/access_test { Customer }
 import server/request_search
 import server/scenarios { Reply, TestClient, anonymous, as_user, day, power_loss, start, wait }
 import server/two_worlds
+import ./sample_plate { export_text, layout_text }
 
 fn with_server(scenario: fn()) { scenarios.run(main, scenario) }
 
@@ -22,25 +23,67 @@ fn post_form(client: TestClient, parts: [multipart.Part]) -> Reply {
   client.with_header("content-type", form.content_type).call_with_bytes("POST", "/runs", form.body)
 }
 
-fn upload(client: TestClient, name: Str) -> Reply {
-  post_form(client, [:field("name", name), :file("export", "plate.csv", "text/csv", "densities")])
+fn upload_files(
+  client: TestClient,
+  raw_export: [u8],
+  plan: [u8],
+  fields: [(Text, Text)] = [],
+) -> Reply {
+  var parts: List<multipart.Part> = [
+    :file("export", "plate 7.txt", "text/plain", raw_export),
+    :file("layout", "layout.csv", "text/csv", plan),
+  ]
+
+  for (name, value) in fields { parts.push(:field(name, value)) }
+  post_form(client, parts)
 }
 
-test "an upload needs a signed-in scientist and an export" with scenarios {
+fn upload(client: TestClient, name: Str) -> Reply {
+  upload_files(client, export_text(), layout_text, [("name", copy name)])
+}
+
+test "an upload needs a signed-in scientist, an export and a layout" with scenarios {
   with_server(() => {
     ann = sign_up("ann")
     expect upload(ann, "IL-6").status() == 202
     expect upload(anonymous(), "IL-6").status() == 401
-    expect upload(ann, "x".repeat(201)).text_at("field") == "name"
     expect post_form(ann, [:field("name", "IL-6")]).text_at("field") == "export"
+    expect post_form(ann, [:file("export", "a.csv", "", export_text())]).text_at("field")
+      == "layout"
+  })
+}
+
+test "a bad upload is refused with the reason, and nothing is saved" with scenarios {
+  with_server(() => {
+    ann = sign_up("ann")
+    four_levels =
+      layout_text.replace(",,16,", ",,1,").replace(",,32,", ",,1,").replace(",,64,", ",,1,")
+    refused = upload_files(ann, export_text(), four_levels)
+    expect refused.status() == 400 and refused.text_at("field") == "layout"
+    expect refused.contains("needs 5 distinct standard concentrations, and has 4")
+    expect upload_files(ann, export_text([("C4", "oops")]), layout_text)
+      .contains("well C4 isn't an optical density")
+    expect upload_files(ann, export_text(), concat([layout_text, [0xb5]])).contains("UTF-8")
+
+    bad_fields: List<(Text, Text)> = [
+      ("max_cv", "0"),
+      ("max_cv", "20%"),
+      ("maxcv", "5"),
+      ("name", "x".repeat(201)),
+    ]
+    for field in bad_fields {
+      expect upload_files(ann, export_text(), layout_text, [field]).text_at("field") == field.0
+    }
+
+    expect ann.get("/runs").int_at("runs.size") == 0
   })
 }
 
 test "the raw export comes back byte for byte, even after a power failure" with scenarios {
   with_server(() => {
     ann = sign_up("ann")
-    raw = concat(["Temperature: 25 ", [0xb0], "C\r\n", "densities"])  // This isn't UTF-8.
-    id = post_form(ann, [:file("export", "plate 7.txt", "text/plain", raw)]).text_at("id")
+    raw = concat(["Temperature: 25 ", [0xb0], "C\r\n", export_text()])  // This isn't UTF-8.
+    id = upload_files(ann, raw, layout_text).text_at("id")
 
     power_loss()
     start([])

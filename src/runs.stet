@@ -1,5 +1,4 @@
 // The routes for each scientist's runs.
-import error
 import json { Json }
 import multipart
 import streams
@@ -9,14 +8,15 @@ import server/private_rows { Private }
 import server/rules
 import server/verbs { Verbs }
 import ./access
-import ./state { database, Label, Run }
+import ./state { database, Run }
+import ./upload { Upload }
 
 // An export of one plate is a few kilobytes.
 const max_upload_bytes = 1 << 20
 
 pub fn add_routes(edit router: http.Router<Text>) {
   router.with(http.Options { max_body: max_upload_bytes }, group => {
-    group.write("POST /runs", upload)
+    group.write("POST /runs", create)
   })
 
   router.read("GET /runs", list)
@@ -26,10 +26,8 @@ pub fn add_routes(edit router: http.Router<Text>) {
 
 data Uploaded is Json { id: Text }
 
-fn upload(caller: SignedIn<Text>, form: multipart.Form) -> Response {
-  file = error.check_field("export", form.file("export"), "is needed, as a file")
-  file_name = label("export", file.header.client_file_name)
-  name = label("name", form.fields.get("name") else file_name)
+fn create(caller: SignedIn<Text>, form: multipart.Form) -> Response {
+  Upload { inputs, raw_export } = upload.read(form)
 
   var at: Size = 0
   attachments.create(
@@ -37,19 +35,15 @@ fn upload(caller: SignedIn<Text>, form: multipart.Form) -> Response {
     caller.id,
     database.upload_folder(),
     max_upload_bytes,
-    () => streams.next_from(file.content, edit at),
+    () => streams.next_from(raw_export, edit at),
     database,
-    (state, tx, raw_export) => {
+    (state, tx, file) => {
       id = tx.new_id()
-      run = Run { name, uploaded_at: tx.now, raw_export, file_name }
+      run = Run { inputs, uploaded_at: tx.now, raw_export: file }
       state.runs.insert(access.writer_for(tx).key(id), Private(tx.user_id, run))
       Accepted(Uploaded { id }).respond()
     },
   )
-}
-
-fn label(field: Str, text: Str) -> Label {
-  error.check_field(field, Label.of(text), "has a name of over 200 characters")
 }
 
 type PageSize = Int where 1 <= it <= 200
@@ -66,7 +60,7 @@ fn list(caller: SignedIn<Text>, request: Request, wanted: Wanted) -> RunList {
     rows = state.runs.all().under(viewer.customer()).reversed()
     page = rows.page(wanted.from, wanted.limit, ((_, id), stored) => {
       run = try access.read_run(viewer, stored)
-      Summary { id, name: run.name, uploaded_at: run.uploaded_at }
+      Summary { id, name: run.inputs.name, uploaded_at: run.uploaded_at }
     })
 
     RunList { runs: page.items, next: page.next }
@@ -80,7 +74,7 @@ fn download_export(caller: SignedIn<Text>, edit out: http.Stream, request: Reque
     database.upload_folder(),
     run.raw_export,
     "application/octet-stream",
-    run.file_name,
+    run.inputs.file_name,
     edit out,
   )
 }

@@ -4,11 +4,10 @@ import server/attachments
 import server/private_rows { Private }
 import server/saved_state { Tx }
 import server/store
-
-pub type Label = Text where it.char_count() <= 200
+import ./upload { Inputs }
 
 // One plate, as it was uploaded. `raw_export` is the reader's file, byte for byte.
-pub data Run { name: Label, uploaded_at: Moment, raw_export: attachments.File, file_name: Label }
+pub data Run { inputs: Inputs, uploaded_at: Moment, raw_export: attachments.File }
 
 // A run's key is its owner and its id.
 pub type State { pub runs: store.Table<(Text, Text), Private<Run>> = store.Table() }

@@ -1,6 +1,9 @@
 // These tests break each rule in `State.rules` on purpose. The routes never do, so nothing else
 // would notice if a rule were weakened or removed.
 import server/attachments { fake_file }
+import ./layout
+import ./readings
+import ./sample_plate
 
 // Returns whether the rules let `user_id` make this edit, starting from a State in which Ann has
 // one run.
@@ -13,13 +16,17 @@ fn is_allowed(user_id: Str, make_edit: fn(edit State)) -> Bool {
   tx.broken_rule is none
 }
 
+const inputs = Inputs {
+  name: "IL-6",
+  file_name: "plate.csv",
+  unit: "pg/mL",
+  max_cv: 20.0,
+  layout: layout.parse(sample_plate.layout_text),
+  readings: readings.parse(sample_plate.export_text()),
+}
+
 fn run_of(raw_export: Str) -> Run {
-  Run {
-    name: "IL-6",
-    uploaded_at: Moment.epoch(),
-    raw_export: fake_file(raw_export),
-    file_name: "a.csv",
-  }
+  Run { inputs, uploaded_at: Moment.epoch(), raw_export: fake_file(raw_export) }
 }
 
 fn add_run(edit state: State, owner: Str, number: Int) {

@@ -1,0 +1,70 @@
+// Reads and checks the form that starts a run, before anything is saved.
+import error { Sentence }
+import multipart
+import ./layout { Layout }
+import ./plate
+import ./readings { Readings }
+import ./replicates { MaxCv }
+
+pub type Label = Text where it.char_count() <= 200
+
+// Everything that a run was given. `unit` only labels the concentrations.
+pub data Inputs {
+  name: Label,
+  file_name: Label,
+  unit: Label,
+  max_cv: MaxCv,
+  layout: Layout,
+  readings: Readings,
+}
+
+pub data Upload { inputs: Inputs, raw_export: List<u8> }
+
+const default_max_cv = 20.0
+
+pub fn read(form: multipart.Form) -> Upload {
+  // A misspelled max_cv would otherwise leave the default in force, unnoticed.
+  for (field, _) in form.fields.all {
+    if field is not "name" | "unit" | "max_cv" | "export" | "layout" {
+      fail invalid(field, "isn't a field of a run")
+    }
+  }
+
+  export_file = error.check_field("export", form.file("export"), "is needed, as a file")
+  layout_file = error.check_field("layout", form.file("layout"), "is needed, as a file")
+  layout_text = error.check_field("layout", layout_file.content.utf8(), "must be saved as UTF-8")
+  file_name = label("export", export_file.header.client_file_name)
+
+  inputs = Inputs {
+    name: label("name", form.fields.get("name") else file_name),
+    file_name,
+    unit: label("unit", form.fields.get("unit") else ""),
+    max_cv: if form.fields.get("max_cv") is some(text) {
+      read_max_cv(text)
+    } else {
+      default_max_cv
+    },
+    layout: layout.parse(layout_text) catch problem { fail invalid("layout", problem.message()) },
+    readings: readings.parse(export_file.content) catch problem {
+      fail invalid("export", problem.message())
+    },
+  }
+
+  Upload { inputs, raw_export: export_file.content }
+}
+
+fn label(field: Str, text: Str) -> Label {
+  error.check_field(field, Label.of(text), "has a name of over 200 characters")
+}
+
+fn read_max_cv(text: Str) -> MaxCv {
+  if plate.parse_number(text.trim()) is some(number) and MaxCv.of(number) is some(max_cv) {
+    return max_cv
+  }
+
+  fail invalid("max_cv", "must be a percentage above 0, such as 15")
+}
+
+fn invalid(field: Str, why: Sentence) -> error.Error {
+  error.with_field(error.bad_request(why), field)
+}
