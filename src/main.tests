@@ -39,7 +39,7 @@ fn upload_files(
 }
 
 fn upload(client: TestClient, name: Str) -> Reply {
-  upload_files(client, export_text(), layout_text, [("name", copy name)])
+  upload_files(client, "Plate: {name}\n{export_text()}", layout_text, [("name", copy name)])
 }
 
 test "an upload needs a signed-in scientist, an export and a layout" with scenarios {
@@ -91,6 +91,52 @@ test "the raw export comes back byte for byte, even after a power failure" with 
     expect download.bytes() == raw
     expect download.header("content-disposition").contains("plate 7.txt")
     expect sign_up("bo").get("/runs/{id}/export").status() == 404
+  })
+}
+
+test "the same upload gives the same run, and any difference gives another" with scenarios {
+  with_server(() => {
+    ann = sign_up("ann")
+    ids = simulate(
+      only: [],
+      () => tasks.map_index(2, _ => upload_files(ann, export_text(), layout_text).text_at("id")),
+    )
+    expect ids[0] == ids[1] and ann.get("/runs").int_at("runs.size") == 1
+    expect ann.get("/runs/{ids[0]}/export").body == export_text()
+
+    others = [
+      upload_files(sign_up("bo"), export_text(), layout_text),
+      upload_files(ann, export_text([("A12", "1.0")]), layout_text),
+      upload_files(ann, export_text(), layout_text.replace("QC", "QC 2")),
+      upload_files(ann, export_text(), layout_text, [("name", "15")]),
+      upload_files(ann, export_text(), layout_text, [("unit", "15")]),
+      upload_files(ann, export_text(), layout_text, [("max_cv", "15")]),
+    ]
+
+    expect Set.of(others.map(reply => reply.text_at("id")) + ids).size == 7
+  })
+}
+
+// This runs many times, each with a different fault inside `simulate`: a crash, a power loss, a
+// full disk or a failed sync, at each write and sync in turn.
+test "whatever fails, an accepted run is kept and a retry doesn't save it twice" with scenarios {
+  with_server(() => {
+    ann = sign_up("ann")
+    replies = simulate(() => tasks.map_index(2, i => upload(ann, "plate {i}")))
+
+    // The server is running again now. A call that was cut off has no status, so this matches on
+    // how it ended.
+    saved = ann.get("/runs")
+    for reply in replies {
+      if reply.end is :status(202) { expect saved.contains(reply.text_at("id")) }
+    }
+
+    // A client that got no reply can't tell if its run was saved, so it tries again.
+    ids = tasks.map_index(2, i => upload(ann, "plate {i}").text_at("id"))
+    expect ann.get("/runs").int_at("runs.size") == 2
+    for i, id in ids {
+      expect ann.get("/runs/{id}/export").body == "Plate: plate {i}\n{export_text()}"
+    }
   })
 }
 

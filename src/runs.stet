@@ -26,8 +26,10 @@ pub fn add_routes(edit router: http.Router<Text>) {
 
 data Uploaded is Json { id: Text }
 
+// `attachments.create` ignores idempotency keys, so a retry is recognized by what it uploads, and
+// gets the run that's already there.
 fn create(caller: SignedIn<Text>, form: multipart.Form) -> Response {
-  Upload { inputs, raw_export } = upload.read(form)
+  Upload { inputs, raw_export, fingerprint } = upload.read(form)
 
   var at: Size = 0
   attachments.create(
@@ -38,9 +40,15 @@ fn create(caller: SignedIn<Text>, form: multipart.Form) -> Response {
     () => streams.next_from(raw_export, edit at),
     database,
     (state, tx, file) => {
+      viewer = access.writer_for(tx)
+      if state.runs.find(it => it.owner_and_fingerprint, (viewer.customer(), fingerprint))
+          is some(((_, earlier_id), _)) {
+        return Accepted(Uploaded { id: earlier_id }).respond()
+      }
+
       id = tx.new_id()
-      run = Run { inputs, uploaded_at: tx.now, raw_export: file }
-      state.runs.insert(access.writer_for(tx).key(id), Private(tx.user_id, run))
+      run = Run { inputs, uploaded_at: tx.now, raw_export: file, fingerprint }
+      state.runs.insert(viewer.key(id), Private(tx.user_id, run))
       Accepted(Uploaded { id }).respond()
     },
   )

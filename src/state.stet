@@ -7,10 +7,27 @@ import server/store
 import ./upload { Inputs }
 
 // One plate, as it was uploaded. `raw_export` is the reader's file, byte for byte.
-pub data Run { inputs: Inputs, uploaded_at: Moment, raw_export: attachments.File }
+pub data Run {
+  inputs: Inputs,
+  uploaded_at: Moment,
+  raw_export: attachments.File,
+  fingerprint: Text,
+}
+
+pub data RunIndexes { owner_and_fingerprint: store.Index<(Text, Text)> }
+
+pub RunIndexes is store.Indexes<(Text, Text), Private<Run>> {
+  fn add_keys(edit self, _key: (Text, Text), stored: Private<Run>) {
+    fingerprint = copy stored.read_for_index(@owner_and_fingerprint).fingerprint
+    @owner_and_fingerprint.add_unique((stored.owner, fingerprint))
+  }
+}
 
 // A run's key is its owner and its id.
-pub type State { pub runs: store.Table<(Text, Text), Private<Run>> = store.Table() }
+pub type State {
+  pub runs: store.Table<(Text, Text), Private<Run>, store.InMemory, RunIndexes> = store.Table(),
+}
+
 pub State is store.Tables
 
 pub const database = saved_state.Database<State>.new()

@@ -26,11 +26,16 @@ const inputs = Inputs {
 }
 
 fn run_of(raw_export: Str) -> Run {
-  Run { inputs, uploaded_at: Moment.epoch(), raw_export: fake_file(raw_export) }
+  Run {
+    inputs,
+    uploaded_at: Moment.epoch(),
+    raw_export: fake_file(raw_export),
+    fingerprint: raw_export,
+  }
 }
 
 fn add_run(edit state: State, owner: Str, number: Int) {
-  state.runs.put((owner, "{number}"), Private(owner, run_of("first")))
+  state.runs.put((owner, "{number}"), Private(owner, run_of("export {number}")))
 }
 
 test "a scientist can change only their own runs" {

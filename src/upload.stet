@@ -1,6 +1,8 @@
 // Reads and checks the form that starts a run, before anything is saved.
+import codec
 import error { Sentence }
 import multipart
+import sha256
 import ./layout { Layout }
 import ./plate
 import ./readings { Readings }
@@ -18,7 +20,8 @@ pub data Inputs {
   readings: Readings,
 }
 
-pub data Upload { inputs: Inputs, raw_export: List<u8> }
+// Two uploads have the same `fingerprint` only if their files and settings are the same.
+pub data Upload { inputs: Inputs, raw_export: List<u8>, fingerprint: Text }
 
 const default_max_cv = 20.0
 
@@ -50,7 +53,21 @@ pub fn read(form: multipart.Form) -> Upload {
     },
   }
 
-  Upload { inputs, raw_export: export_file.content }
+  Upload {
+    inputs,
+    raw_export: export_file.content,
+    fingerprint: fingerprint(inputs, export_file.content, layout_text),
+  }
+}
+
+fn fingerprint(inputs: Inputs, raw_export: [u8], layout_text: Str) -> Text {
+  max_cv = "{inputs.max_cv}"
+  parts: List<[u8]> = [raw_export, layout_text, inputs.name, inputs.file_name, inputs.unit, max_cv]
+
+  // Hashing each part first keeps the boundaries between them.
+  var whole = sha256.Sha256.new()
+  for part in parts { whole.add(sha256.sha256(part)) }
+  codec.hex(whole.digest())
 }
 
 fn label(field: Str, text: Str) -> Label {
