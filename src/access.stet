@@ -6,8 +6,9 @@
 import error
 import server/http
 import server/private_rows { Private, Reader }
-import server/saved_state { Tx }
-import ./state { Run, State }
+import server/saved_state { Operator, Tx }
+import ./state { Outcome, Run, RunKey, State }
+import ./upload { Inputs }
 
 // Who is asking. The field is private, so that handlers can't test a role or read a row themselves.
 pub check Viewer { reader: Reader }
@@ -31,7 +32,7 @@ pub fn writer_for(tx: Tx) -> Viewer {
 pub fn Viewer.customer(self) -> Str { @reader.owner }
 
 // The key of one of those rows.
-pub fn Viewer.key(self, id: Str) -> (Text, Text) { (@customer(), id) }
+pub fn Viewer.key(self, id: Str) -> RunKey { (@customer(), id) }
 
 // Returns none if the viewer may not see this run. Lists and searches call this for each row.
 pub fn read_run(viewer: Viewer, stored: Private<Run>) -> Run? {
@@ -44,4 +45,16 @@ pub fn read_run(viewer: Viewer, stored: Private<Run>) -> Run? {
 pub fn run(state: State, viewer: Viewer, id: Str) -> Run {
   stored = error.found(state.runs.get(viewer.key(id)))
   error.found(read_run(viewer, stored))
+}
+
+// Returns none while the run is waiting for its fit, or if the viewer has no such run.
+pub fn outcome(state: State, viewer: Viewer, id: Str) -> Outcome? {
+  (try state.outcomes.get(viewer.key(id))).read(viewer.reader)
+}
+
+// Returns what a pending run was given, whoever owns it. Only background work has an Operator.
+pub fn inputs_to_fit(state: State, _operator: Operator, key: RunKey) -> Inputs? {
+  if not state.pending.has(key) { return none }
+  stored = state.runs.get(key) else panic("a pending run exists")
+  stored.read(private_rows.read_as(stored.owner))?.inputs
 }

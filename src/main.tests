@@ -3,7 +3,9 @@ import multipart
 import tasks
 import server/access_test { Customer }
 import server/request_search
-import server/scenarios { Reply, TestClient, anonymous, as_user, day, power_loss, start, wait }
+import server/scenarios {
+  Reply, TestClient, anonymous, as_user, becomes_true, day, power_loss, start, wait,
+}
 import server/two_worlds
 import ./sample_plate { export_text, layout_text }
 
@@ -119,7 +121,8 @@ test "the same upload gives the same run, and any difference gives another" with
 
 // This runs many times, each with a different fault inside `simulate`: a crash, a power loss, a
 // full disk or a failed sync, at each write and sync in turn.
-test "whatever fails, an accepted run is kept and a retry doesn't save it twice" with scenarios {
+test "whatever fails, an accepted run is kept and fitted, and a retry doesn't save it twice"
+    with scenarios {
   with_server(() => {
     ann = sign_up("ann")
     replies = simulate(() => tasks.map_index(2, i => upload(ann, "plate {i}")))
@@ -131,12 +134,62 @@ test "whatever fails, an accepted run is kept and a retry doesn't save it twice"
       if reply.end is :status(202) { expect saved.contains(reply.text_at("id")) }
     }
 
+    expect becomes_true(1m, () => not ann.get("/runs").contains("pending"))
+
     // A client that got no reply can't tell if its run was saved, so it tries again.
     ids = tasks.map_index(2, i => upload(ann, "plate {i}").text_at("id"))
     expect ann.get("/runs").int_at("runs.size") == 2
     for i, id in ids {
       expect ann.get("/runs/{id}/export").body == "Plate: plate {i}\n{export_text()}"
     }
+  })
+}
+
+fn wait_for_fits(client: TestClient) {
+  expect becomes_true(2s, () => not client.get("/runs").contains("pending"))
+}
+
+test "several scientists' uploads are all fitted, without waiting for a sweep" with scenarios {
+  with_server(() => {
+    people = [sign_up("ann"), sign_up("bo")]
+    _ = simulate(
+      only: [],
+      () => tasks.map_index(4, i => upload(people[i % 2], "plate {i}").status()),
+    )
+    for person in people {
+      wait_for_fits(person)
+      listed = person.get("/runs")
+      expect listed.text_at("runs.0.status") == "fitted"
+        and listed.text_at("runs.1.status") == "fitted"
+    }
+  })
+}
+
+// The upload is saved, and then each fault strikes while it's being fitted.
+test "a fit that's interrupted is picked up again" with scenarios {
+  with_server(() => {
+    ann = sign_up("ann")
+    reply = simulate(() => {
+      sent = upload(ann, "IL-6")
+      wait(1s)
+      sent
+    })
+
+    if reply.end is :status(202) {
+      expect becomes_true(1m, () => ann.get("/runs").text_at("runs.0.status") == "fitted")
+    }
+  })
+}
+
+test "a run that's deleted while it's being fitted stays deleted" with scenarios {
+  with_server(() => {
+    ann = sign_up("ann")
+    simulate(only: [], () => {
+      expect ann.delete("/runs/{upload(ann, "IL-6").text_at("id")}").status() == 204
+      wait(1m)
+    })
+
+    expect ann.get("/runs").int_at("runs.size") == 0
   })
 }
 

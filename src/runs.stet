@@ -8,7 +8,8 @@ import server/private_rows { Private }
 import server/rules
 import server/verbs { Verbs }
 import ./access
-import ./state { database, Run }
+import ./fits
+import ./state { database, Outcome, Pending, Run }
 import ./upload { Upload }
 
 // An export of one plate is a few kilobytes.
@@ -28,11 +29,11 @@ data Uploaded is Json { id: Text }
 
 // `attachments.create` ignores idempotency keys, so a retry is recognized by what it uploads, and
 // gets the run that's already there.
-fn create(caller: SignedIn<Text>, form: multipart.Form) -> Response {
+fn create(caller: SignedIn<Text>, form: multipart.Form) -> Accepted<Uploaded> {
   Upload { inputs, raw_export, fingerprint } = upload.read(form)
 
   var at: Size = 0
-  attachments.create(
+  run_id = attachments.create(
     rules.caller(caller),
     caller.id,
     database.upload_folder(),
@@ -43,20 +44,34 @@ fn create(caller: SignedIn<Text>, form: multipart.Form) -> Response {
       viewer = access.writer_for(tx)
       if state.runs.find(it => it.owner_and_fingerprint, (viewer.customer(), fingerprint))
           is some(((_, earlier_id), _)) {
-        return Accepted(Uploaded { id: earlier_id }).respond()
+        return earlier_id
       }
 
       id = tx.new_id()
       run = Run { inputs, uploaded_at: tx.now, raw_export: file, fingerprint }
       state.runs.insert(viewer.key(id), Private(tx.user_id, run))
-      Accepted(Uploaded { id }).respond()
+      state.pending.insert(viewer.key(id), Pending {})
+      id
     },
   )
+
+  fits.enqueue((caller.id, run_id))
+  Accepted(Uploaded { id: run_id })
 }
 
 type PageSize = Int where 1 <= it <= 200
 data Wanted is http.Query { from: Text = "", limit: PageSize = 50 }
-data Summary is Json { id: Text, name: Text, uploaded_at: Moment }
+data Summary is Json { id: Text, name: Text, uploaded_at: Moment, status: Status }
+
+type Status = pending | fitted | rejected
+
+fn status_of(outcome: Outcome?) -> Status {
+  match outcome {
+    none => :pending
+    some(:fitted(_)) => :fitted
+    some(:rejected(_)) => :rejected
+  }
+}
 
 data RunList { runs: List<Summary>, next: Text? }
 RunList is Json { writes_null = true }
@@ -68,7 +83,12 @@ fn list(caller: SignedIn<Text>, request: Request, wanted: Wanted) -> RunList {
     rows = state.runs.all().under(viewer.customer()).reversed()
     page = rows.page(wanted.from, wanted.limit, ((_, id), stored) => {
       run = try access.read_run(viewer, stored)
-      Summary { id, name: run.inputs.name, uploaded_at: run.uploaded_at }
+      Summary {
+        id,
+        name: run.inputs.name,
+        uploaded_at: run.uploaded_at,
+        status: status_of(access.outcome(state, viewer, id)),
+      }
     })
 
     RunList { runs: page.items, next: page.next }
@@ -92,6 +112,8 @@ fn delete(caller: SignedIn<Text>, request: Request, id: Str) -> Response {
     viewer = access.writer_for(tx)
     _ = access.run(state, viewer, id)  // This fails unless the viewer has such a run.
     state.runs.remove(viewer.key(id))
+    state.pending.remove(viewer.key(id))
+    state.outcomes.remove(viewer.key(id))
     http.empty(204)
   })
 }

@@ -4,7 +4,11 @@ import server/attachments
 import server/private_rows { Private }
 import server/saved_state { Tx }
 import server/store
+import ./analysis { Rejection, Report }
 import ./upload { Inputs }
+
+// A run's owner, and its id.
+pub type RunKey = (Text, Text)
 
 // One plate, as it was uploaded. `raw_export` is the reader's file, byte for byte.
 pub data Run {
@@ -16,16 +20,23 @@ pub data Run {
 
 pub data RunIndexes { owner_and_fingerprint: store.Index<(Text, Text)> }
 
-pub RunIndexes is store.Indexes<(Text, Text), Private<Run>> {
-  fn add_keys(edit self, _key: (Text, Text), stored: Private<Run>) {
+pub RunIndexes is store.Indexes<RunKey, Private<Run>> {
+  fn add_keys(edit self, _key: RunKey, stored: Private<Run>) {
     fingerprint = copy stored.read_for_index(@owner_and_fingerprint).fingerprint
     @owner_and_fingerprint.add_unique((stored.owner, fingerprint))
   }
 }
 
-// A run's key is its owner and its id.
+// An outcome is saved and not worked out again, so a later release can't change what's in a
+// notebook.
+pub type Outcome = fitted(Report) | rejected(Rejection)
+
+pub data Pending {}
+
 pub type State {
-  pub runs: store.Table<(Text, Text), Private<Run>, store.InMemory, RunIndexes> = store.Table(),
+  pub runs: store.Table<RunKey, Private<Run>, store.InMemory, RunIndexes> = store.Table(),
+  pub pending: store.Table<RunKey, Pending> = store.Table(),
+  pub outcomes: store.Table<RunKey, Private<Outcome>> = store.Table(),
 }
 
 pub State is store.Tables
@@ -34,8 +45,17 @@ pub const database = saved_state.Database<State>.new()
 
 // Deletes a removed member's runs. The library calls it as that member.
 pub fn State.remove_member(edit self, edit tx: Tx, _member_id: Str) {
-  State { runs: _ } = self  // A new table won't compile until it's listed here.
+  // A new table won't compile until it's listed here.
+  State { runs: _, pending: _, outcomes: _ } = self
   _ = @runs.remove_range(:under(tx.user_id))
+  _ = @pending.remove_range(:under(tx.user_id))
+  _ = @outcomes.remove_range(:under(tx.user_id))
+}
+
+// A run is either waiting for its fit or has its outcome, and a deleted one leaves nothing behind.
+fn State.is_accounted_for(self, key: RunKey) -> Bool {
+  (is_pending, has_outcome) = (@pending.has(key), @outcomes.has(key))
+  if @runs.has(key) { is_pending != has_outcome } else { not is_pending and not has_outcome }
 }
 
 pub State is saved_state.Stored {
@@ -46,17 +66,29 @@ pub State is saved_state.Stored {
   // saved.
   fn rules(before: State, after: State, edit tx: Tx) {
     // A new table won't compile until it's listed here. Give it a rule, or write `name: _`.
-    State { runs } = after
+    State { runs, pending, outcomes } = after
 
     only_own_runs = runs.all_changes(before.runs, ((owner, _), _, _) => owner == tx.user_id)
+      and pending.all_changes(before.pending, ((owner, _), _, _) => owner == tx.user_id)
+      and outcomes.all_changes(before.outcomes, ((owner, _), _, _) => owner == tx.user_id)
     tx.guard_rule("a scientist can change only their own runs", only_own_runs)
 
     // A run's owner decides who can read it.
     true_owner = runs.all_new_values(before.runs, row => row.owner, id => id == tx.user_id)
+      and outcomes.all_new_values(before.outcomes, row => row.owner, id => id == tx.user_id)
     tx.guard_rule("a run belongs to the scientist who uploaded it", true_owner)
 
     runs_are_fixed = runs.all_changes(before.runs, (_, was, now) => was is none or now is none)
     tx.guard_rule("a run and its raw export are never edited", runs_are_fixed)
+
+    outcomes_are_final =
+      outcomes.all_changes(before.outcomes, (key, was, _) => was is none or not runs.has(key))
+    tx.guard_rule("an outcome stays as it is until its run is deleted", outcomes_are_final)
+
+    none_forgotten = runs.all_changes(before.runs, (key, _, _) => after.is_accounted_for(key))
+      and pending.all_changes(before.pending, (key, _, _) => after.is_accounted_for(key))
+      and outcomes.all_changes(before.outcomes, (key, _, _) => after.is_accounted_for(key))
+    tx.guard_rule("every run is either pending or has an outcome", none_forgotten)
 
     // A request may break this rule. It has a message, so going over the limit gets 409 and that
     // text, and not 500.

@@ -6,10 +6,11 @@ import ./readings
 import ./sample_plate
 
 // Returns whether the rules let `user_id` make this edit, starting from a State in which Ann has
-// one run.
+// a pending run "0" and a finished run "1".
 fn is_allowed(user_id: Str, make_edit: fn(edit State)) -> Bool {
   var before = State {}
-  add_run(edit before, "ann", 0)
+  for number in 0..2 { add_run(edit before, "ann", number) }
+  finish(edit before, "1", "ann")
   var after = copy before, tx = saved_state.fake_tx(user_id, Moment.epoch())
   make_edit(edit after)
   saved_state.run_rules(before, after, edit tx)
@@ -36,19 +37,55 @@ fn run_of(raw_export: Str) -> Run {
 
 fn add_run(edit state: State, owner: Str, number: Int) {
   state.runs.put((owner, "{number}"), Private(owner, run_of("export {number}")))
+  state.pending.put((owner, "{number}"), Pending {})
+}
+
+// Saves an outcome for one of Ann's runs, which `reader` can read.
+fn finish(edit state: State, id: Str, reader: Str) {
+  state.pending.remove(("ann", id))
+  state.outcomes.put(("ann", id), Private(reader, Outcome.rejected(:not_converged)))
+}
+
+fn delete(edit state: State, id: Str) {
+  state.runs.remove(("ann", id))
+  state.pending.remove(("ann", id))
+  state.outcomes.remove(("ann", id))
 }
 
 test "a scientist can change only their own runs" {
-  expect is_allowed("ann", state => state.runs.remove(("ann", "0")))
-  expect not is_allowed("bo", state => state.runs.remove(("ann", "0")))
-  expect not is_allowed("bo", state => add_run(edit state, "ann", 1))
+  id = each("0", "1")
+  expect is_allowed("ann", state => delete(edit state, id))
+  expect not is_allowed("bo", state => delete(edit state, id))
+  expect not is_allowed("bo", state => add_run(edit state, "ann", 2))
+  expect not is_allowed("bo", state => finish(edit state, "0", "bo"))
 }
 
 test "a run belongs to the scientist who uploaded it" {
+  expect not is_allowed("bo", state => {
+    add_run(edit state, "bo", 1)
+    state.runs.put(("bo", "1"), Private("ann", run_of("first")))
+  })
+
+  expect is_allowed("ann", state => finish(edit state, "0", "ann"))
+  expect not is_allowed("ann", state => finish(edit state, "0", "bo"))
+}
+
+test "an outcome stays as it is until its run is deleted" {
   expect not is_allowed(
-    "bo",
-    state => state.runs.insert(("bo", "1"), Private("ann", run_of("first"))),
+    "ann",
+    state => state.outcomes.put(("ann", "1"), Private("ann", Outcome.rejected(:not_monotone))),
   )
+  expect not is_allowed("ann", state => {
+    state.outcomes.remove(("ann", "1"))
+    state.pending.put(("ann", "1"), Pending {})
+  })
+}
+
+test "every run is either pending or has an outcome" {
+  expect not is_allowed("ann", state => state.pending.remove(("ann", "0")))
+  expect not is_allowed("ann", state => state.pending.put(("ann", "1"), Pending {}))
+  expect not is_allowed("ann", state => state.runs.remove(("ann", "1")))
+  expect not is_allowed("ann", state => finish(edit state, "no such run", "ann"))
 }
 
 test "a run's raw export can't be replaced" {
@@ -59,13 +96,16 @@ test "a run's raw export can't be replaced" {
 }
 
 test "a scientist has at most 10,000 runs" {
-  expect is_allowed("ann", state => for i in 1..10_000 { add_run(edit state, "ann", i) })
-  expect not is_allowed("ann", state => for i in 1..10_001 { add_run(edit state, "ann", i) })
+  expect is_allowed("ann", state => for i in 2..10_000 { add_run(edit state, "ann", i) })
+  expect not is_allowed("ann", state => for i in 2..10_001 { add_run(edit state, "ann", i) })
 }
 
 test "a removed member's runs are deleted, and nobody else's are" {
   var state = State {}, tx = saved_state.fake_tx("ann", Moment.epoch())
   for owner in ["ann", "bo"] { add_run(edit state, owner, 0) }
+  add_run(edit state, "ann", 1)
+  finish(edit state, "1", "ann")
   state.remove_member(edit tx, "ann")
   expect state.runs.size() == 1 and state.runs.has(("bo", "0"))
+  expect state.pending.size() == 1 and state.outcomes.size() == 0
 }

@@ -1,0 +1,72 @@
+// Fits each uploaded run in the background.
+//
+// The queue is in memory, and only decides what's fitted next. The record of what's owed is the
+// State's `pending` table, which is saved in the same change as the run.
+import cores
+import error
+import tasks
+import server/http
+import server/private_rows { Private }
+import server/rules
+import server/saved_state { Operator }
+import server/work_queue
+import ./access
+import ./analysis
+import ./state { database, Outcome, RunKey }
+import ./upload { Inputs }
+
+pub locked port Fits = work_queue.Queue<RunKey, ()>
+
+pub const queue_capacity = 10_000
+const worker_count = 2
+const sweep_interval = 30s
+
+pub fn add_workers(edit router: http.Router<Text>) {
+  database.background(edit router, operator => {
+    tasks.each_index(worker_count, _ => work_queue.worker(Fits, key => fit_run(operator, key)))
+  })
+
+  router.background(sweep)
+}
+
+// Asks for a saved run to be fitted soon. A full queue only delays it until the next sweep.
+pub fn enqueue(key: RunKey) {
+  work_queue.add(Fits, key) catch e { Log.line("a fit will wait for the next sweep: {e}") }
+}
+
+// Picks up the runs that were left pending by a restart, a full queue or a failure to save. It
+// takes one at a time, so that it can't fill the queue itself.
+fn sweep() {
+  loop {
+    for key in database.state().pending.all().keys() {
+      work_queue.call(Fits, key) catch e {
+        if tasks.is_canceled() { return }
+        Log.line("a fit will be tried again: {e}")
+      }
+    }
+
+    if tasks.sleep(sweep_interval) is not :woke { return }
+  }
+}
+
+// This may be called twice for one run, or for one that has been deleted.
+fn fit_run(operator: Operator, key: RunKey) {
+  inputs = access.inputs_to_fit(database.state(), operator, key) else return
+  outcome =
+    cores.compute(() => outcome_of(inputs)) else fail error.unavailable("the fit was interrupted")
+
+  database.change(rules.no_caller(), (state, tx) => {
+    if not state.pending.has(key) { return }
+    tx.act_for(operator, key.0)
+    state.pending.remove(key)
+    state.outcomes.insert(key, Private(tx.user_id, outcome))
+  })
+}
+
+fn outcome_of(inputs: Inputs) -> Outcome {
+  report = analysis.analyze(inputs.layout, inputs.readings, inputs.max_cv) catch why {
+    return :rejected(why)
+  }
+
+  :fitted(report)
+}
