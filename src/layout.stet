@@ -19,6 +19,26 @@ pub type Role =
   | unknown(sample: SampleName, dilution: Dilution)
   | empty
 
+pub table Role.word(self) -> Str {
+  :blank         => "blank"
+  :standard(_)   => "standard"
+  :control(_)    => "control"
+  :unknown(_, _) => "unknown"
+  :empty         => "empty"
+}
+
+pub fn Role.sample_name(self) -> Text? {
+  if self is :control(sample) | :unknown(sample, _) { sample } else { none }
+}
+
+pub fn Role.nominal(self) -> F64? {
+  if self is :standard(known) { known } else { none }
+}
+
+pub fn Role.dilution(self) -> F64? {
+  if self is :unknown(_, factor) { factor } else { none }
+}
+
 // `roles` is indexed by well, and `levels` has the standards' concentrations.
 pub type Layout { pub readonly roles: List<Role>, pub readonly levels: List<Concentration> }
   claim @roles.size == well_count

@@ -1,5 +1,7 @@
 // These tests run the real server on a simulated network, disk and clock.
+import codec
 import multipart
+import sha256
 import tasks
 import server/access_test { Customer }
 import server/request_search
@@ -7,7 +9,7 @@ import server/scenarios {
   Reply, TestClient, anonymous, as_user, becomes_true, day, power_loss, start, wait,
 }
 import server/two_worlds
-import ./sample_plate { export_text, layout_text }
+import ./sample_plate { at, density, export_text, layout_text }
 
 fn with_server(scenario: fn()) { scenarios.run(main, scenario) }
 
@@ -162,6 +164,86 @@ test "several scientists' uploads are all fitted, without waiting for a sweep" w
       expect listed.text_at("runs.0.status") == "fitted"
         and listed.text_at("runs.1.status") == "fitted"
     }
+  })
+}
+
+// Uploads the sample plate with some cells changed, and returns its path once it has an outcome.
+fn finished_run(
+  client: TestClient,
+  changes: [(Text, Text)] = [],
+  fields: [(Text, Text)] = [],
+) -> Text {
+  id = upload_files(client, export_text(changes), layout_text, fields).text_at("id")
+  wait_for_fits(client)
+  "/runs/{id}"
+}
+
+fn is_about(number: Str, wanted: F64) -> Bool {
+  number.to_float() is some(value) and (value / wanted).is_near(1.0, 1e-4)
+}
+
+test "a fitted run shows its curve, its limits and each well's result" with scenarios {
+  with_server(() => {
+    ann = sign_up("ann")
+    changes: List<(Text, Text)> = [("A11", density(0.5)), ("A12", "2.5")]
+    run = ann.get(finished_run(ann, changes, [("unit", "pg/mL")]))
+    expect run.text_at("status") == "fitted" and run.text_at("unit") == "pg/mL"
+    expect run.text_at("name") == "plate 7.txt" and run.json_at("max_cv") == "20"
+    expect run.text_at("export_sha256") == codec.hex(sha256.sha256(export_text(changes)))
+    expect is_about(run.json_at("results.curve.b"), 1.0)
+      and is_about(run.json_at("results.curve.c"), 20.0)
+    expect is_about(run.json_at("results.curve.d"), 2.0)
+      and is_about(run.json_at("results.blank_mean"), 0.05)
+    expect run.json_at("results.lloq") == "1" and run.json_at("results.uloq") == "64"
+
+    serum = "results.wells.{at("A10")}"
+    expect run.text_at("{serum}.well") == "A10" and run.text_at("{serum}.sample") == "serum"
+    expect is_about(run.json_at("{serum}.measured"), 30.0)
+      and is_about(run.json_at("{serum}.concentration"), 300.0)
+    expect run.json_at("{serum}.flags") == "[]"
+    expect run.json_at("results.wells.{at("A11")}.flags") == `["below_lloq"]`
+    expect run.json_at("results.wells.{at("A12")}.flags") == `["beyond_infinite_asymptote"]`
+    expect not run.json_at("results.wells.{at("A12")}").contains("concentration")
+
+    expect run.json_at("results.groups.8.wells") == `["A10","B10","C10"]`
+    expect is_about(run.json_at("results.groups.8.concentration"), 300.0)
+    expect run.json_at("results.groups.9.flags") == `["below_lloq"]`
+  })
+}
+
+test "a run's own max_cv decides which replicates are flagged" with scenarios {
+  with_server(() => {
+    ann = sign_up("ann")
+    changes: List<(Text, Text)> = [("A10", density(27.0)), ("C10", density(33.0))]
+    flags = "results.groups.8.flags"
+    expect ann.get(finished_run(ann, changes)).json_at(flags) == "[]"
+    expect ann.get(finished_run(ann, changes, [("max_cv", "9.5")])).json_at(flags) == `["high_cv"]`
+  })
+}
+
+fn flat_standards() -> List<(Text, Text)> {
+  List.filled_by(14, i => ("{if i < 7 { "A" } else { "B" }}{i % 7 + 1}", "0.5"))
+}
+
+test "a rejected run says why and has no results, but keeps its raw export" with scenarios {
+  with_server(() => {
+    ann = sign_up("ann")
+    path = finished_run(ann, flat_standards())
+    run = ann.get(path)
+    expect run.text_at("status") == "rejected" and run.text_at("reason") == "not_monotone"
+    expect not run.body.contains("results")
+    expect ann.get("{path}/export").body == export_text(flat_standards())
+  })
+}
+
+test "a run's results are the same after a power failure" with scenarios {
+  with_server(() => {
+    ann = sign_up("ann")
+    path = finished_run(ann)
+    before = ann.get(path).body
+    power_loss()
+    start([])
+    expect ann.get(path).body == before
   })
 }
 

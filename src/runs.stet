@@ -9,7 +9,8 @@ import server/rules
 import server/verbs { Verbs }
 import ./access
 import ./fits
-import ./state { database, Outcome, Pending, Run }
+import ./run_view { RunView, Status }
+import ./state { database, Pending, Run }
 import ./upload { Upload }
 
 // An export of one plate is a few kilobytes.
@@ -21,6 +22,7 @@ pub fn add_routes(edit router: http.Router<Text>) {
   })
 
   router.read("GET /runs", list)
+  router.read("GET /runs/:id", show)
   router.stream("GET /runs/:id/export", download_export)
   router.write("DELETE /runs/:id", delete)
 }
@@ -63,16 +65,6 @@ type PageSize = Int where 1 <= it <= 200
 data Wanted is http.Query { from: Text = "", limit: PageSize = 50 }
 data Summary is Json { id: Text, name: Text, uploaded_at: Moment, status: Status }
 
-type Status = pending | fitted | rejected
-
-fn status_of(outcome: Outcome?) -> Status {
-  match outcome {
-    none => :pending
-    some(:fitted(_)) => :fitted
-    some(:rejected(_)) => :rejected
-  }
-}
-
 data RunList { runs: List<Summary>, next: Text? }
 RunList is Json { writes_null = true }
 
@@ -87,11 +79,18 @@ fn list(caller: SignedIn<Text>, request: Request, wanted: Wanted) -> RunList {
         id,
         name: run.inputs.name,
         uploaded_at: run.uploaded_at,
-        status: status_of(access.outcome(state, viewer, id)),
+        status: run_view.status_of(access.outcome(state, viewer, id)),
       }
     })
 
     RunList { runs: page.items, next: page.next }
+  })
+}
+
+fn show(caller: SignedIn<Text>, request: Request, id: Str) -> RunView {
+  database.read(request, state => {
+    viewer = access.viewer_for(caller)
+    run_view.of(id, access.run(state, viewer, id), access.outcome(state, viewer, id))
   })
 }
 
