@@ -211,6 +211,16 @@ test "a fitted run shows its curve, its limits and each well's result" with scen
   })
 }
 
+test "the results sheet is a CSV download" with scenarios {
+  with_server(() => {
+    ann = sign_up("ann")
+    download = ann.get("{finished_run(ann, fields: [("unit", "pg/mL")])}/results.csv")
+    expect download.header("content-type") == "text/csv; charset=utf-8"
+    expect download.header("content-disposition").starts_with("attachment")
+    expect download.body.contains("A10,unknown,serum,,10,1.25,1.2,,30,300,pg/mL,,300,0,,1,64")
+  })
+}
+
 test "a run's own max_cv decides which replicates are flagged" with scenarios {
   with_server(() => {
     ann = sign_up("ann")
@@ -232,6 +242,7 @@ test "a rejected run says why and has no results, but keeps its raw export" with
     run = ann.get(path)
     expect run.text_at("status") == "rejected" and run.text_at("reason") == "not_monotone"
     expect not run.body.contains("results")
+    expect ann.get("{path}/results.csv").text_at("error") == "rejected"
     expect ann.get("{path}/export").body == export_text(flat_standards())
   })
 }
@@ -301,7 +312,10 @@ test "when two requests delete the same run, only one succeeds" with scenarios {
 // themselves, but can't make up an upload.
 fn set_up_customer(name: Str) -> Customer {
   (owner, spare) = (sign_up(name), log_in(name))
-  expect upload(owner, "{name}'s plate").status() == 202
+  plan = layout_text.replace("serum", "{name}'s serum")
+  fields: List<(Text, Text)> = [("name", "{name}'s plate")]
+  expect upload_files(owner, "Operator: {name}\n{export_text()}", plan, fields).status() == 202
+  wait_for_fits(owner)
   Customer { people: [owner], leavers: [(spare, spare.new_request("POST", "/logout", ""))] }
 }
 

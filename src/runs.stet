@@ -1,4 +1,5 @@
 // The routes for each scientist's runs.
+import error
 import json { Json }
 import multipart
 import streams
@@ -6,11 +7,14 @@ import server/attachments
 import server/http { Accepted, Reply, Request, Response, SignedIn }
 import server/private_rows { Private }
 import server/rules
+import server/sheets
 import server/verbs { Verbs }
-import ./access
+import ./access { Viewer }
+import ./analysis { Report }
 import ./fits
 import ./run_view { RunView, Status }
-import ./state { database, Pending, Run }
+import ./sheet
+import ./state { database, Pending, Run, State }
 import ./upload { Upload }
 
 // An export of one plate is a few kilobytes.
@@ -23,6 +27,7 @@ pub fn add_routes(edit router: http.Router<Text>) {
 
   router.read("GET /runs", list)
   router.read("GET /runs/:id", show)
+  router.read("GET /runs/:id/results.csv", download_sheet)
   router.stream("GET /runs/:id/export", download_export)
   router.write("DELETE /runs/:id", delete)
 }
@@ -92,6 +97,22 @@ fn show(caller: SignedIn<Text>, request: Request, id: Str) -> RunView {
     viewer = access.viewer_for(caller)
     run_view.of(id, access.run(state, viewer, id), access.outcome(state, viewer, id))
   })
+}
+
+fn download_sheet(caller: SignedIn<Text>, request: Request, id: Str) -> Response {
+  database.read(request, state => {
+    (run, report) = fitted_run(state, access.viewer_for(caller), id)
+    sheets.download("results-{id}.csv", sheet.of(report, run.inputs.unit))
+  })
+}
+
+fn fitted_run(state: State, viewer: Viewer, id: Str) -> (Run, Report) {
+  run = access.run(state, viewer, id)
+  match access.outcome(state, viewer, id) {
+    some(:fitted(report)) => (run, report)
+    some(:rejected(why)) => fail error.conflict("the fit was rejected: {why}", code: "rejected")
+    none => fail error.conflict("the run hasn't been fitted yet", code: "pending")
+  }
 }
 
 fn download_export(caller: SignedIn<Text>, edit out: http.Stream, request: Request, id: Str) {
