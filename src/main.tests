@@ -211,6 +211,15 @@ test "a fitted run shows its curve, its limits and each well's result" with scen
   })
 }
 
+test "the curve is served as a picture" with scenarios {
+  with_server(() => {
+    ann = sign_up("ann")
+    picture = ann.get("{finished_run(ann, fields: [("name", "IL-6 plate")])}/curve.svg")
+    expect picture.header("content-type").starts_with("image/svg+xml")
+    expect picture.body.starts_with("<svg") and picture.body.contains("IL-6 plate")
+  })
+}
+
 test "the results sheet is a CSV download" with scenarios {
   with_server(() => {
     ann = sign_up("ann")
@@ -242,6 +251,7 @@ test "a rejected run says why and has no results, but keeps its raw export" with
     run = ann.get(path)
     expect run.text_at("status") == "rejected" and run.text_at("reason") == "not_monotone"
     expect not run.body.contains("results")
+    expect ann.get("{path}/curve.svg").text_at("error") == "rejected"
     expect ann.get("{path}/results.csv").text_at("error") == "rejected"
     expect ann.get("{path}/export").body == export_text(flat_standards())
   })

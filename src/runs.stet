@@ -12,6 +12,7 @@ import server/verbs { Verbs }
 import ./access { Viewer }
 import ./analysis { Report }
 import ./fits
+import ./plot
 import ./run_view { RunView, Status }
 import ./sheet
 import ./state { database, Pending, Run, State }
@@ -27,6 +28,7 @@ pub fn add_routes(edit router: http.Router<Text>) {
 
   router.read("GET /runs", list)
   router.read("GET /runs/:id", show)
+  router.read("GET /runs/:id/curve.svg", show_plot)
   router.read("GET /runs/:id/results.csv", download_sheet)
   router.stream("GET /runs/:id/export", download_export)
   router.write("DELETE /runs/:id", delete)
@@ -96,6 +98,14 @@ fn show(caller: SignedIn<Text>, request: Request, id: Str) -> RunView {
   database.read(request, state => {
     viewer = access.viewer_for(caller)
     run_view.of(id, access.run(state, viewer, id), access.outcome(state, viewer, id))
+  })
+}
+
+fn show_plot(caller: SignedIn<Text>, request: Request, id: Str) -> Response {
+  database.read(request, state => {
+    (run, report) = fitted_run(state, access.viewer_for(caller), id)
+    svg = plot.of(report, run.inputs.name, run.inputs.unit)
+    http.bytes(200, "image/svg+xml", copy svg.text().bytes)
   })
 }
 
