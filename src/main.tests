@@ -73,6 +73,7 @@ test "a bad upload is refused with the reason, and nothing is saved" with scenar
       ("max_cv", "0"),
       ("max_cv", "20%"),
       ("maxcv", "5"),
+      ("unit", "pg\u{1}mL"),
       ("name", "x".repeat(201)),
     ]
     for field in bad_fields {

@@ -8,7 +8,10 @@ import ./plate
 import ./readings { Readings }
 import ./replicates { MaxCv }
 
-pub type Label = Text where it.char_count() <= 200
+pub type Label = Text where it.char_count() <= 200 and it.chars.all(char => can_be_drawn(char))
+
+// Labels go in the plot, and XML can't hold these even if they're escaped.
+fn can_be_drawn(char: Char) -> Bool { char >= ' ' and char is not '\u{fffe}' | '\u{ffff}' }
 
 // Everything that a run was given. `unit` only labels the concentrations.
 pub data Inputs {
@@ -71,7 +74,11 @@ fn fingerprint(inputs: Inputs, raw_export: [u8], layout_text: Str) -> Text {
 }
 
 fn label(field: Str, text: Str) -> Label {
-  error.check_field(field, Label.of(text), "has a name of over 200 characters")
+  error.check_field(
+    field,
+    Label.of(text),
+    "has a name that's over 200 characters, or has a control character",
+  )
 }
 
 fn read_max_cv(text: Str) -> MaxCv {
