@@ -5,7 +5,7 @@
 // - Someone reads another scientist's run. access.stet's claims refuse that, whichever route tries.
 // - Someone changes another scientist's run, or a run's raw export is replaced. `State.rules`
 //   refuses that, whichever route tries.
-// - A scientist's runs are kept after they leave. `State.remove_member` won't compile until it
+// - A scientist's runs are kept after they leave. `State.remove_run` won't compile until it
 //   lists every table.
 
 import cores

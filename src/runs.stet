@@ -141,9 +141,7 @@ fn delete(caller: SignedIn<Text>, request: Request, id: Str) -> Response {
   database.write(request, caller, (state, tx) => {
     viewer = access.writer_for(tx)
     _ = access.run(state, viewer, id)  // This fails unless the viewer has such a run.
-    state.runs.remove(viewer.key(id))
-    state.pending.remove(viewer.key(id))
-    state.outcomes.remove(viewer.key(id))
+    state.remove_run(viewer.key(id))
     http.empty(204)
   })
 }

@@ -43,13 +43,19 @@ pub State is store.Tables
 
 pub const database = saved_state.Database<State>.new()
 
-// Deletes a removed member's runs. The library calls it as that member.
-pub fn State.remove_member(edit self, edit tx: Tx, _member_id: Str) {
+pub fn State.remove_run(edit self, key: RunKey) {
   // A new table won't compile until it's listed here.
   State { runs: _, pending: _, outcomes: _ } = self
-  _ = @runs.remove_range(:under(tx.user_id))
-  _ = @pending.remove_range(:under(tx.user_id))
-  _ = @outcomes.remove_range(:under(tx.user_id))
+  @runs.remove(key)
+  @pending.remove(key)
+  @outcomes.remove(key)
+}
+
+// Deletes some of a removed member's runs, and returns whether there are more. Deleting a full
+// quota in one change would hold up every other writer for over a second.
+pub fn State.remove_some_runs(edit self, member_id: Str) -> Bool {
+  for key in @runs.all().under(member_id).limit(200).keys() { @remove_run(key) }
+  @runs.count_under(member_id) > 0
 }
 
 // A run is either waiting for its fit or has its outcome, and a deleted one leaves nothing behind.

@@ -46,16 +46,10 @@ fn finish(edit state: State, id: Str, reader: Str) {
   state.outcomes.put(("ann", id), Private(reader, Outcome.rejected(:not_converged)))
 }
 
-fn delete(edit state: State, id: Str) {
-  state.runs.remove(("ann", id))
-  state.pending.remove(("ann", id))
-  state.outcomes.remove(("ann", id))
-}
-
 test "a scientist can change only their own runs" {
   id = each("0", "1")
-  expect is_allowed("ann", state => delete(edit state, id))
-  expect not is_allowed("bo", state => delete(edit state, id))
+  expect is_allowed("ann", state => state.remove_run(("ann", id)))
+  expect not is_allowed("bo", state => state.remove_run(("ann", id)))
   expect not is_allowed("bo", state => add_run(edit state, "ann", 2))
   expect not is_allowed("bo", state => finish(edit state, "0", "bo"))
 }
@@ -100,12 +94,14 @@ test "a scientist has at most 10,000 runs" {
   expect not is_allowed("ann", state => for i in 2..10_001 { add_run(edit state, "ann", i) })
 }
 
-test "a removed member's runs are deleted, and nobody else's are" {
-  var state = State {}, tx = saved_state.fake_tx("ann", Moment.epoch())
-  for owner in ["ann", "bo"] { add_run(edit state, owner, 0) }
-  add_run(edit state, "ann", 1)
+test "a removed member's runs are deleted in batches, and nobody else's are" {
+  var state = State {}
+  for number in 0..300 { add_run(edit state, "ann", number) }
   finish(edit state, "1", "ann")
-  state.remove_member(edit tx, "ann")
+  add_run(edit state, "bo", 0)
+
+  expect state.remove_some_runs("ann")
+  expect not state.remove_some_runs("ann")
   expect state.runs.size() == 1 and state.runs.has(("bo", "0"))
   expect state.pending.size() == 1 and state.outcomes.size() == 0
 }
