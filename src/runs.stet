@@ -38,8 +38,8 @@ data Uploaded is Json { id: Text }
 
 // `attachments.create` ignores idempotency keys, so a retry is recognized by what it uploads, and
 // gets the run that's already there.
-fn create(caller: SignedIn<Text>, form: multipart.Form) -> Accepted<Uploaded> {
-  Upload { inputs, raw_export, fingerprint } = upload.read(form)
+fn create(caller: SignedIn<Text>, request: Request, form: multipart.Form) -> Accepted<Uploaded> {
+  Upload { inputs, raw_export, fingerprint } = request.compute(() => upload.read(form))
 
   var at: Size = 0
   run_id = attachments.create(

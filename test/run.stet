@@ -1,0 +1,76 @@
+// A short check of the built server, for what a simulation can't show: real sockets and files, and
+// the largest upload. Tests of behavior, races and failures are in src/main.tests.
+//
+// This starts in an empty folder, with the program's path in PROGRAM, a free port in PORT, and its
+// address in URL.
+import exec
+import json { Json }
+import multipart
+import settings
+import tasks
+import unix
+import web
+
+const example_export: [u8] = embed "../example/export.csv"
+const example_layout: [u8] = embed "../example/layout.csv"
+
+data Login is Json { name: Text, password: Text }
+data Joined is Json { token: Text }
+data Run is Json { id: Text, status: Text = "" }
+
+// Starts the server, and waits until it says that it's ready.
+fn start() -> exec.Child {
+  program = settings.program("PROGRAM") else panic("PROGRAM isn't set")
+  options = exec.Start { output: :pipe, error: :inherit, overrides: exec.any_environment() }
+  :started(server) = exec.start(program, options) else panic("the server didn't start")
+  if Exec.stream(server, :output)?.next() is none { panic("the server didn't start") }
+  server
+}
+
+fn upload(api: web.Client, raw_export: [u8]) -> Text {
+  form = multipart.encode([
+    :file("export", "export.csv", "text/csv", raw_export),
+    :file("layout", "layout.csv", "text/csv", example_layout),
+  ])
+
+  json.decode<Run>(api.post("/runs", :bytes(form.content_type, form.body)).text()).id
+}
+
+fn wait_for_fit(api: web.Client, id: Str) {
+  for _ in 0..600 {
+    if api.get_json<Run>("/runs/{id}").status == "fitted" { return }
+    _ = tasks.sleep(100ms)
+  }
+
+  panic("the run wasn't fitted")
+}
+
+fn main() {
+  url = settings.url("URL") else panic("URL isn't set")
+  var api = web.Client { site: web.site(url) }, server = start()
+  login = Login { name: "ann", password: "a long password" }
+  token = api.post_json<Joined>("/join", json.encode(login)).token
+  api.auth = web.bearer_from_secret(copy token, url)
+
+  // This is nearly the largest upload, and short lines are the slowest to search for the grid.
+  largest = concat([example_export, "a\n".repeat(522_000)])
+  id = upload(api, largest)
+
+  // The run is really on the disk, whether or not it had been fitted.
+  _ = exec.stop(server, :kill, 0s)
+  server = start()
+  wait_for_fit(api, id)
+  if api.get("/runs/{id}/export").full_body() != largest { panic("the export has changed") }
+  if not api.get("/runs/{id}/curve.svg").text().starts_with("<svg") { panic("there's no plot") }
+
+  sheet = copy api.get("/runs/{id}/results.csv").text()
+  if not sheet.contains("C3,unknown,mouse 1,,10,0.966,0.918,,181.121,1811.21,") {
+    panic("a result is wrong")
+  }
+
+  // On Windows, :term is a kill.
+  stopped = exec.stop(server, :term, 10s)
+  if stopped is not :exited(0) and Process.system() is not :windows {
+    panic("the server didn't stop cleanly")
+  }
+}
