@@ -1,0 +1,27 @@
+import server/attachments { fake_file }
+import server/saved_state
+import ./layout
+import ./readings
+import ./sample_plate { export_text, layout_text }
+
+// A fit is too quick for a scene to catch a run that's still waiting.
+test "a pending run says so, and has no sheet or plot yet" {
+  inputs = upload.Inputs {
+    name: "IL-6",
+    file_name: "plate.csv",
+    unit: "",
+    max_cv: 20.0,
+    layout: layout.parse(layout_text),
+    readings: readings.parse(export_text()),
+  }
+
+  run = Run { inputs, uploaded_at: Moment.epoch(), raw_export: fake_file(), fingerprint: "" }
+  var state = State {}
+  state.runs.insert(("ann", "1"), Private("ann", run))
+  state.pending.insert(("ann", "1"), Pending {})
+
+  viewer = access.writer_for(saved_state.fake_tx("ann", Moment.epoch()))
+  view = run_view.of("1", run, access.outcome(state, viewer, "1"))
+  expect view.status == :pending and view.results is none
+  expect fitted_run(state, viewer, "1") fails error.Error { status: 409, .. }
+}
