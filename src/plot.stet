@@ -1,5 +1,4 @@
 // A picture of the standard curve above its residuals, as SVG.
-import arrays
 import markup
 import ./analysis { Report }
 import ./numbers
@@ -91,8 +90,8 @@ fn dot(name: Str, x: F64, y: F64) -> Html {
 
 fn equation(report: Report) -> Text {
   curve = report.calibration.fit.curve
-  [a, b, c, d] =
-    arrays.map([curve.a, curve.b, curve.c, curve.d], value => numbers.rounded(value, 4))
+  (a, b) = (numbers.rounded(curve.a, 4), numbers.rounded(curve.b, 4))
+  (c, d) = (numbers.rounded(curve.c, 4), numbers.rounded(curve.d, 4))
   "y = d + (a − d) / (1 + (x / c)^b), with a = {a}, b = {b}, c = {c} and d = {d}"
 }
 
