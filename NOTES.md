@@ -15,3 +15,20 @@
 5. Replicates that spread by more than the allowed CV are flagged.
 6. An upload that was accepted gets its outcome, even after a crash. Its raw export and its outcome then never change while the run exists.
 7. Nobody else can see or change my runs.
+
+## Other rules that a user would notice
+- A standard at concentration 0 is fitted, and counts as one of the five. It's never a limit of quantitation.
+- Every standard well has the same weight in the fit. No outlier is dropped automatically. To drop one, mark it `empty` and upload again.
+- A saturated or unread blank or standard is left out of the mean or the fit.
+- A fit has converged when no parameter can reduce the residuals any further. Stalling, or running out of its 20,000 steps, isn't convergence.
+- Standards that never level off still get a curve. Its `c` and one asymptote are then huge and mean nothing by themselves, but concentrations in the quantifiable range hold.
+- Monotone is strict, so a curve that gives two standards the same response is rejected.
+- If two stretches of acceptable standards are equally long, the lower one is the quantifiable range.
+- A concentration that equals a limit is quantifiable, and a CV that equals `max_cv` isn't flagged.
+- Standards and controls are flagged as unknowns are, so the top standard is often `above_uloq` by a hair. Blanks get no concentration and no CV.
+- A group's mean and CV cover its wells that have a concentration, flagged or not. The group carries all of its wells' flags.
+- A layout's number such as `1,000` is refused as ambiguous. Any other comma in a number is a decimal comma.
+- A layout must be UTF-8. An export may also be Latin-1, or little-endian UTF-16 with a byte-order mark.
+- Densities are from -100 to 100, concentrations are 0 or from 1e-18 to 1e18, and dilutions are from 1 to 1e18.
+- A run's name, unit and file name may have 200 characters and no control characters. A sample's name may have 100.
+- The sheet rounds to six significant digits. Flags are decided before rounding, and the JSON isn't rounded.

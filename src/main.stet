@@ -1,7 +1,15 @@
 // A service that fits standard curves to plate reader exports. accounts.stet and runs.stet have the
-// routes, state.stet has the data, and access.stet says who may do what.
+// routes, fits.stet runs analysis.stet in the background, state.stet has the data, and access.stet
+// says who may do what.
 //
 // What must never happen, and what stops it. Check every change against these.
+// - A well has no role or two, or a layout has under five standards. See layout.stet's claims.
+// - A curve is shown that didn't converge or isn't monotone. Only `fitting.fit` can make a Fit, and
+//   it checks both.
+// - A response at or beyond an asymptote gets a concentration, or one that isn't quantifiable has
+//   no flag. Only `analysis.analyze` can make a Report, and its claims refuse both.
+// - An accepted upload is never fitted, or its outcome changes. `State.rules` keeps a run pending
+//   until it has its one outcome, and fits.stet sweeps up what's pending.
 // - Someone reads another scientist's run. access.stet's claims refuse that, whichever route tries.
 // - Someone changes another scientist's run, or a run's raw export is replaced. `State.rules`
 //   refuses that, whichever route tries.
