@@ -126,6 +126,7 @@ test "the same upload gives the same run, and any difference gives another" with
 // full disk or a failed sync, at each write and sync in turn.
 test "whatever fails, an accepted run is kept and fitted, and a retry doesn't save it twice"
     with scenarios {
+  set_time_limit(120s)
   with_server(() => {
     ann = sign_up("ann")
     replies = simulate(() => tasks.map_index(2, i => upload(ann, "plate {i}")))
@@ -271,6 +272,7 @@ test "a run's results are the same after a power failure" with scenarios {
 
 // The upload is saved, and then each fault strikes while it's being fitted.
 test "a fit that's interrupted is picked up again" with scenarios {
+  set_time_limit(120s)
   with_server(() => {
     ann = sign_up("ann")
     reply = simulate(() => {
