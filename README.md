@@ -69,10 +69,11 @@ A standard is acceptable if its wells read back within 20% of its nominal concen
 - Every well's concentration and every group's mean is, before dilution, within the run's quantifiable range, or is flagged. Finding that range is only tested.
 - A replicate group whose CV is over the limit is flagged. Working out the CV, and repeating the flag on the group's wells, are only tested.
 - A stored run can be opened only for its owner, or by the background worker for fitting. That trusts sign-in.
+- No route or background job changes a run except on its owner's behalf, or edits a run or its outcome, and every run is either pending or has its outcome. That trusts the store, and the last part starts from an empty one.
 
 **Checked as it runs**
 - On every fit: it's reported only if it passes the tests of convergence and of being monotone over the standards.
-- On every change to the data: a scientist changes only their own runs, a run and its outcome are never edited, and every run is either pending or has its outcome.
+- On every change to the data: the rules on stored runs again, and the limit of 10,000 runs.
 
 **Only tested**
 - The numbers themselves, against R's fit of a published ELISA and against generated plates whose true curves are known.

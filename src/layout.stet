@@ -44,13 +44,19 @@ pub type Layout { pub readonly roles: List<Role>, pub readonly levels: List<Conc
   claim @roles.size == well_count
   // There are at least five different concentrations, and each one is really on the plate.
   claim @levels.size >= 5
-  claim every i in 1..@levels.size { @levels[i - 1] < @levels[i] }
+  claim is_increasing(@levels)
   // allow(slow-guard): a plate has only 96 wells.
   claim every level in @levels {
     @roles.any(role => role is :standard(known) and known == level)
   }
 
 pub Layout is store.Row
+
+// If this is written out in Layout's claim, or made a spec function, the rules in state.stet are no
+// longer proved for a change that removes a run.
+fn is_increasing(levels: [Concentration]) -> Bool {
+  every i in 1..levels.size { levels[i - 1] < levels[i] }
+}
 
 pub type Problem =
   | not_csv(csv.ParseError)

@@ -64,6 +64,15 @@ fn State.is_accounted_for(self, key: RunKey) -> Bool {
   if @runs.has(key) { is_pending != has_outcome } else { not is_pending and not has_outcome }
 }
 
+spec fn State.accounts_for_all(self) -> Bool {
+  every key: RunKey {
+    (is_pending, has_outcome) = (@pending.row(key) is not none, @outcomes.row(key) is not none)
+    (@runs.row(key) is not none) == (is_pending or has_outcome) and not (is_pending and has_outcome)
+  }
+}
+
+pub proof fn new_state_accounts_for_all() { claim State {}.accounts_for_all() }
+
 pub State is saved_state.Stored {
   keeps_members = true
   keeps_files = true
@@ -77,24 +86,35 @@ pub State is saved_state.Stored {
     only_own_runs = runs.all_changes(before.runs, ((owner, _), _, _) => owner == tx.user_id)
       and pending.all_changes(before.pending, ((owner, _), _, _) => owner == tx.user_id)
       and outcomes.all_changes(before.outcomes, ((owner, _), _, _) => owner == tx.user_id)
-    tx.guard_rule("a scientist can change only their own runs", only_own_runs)
+    kept_only_own_runs = tx.keeps_rule("a scientist can change only their own runs", only_own_runs)
+    proved require kept_only_own_runs
 
     // A run's owner decides who can read it.
     true_owner = runs.all_new_values(before.runs, row => row.owner, id => id == tx.user_id)
       and outcomes.all_new_values(before.outcomes, row => row.owner, id => id == tx.user_id)
-    tx.guard_rule("a run belongs to the scientist who uploaded it", true_owner)
+    kept_true_owner = tx.keeps_rule("a run belongs to the scientist who uploaded it", true_owner)
+    proved require kept_true_owner
 
     runs_are_fixed = runs.all_changes(before.runs, (_, was, now) => was is none or now is none)
-    tx.guard_rule("a run and its raw export are never edited", runs_are_fixed)
+    kept_runs_are_fixed = tx.keeps_rule("a run and its raw export are never edited", runs_are_fixed)
+    proved require kept_runs_are_fixed
 
     outcomes_are_final =
       outcomes.all_changes(before.outcomes, (key, was, _) => was is none or not runs.has(key))
-    tx.guard_rule("an outcome stays as it is until its run is deleted", outcomes_are_final)
+    kept_outcomes_are_final =
+      tx.keeps_rule("an outcome stays as it is until its run is deleted", outcomes_are_final)
+    proved require kept_outcomes_are_final
 
     none_forgotten = runs.all_changes(before.runs, (key, _, _) => after.is_accounted_for(key))
       and pending.all_changes(before.pending, (key, _, _) => after.is_accounted_for(key))
       and outcomes.all_changes(before.outcomes, (key, _, _) => after.is_accounted_for(key))
     tx.guard_rule("every run is either pending or has an outcome", none_forgotten)
+
+    // That rule's proof needs it to have held before the change, so it starts from the empty State.
+    if not tx.skips_proof {
+      proved require if before.accounts_for_all() { after.accounts_for_all() }
+      proved require if before.accounts_for_all() { none_forgotten }
+    }
 
     // A request may break this rule. It has a message, so going over the limit gets 409 and that
     // text, and not 500.
