@@ -2,6 +2,7 @@
 
 ## Open questions about the spec
 - **How are the limits of quantitation set?** The spec doesn't say. Here they come from the plate's own standards, by their recovery and their spread. A lab that has validated fixed limits can't enter them.
+- **May the quantifiable range reach across a standard whose wells were all saturated or unread?** Here it may not, as nothing shows that the assay works there. To bridge it, mark its wells `empty`. Runs that were fitted before this rule keep their outcomes, so their ranges may reach across one.
 - **Does the quantifiable range apply before or after dilution?** Here it's before, since a sample is diluted to bring it into range. So an unflagged result can be above the upper limit once it's multiplied by its dilution. Both numbers are reported.
 - **Does "monotone" mean the curve, or the standards' readings too?** Here it's the curve. A standard that's out of order doesn't reject the fit, but it narrows the quantifiable range.
 - **What is an unused well?** The spec has four roles, and wants one for every well. A fifth, `empty`, is allowed so that part of a plate can be run. A well that the layout leaves out is still an error.
@@ -19,7 +20,7 @@
 ## Other rules that a user would notice
 - A standard at concentration 0 is fitted, and counts as one of the five. It's never a limit of quantitation.
 - Every standard well has the same weight in the fit. No outlier is dropped automatically. To drop one, mark it `empty` and upload again.
-- A saturated or unread blank or standard is left out of the mean or the fit.
+- A saturated or unread well is left out of the blanks' mean and the fit, and a standard is judged by its other wells.
 - A fit has converged when no parameter can reduce the residuals any further. Stalling, or running out of its 20,000 steps, isn't convergence.
 - Standards that never level off still get a curve. Its `c` and one asymptote are then huge and mean nothing by themselves, but concentrations in the quantifiable range hold.
 - Monotone is strict, so a curve that gives two standards the same response is rejected.

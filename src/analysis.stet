@@ -51,7 +51,9 @@ pub fn analyze(plan: Layout, plate_readings: Readings, max_cv: MaxCv) -> Report 
   blank_mean =
     replicates.mean(blank_densities(plan, plate_readings)) else fail Rejection.no_blank_reading
   points = standard_points(plan, plate_readings, blank_mean)
-  calibrated = calibration.calibrate(points, max_cv) catch failure { fail rejection_for(failure) }
+  calibrated = calibration.calibrate(points, plan.levels, max_cv) catch failure {
+    fail rejection_for(failure)
+  }
 
   var wells = List<WellResult>()
   for well in 0..well_count {

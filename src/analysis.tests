@@ -69,6 +69,19 @@ test "a saturated standard is left out of the fit and the range" {
   expect is_about(report.wells[at("A10")].amount?.concentration, 300.0)
 }
 
+test "the range doesn't reach across a standard that has no reading" {
+  cell = each("OVRFLW", "")
+  report = analyzed([("A3", cell), ("B3", cell)])
+  expect report.calibration.range == calibration.Range { lloq: 8.0, uloq: 64.0 }
+  expect report.wells[at("A9")].flags == [:below_lloq]
+}
+
+test "the range does reach across a standard that was dropped from the layout" {
+  plan = layout.parse(layout_text.replace("A3:B3,standard,,4,", "A3:B3,empty,,,"))
+  expect analyze(plan, readings.parse(export_text()), 20.0).calibration.range
+    == calibration.Range { lloq: 1.0, uloq: 64.0 }
+}
+
 test "an empty well is ignored, whatever it reads" {
   expect analyzed([("H12", each("OVRFLW", "1.0"))]) == analyzed()
 }

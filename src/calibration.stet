@@ -3,13 +3,14 @@ import server/store
 import ./curve { Curve }
 import ./fitting { Fit, Point }
 import ./flags { Flag }
+import ./layout { Concentration }
 import ./replicates { MaxCv }
 
 // The lower and upper limits of quantitation. They apply to what's in the well, before dilution.
 pub data Range { lloq: F64, uloq: F64 }
 
-// How well one non-zero standard reads back off the curve. It has no recovery unless every one of
-// its points does.
+// How well one non-zero standard reads back off the curve. It has no recovery unless it has points,
+// and every one of them reads back.
 pub data Level { concentration: F64, recovery_percent: F64?, is_acceptable: Bool }
 
 pub type Calibration {
@@ -20,9 +21,11 @@ pub type Calibration {
 
 pub Calibration is store.Row
 
-pub fn calibrate(points: [Point], max_cv: MaxCv) -> Calibration {
+// `nominals` has each of the layout's standard concentrations, from lowest to highest. One whose
+// wells were all saturated or unread has no points, and isn't acceptable.
+pub fn calibrate(points: [Point], nominals: [Concentration], max_cv: MaxCv) -> Calibration {
   fit = fitting.fit(points)
-  levels = fitting.levels_of(points)
+  levels = nominals
     .filter(concentration => concentration > 0.0)
     .map(concentration => judge_level(fit.curve, points, concentration, max_cv))
 
@@ -33,15 +36,15 @@ pub fn calibrate(points: [Point], max_cv: MaxCv) -> Calibration {
 const max_bias_percent = 20.0
 
 fn judge_level(fitted: Curve, points: [Point], concentration: F64, max_cv: MaxCv) -> Level {
+  unreadable = Level { concentration, recovery_percent: none, is_acceptable: false }
   var measured = List<F64>()
   for point in points {
     if point.concentration != concentration { continue }
-    :measured(value) = back_calculate(fitted, point.response)
-      else return Level { concentration, recovery_percent: none, is_acceptable: false }
+    :measured(value) = back_calculate(fitted, point.response) else return unreadable
     measured.push(value)
   }
 
-  recovery = 100.0 * (replicates.mean(measured) else panic("a level has a point")) / concentration
+  recovery = 100.0 * (replicates.mean(measured) else return unreadable) / concentration
   is_accurate = (recovery - 100.0).abs() <= max_bias_percent
   is_acceptable = is_accurate and not replicates.spread_exceeds(measured, max_cv)
   Level { concentration, recovery_percent: recovery, is_acceptable }

@@ -1,9 +1,10 @@
 const truth = Curve { a: 0.0, b: 1.0, c: 20.0, d: 2.0 }
+const nominals: List<Concentration> = [0.0, 1.0, 2.0, 4.0, 8.0, 16.0, 32.0, 64.0, 128.0]
 
-// Duplicates at 0, 1, 2, 4 … 128. Each well really holds `actual(nominal, replicate)`.
+// Duplicates at each of those. Each well really holds `actual(nominal, replicate)`.
 fn standards(actual: fn(F64, Int) -> F64) -> List<Point> {
   var points = List<Point>()
-  for concentration in [0.0, 1.0, 2.0, 4.0, 8.0, 16.0, 32.0, 64.0, 128.0] {
+  for concentration in nominals {
     for replicate in 0..2 {
       points.push(Point {
         concentration,
@@ -16,7 +17,7 @@ fn standards(actual: fn(F64, Int) -> F64) -> List<Point> {
 }
 
 test "good standards are quantifiable from the lowest above zero to the highest" {
-  calibration = calibrate(standards((nominal, _) => nominal), 20.0)
+  calibration = calibrate(standards((nominal, _) => nominal), nominals, 20.0)
   expect calibration.range == Range { lloq: 1.0, uloq: 128.0 }
   expect calibration.levels.all(
     level => level.recovery_percent is some(it) and it.is_near(100.0, 0.01)
@@ -25,7 +26,7 @@ test "good standards are quantifiable from the lowest above zero to the highest"
 
 test "a standard that reads back wrong is left out of the range" {
   points = standards((nominal, _) => if nominal == 1.0 { 1.8 } else { nominal })
-  expect calibrate(points, 20.0).range == Range { lloq: 2.0, uloq: 128.0 }
+  expect calibrate(points, nominals, 20.0).range == Range { lloq: 2.0, uloq: 128.0 }
 }
 
 test "a standard whose replicates spread too far is left out of the range" {
@@ -35,8 +36,8 @@ test "a standard whose replicates spread too far is left out of the range" {
     nominal
   })
 
-  expect calibrate(points, 20.0).range?.lloq == 2.0
-  expect calibrate(points, 30.0).range?.lloq == 1.0
+  expect calibrate(points, nominals, 20.0).range?.lloq == 2.0
+  expect calibrate(points, nominals, 30.0).range?.lloq == 1.0
 }
 
 test "a level is acceptable from 80% to 120% recovery" {

@@ -33,8 +33,12 @@ fn standards_in(report: Report) -> List<Standard> {
 }
 
 pub fn of(report: Report, title: Str, unit: Str) -> Html {
-  (standards, levels, curve) =
-    (standards_in(report), report.calibration.levels, report.calibration.fit.curve)
+  (standards, curve) = (standards_in(report), report.calibration.fit.curve)
+
+  // The axis leaves out a standard that has no reading, since the curve wasn't fitted that far.
+  levels = report.calibration.levels.filter(
+    level => standards.any(standard => standard.nominal == level.concentration)
+  )
   x = Scale {
     low: levels[0].concentration.ln(),
     high: levels[levels.size - 1].concentration.ln(),

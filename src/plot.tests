@@ -30,6 +30,11 @@ test "each standard has a dot on the curve's panel and one on the residuals'" {
   expect 400.0 <= dots[14 + 4].1 < 460.0 < dots[14 + 11].1 <= 520.0
 }
 
+test "the axis ends at the highest standard that was read" {
+  dots = dots_in(drawn(layout_text, [("A7", "OVRFLW"), ("B7", "OVRFLW")]))
+  expect dots.size == 24 and dots[5].0 == right - 24.0
+}
+
 test "the title is escaped, and the range is given" {
   svg = drawn(layout_text)
   expect svg.contains("IL-6 &lt;script&gt;") and svg.contains("quantifiable from 1 to 64 pg/mL")
