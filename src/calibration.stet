@@ -24,25 +24,107 @@ pub Calibration is store.Row
 // `nominals` has each of the layout's standard concentrations, from lowest to highest. One whose
 // wells were all saturated or unread has no points, and isn't acceptable.
 pub fn calibrate(points: [Point], nominals: [Concentration], max_cv: MaxCv) -> Calibration {
+  proved require every i in 1..nominals.size { nominals[i - 1] < nominals[i] }
+
+  claim if succeeds { is_calibrated_by(result, points, nominals, max_cv) }
+
+  // However the range is chosen, it never takes in a standard that failed.
+  claim if succeeds {
+    every level in result.levels {
+      if is_quantifiable(result.range, level.concentration) { level.is_acceptable }
+    }
+  }
+
   fit = fitting.fit(points)
   levels = nominals
     .filter(concentration => concentration > 0.0)
     .map(concentration => judge_level(fit.curve, points, concentration, max_cv))
 
+  prove every i in 0..nominals.size {
+    every j in 0..i { nominals[j] < nominals[i] }
+  }
+
+  prove every i in 0..levels.size {
+    every j in 0..i { levels[j].concentration < levels[i].concentration }
+  }
+
   Calibration { fit, levels, range: quantifiable_range(levels) }
+}
+
+// Each standard above zero has its level, and the range is what those levels allow.
+pub spec fn is_calibrated_by(
+  calibrated: Calibration,
+  points: [Point],
+  nominals: [Concentration],
+  max_cv: F64,
+) -> Bool {
+  (levels, above_zero) = (calibrated.levels, nominals.filter(nominal => nominal > 0.0))
+  levels.size == above_zero.size
+    and (every i, level in levels {
+      level.concentration == above_zero[i]
+        and is_judged(level, calibrated.fit.curve, points, max_cv)
+    })
+    and is_range_of(calibrated.range, levels)
+}
+
+// A standard is acceptable if all of its points read back, within 20% on average and without too
+// much spread.
+pub spec fn is_judged(level: Level, fitted: Curve, points: [Point], max_cv: F64) -> Bool {
+  own = points.filter(point => point.concentration == level.concentration)
+  measured = own.filter_map(point => read_back(fitted, point.response))
+  if measured.size == own.size and replicates.mean_of(measured) is some(mean) {
+    recovery = 100.0 * mean / level.concentration
+    identical(level.recovery_percent, some(recovery))
+      and level.is_acceptable
+        == ((recovery - 100.0).abs() <= 20.0 and not replicates.is_spread(measured, max_cv))
+  } else {
+    level.recovery_percent is none and not level.is_acceptable
+  }
+}
+
+// The range runs from one end of the best stretch to the other. There's none only if there's no
+// stretch.
+pub spec fn is_range_of(range: Range?, levels: [Level]) -> Bool {
+  match range {
+    some(limits) => any low in 0..levels.size {
+      any high in 0..levels.size {
+        is_best_stretch(levels, low, high)
+          and identical(limits.lloq, levels[low].concentration)
+          and identical(limits.uloq, levels[high].concentration)
+      }
+    }
+    none => every i in 1..levels.size {
+      not (levels[i - 1].is_acceptable and levels[i].is_acceptable)
+    }
+  }
+}
+
+// No stretch is longer than this one, or as long and lower.
+spec fn is_best_stretch(levels: [Level], low: Int, high: Int) -> Bool {
+  is_stretch(levels, low, high) and every from in 0..levels.size {
+    every to in 0..levels.size {
+      if is_stretch(levels, from, to) {
+        to - from < high - low or (to - from == high - low and from >= low)
+      }
+    }
+  }
+}
+
+// Two or more neighboring levels, all of them acceptable.
+spec fn is_stretch(levels: [Level], low: Int, high: Int) -> Bool {
+  0 <= low < high < levels.size and every i in low..=high { levels[i].is_acceptable }
 }
 
 // The usual tolerance for a ligand-binding assay's standards.
 const max_bias_percent = 20.0
 
 fn judge_level(fitted: Curve, points: [Point], concentration: F64, max_cv: MaxCv) -> Level {
+  claim identical(result.concentration, concentration) and is_judged(result, fitted, points, max_cv)
+
+  own = points.filter(point => point.concentration == concentration)
+  measured = own.filter_map(point => back_calculate(fitted, point.response).value())
   unreadable = Level { concentration, recovery_percent: none, is_acceptable: false }
-  var measured = List<F64>()
-  for point in points {
-    if point.concentration != concentration { continue }
-    :measured(value) = back_calculate(fitted, point.response) else return unreadable
-    measured.push(value)
-  }
+  if measured.size < own.size { return unreadable }
 
   recovery = 100.0 * (replicates.mean(measured) else return unreadable) / concentration
   is_accurate = (recovery - 100.0).abs() <= max_bias_percent
@@ -52,13 +134,41 @@ fn judge_level(fitted: Curve, points: [Point], concentration: F64, max_cv: MaxCv
 
 // The range spans the longest run of two or more acceptable levels, or the lowest of equal runs.
 fn quantifiable_range(levels: [Level]) -> Range? {
+  claim is_range_of(result, levels)
+
   var range: Range? = none, longest = 1, length = 0
+  spec var best_end = 0
   for at, level in levels {
+    invariant 0 <= length <= at and length <= longest and 1 <= longest
+    invariant every i in at - length..at { levels[i].is_acceptable }
+    invariant length == at or not levels[at - length - 1].is_acceptable
+    invariant (range is none) == (longest == 1)
+    invariant if range is some(limits) {
+      is_stretch(levels, best_end + 1 - longest, best_end)
+        and best_end < at
+        and identical(limits.lloq, levels[best_end + 1 - longest].concentration)
+        and identical(limits.uloq, levels[best_end].concentration)
+    }
+
+    invariant every from in 0..at {
+      every to in 0..at {
+        if is_stretch(levels, from, to) {
+          to - from + 1 < longest or (to - from + 1 == longest and to >= best_end)
+        }
+      }
+    }
+
     length = if level.is_acceptable { length + 1 } else { 0 }
     if length > longest {
       longest = length
+      spec best_end = at
       range = Range { lloq: levels[at + 1 - length].concentration, uloq: level.concentration }
     }
+  }
+
+  prove if range is not none { is_best_stretch(levels, best_end + 1 - longest, best_end) }
+  prove every i in 1..levels.size {
+    is_stretch(levels, i - 1, i) == (levels[i - 1].is_acceptable and levels[i].is_acceptable)
   }
 
   range
@@ -66,8 +176,13 @@ fn quantifiable_range(levels: [Level]) -> Range? {
 
 pub type BackCalculation = measured(F64) | refused(Flag)
 
+fn BackCalculation.value(self) -> F64? {
+  if self is :measured(value) { value } else { none }
+}
+
 // Returns the concentration in the well, or the reason that there's none.
 pub fn back_calculate(fitted: Curve, response: F64) -> BackCalculation {
+  claim identical(result.value(), read_back(fitted, response))
   claim if not is_between_asymptotes(fitted, response) {
     result is :refused(:beyond_zero_asymptote | :beyond_infinite_asymptote)
   }
@@ -82,6 +197,13 @@ pub fn back_calculate(fitted: Curve, response: F64) -> BackCalculation {
       :refused(:off_scale)
     }
   }
+}
+
+// The curve's formula solved for the concentration, where that has an answer that's on scale.
+pub spec fn read_back(fitted: Curve, response: F64) -> F64? {
+  Curve { a, b, c, d } = fitted
+  solved = c * ((response - a) / (d - response)).pow(1.0 / b)
+  if is_between_asymptotes(fitted, response) and 1e-100 <= solved <= 1e100 { solved } else { none }
 }
 
 pub spec fn is_between_asymptotes(fitted: Curve, response: F64) -> Bool {

@@ -96,6 +96,8 @@ fn assemble(entries: [Entry]) -> Layout {
     }
   }
 
+  claim if succeeds { lists_every_standard(result.levels, result.roles) }
+
   var roles = List<Role>()
   for well in 0..well_count { roles.push(role_of(well, entries)) }
 
@@ -115,14 +117,27 @@ fn role_of(well: Well, entries: [Entry]) -> Role {
 fn distinct_levels(roles: [Role]) -> List<Concentration> {
   claim every i in 1..result.size { result[i - 1] < result[i] }
   claim every level in result { has_standard(roles, level) }
+  claim lists_every_standard(result, roles)
 
   var levels = List<Concentration>()
-  while next_level(roles, above: levels.last() else -1.0) is some(level) { levels.push(level) }
+  while next_level(roles, above: levels.last() else -1.0) is some(level) {
+    invariant every role in roles {
+      if role is :standard(known) and known <= (levels.last() else -1.0) {
+        levels.any(each_level => each_level == known)
+      }
+    }
+
+    levels.push(level)
+  }
+
   levels
 }
 
 fn next_level(roles: [Role], above: F64) -> Concentration? {
   claim if result is some(level) { level > above and has_standard(roles, level) }
+  claim every role in roles {
+    if role is :standard(known) and known > above { result is some(level) and level <= known }
+  }
 
   var lowest: Concentration? = none
   for role in roles {
@@ -131,6 +146,12 @@ fn next_level(roles: [Role], above: F64) -> Concentration? {
   }
 
   lowest
+}
+
+spec fn lists_every_standard(levels: [Concentration], roles: [Role]) -> Bool {
+  every role in roles {
+    if role is :standard(known) { levels.any(level => level == known) }
+  }
 }
 
 spec fn has_standard(roles: [Role], level: F64) -> Bool {
