@@ -1,6 +1,9 @@
 // Turns a plate's densities into concentrations.
+part report_rules
+
 import server/store
 import ./calibration { Calibration, is_between_asymptotes, is_quantifiable }
+import ./curve { Curve }
 import ./fitting { Point }
 import ./flags { Flag }
 import ./layout { Layout, Role }
@@ -40,6 +43,33 @@ pub type Rejection = no_blank_reading | too_few_standards | not_converged | not_
 
 pub fn analyze(plan: Layout, plate_readings: Readings, max_cv: MaxCv) -> Report {
   claim if succeeds { result.wells.size == well_count }
+
+  // A plate is rejected only if no blank was read, or its standards can't be fitted.
+  claim (fails Rejection.no_blank_reading) == (blanks_on(plan, plate_readings).size == 0)
+  claim if replicates.mean_of(blanks_on(plan, plate_readings)) is some(mean)
+      and fitting.fit(standards_on(plan, plate_readings, mean)) returns _ {
+    succeeds
+  }
+
+  // The blanks' mean and the curve come from this plate's own blanks and standards.
+  claim if succeeds {
+    points = standards_on(plan, plate_readings, result.blank_mean)
+    identical(some(result.blank_mean), replicates.mean_of(blanks_on(plan, plate_readings)))
+      and identical(result.calibration.fit, fitting.fit(points))
+      and calibration.is_calibrated_by(result.calibration, points, plan.levels, max_cv)
+  }
+
+  // Each well has its role in the layout, and the numbers and the flag that its reading gives.
+  claim if succeeds {
+    every at, well in result.wells {
+      reading = plate_readings.wells[at]
+      identical(well.role, plan.roles[at])
+        and follows_from(well, reading, result.blank_mean, result.calibration.fit.curve)
+        and has_own_flag(well, reading, result.calibration)
+    }
+  }
+
+  // Whatever those rules say, nothing doubtful is left without a flag.
   claim if succeeds {
     every well in result.wells { is_sound(well, result.calibration) }
   }
@@ -96,6 +126,8 @@ table rejection_for(failure: fitting.Failure) -> Rejection {
 }
 
 fn blank_densities(plan: Layout, plate_readings: Readings) -> List<F64> {
+  claim identical(result[..], blanks_on(plan, plate_readings))
+
   var densities = List<F64>()
   for well, role in plan.roles {
     if role is :blank and plate_readings.wells[well] is :density(density) {
@@ -107,6 +139,8 @@ fn blank_densities(plan: Layout, plate_readings: Readings) -> List<F64> {
 }
 
 fn standard_points(plan: Layout, plate_readings: Readings, blank_mean: F64) -> List<Point> {
+  claim identical(result[..], standards_on(plan, plate_readings, blank_mean))
+
   var points = List<Point>()
   for well, role in plan.roles {
     if role is :standard(concentration) and plate_readings.wells[well] is :density(density) {
@@ -118,6 +152,12 @@ fn standard_points(plan: Layout, plate_readings: Readings, blank_mean: F64) -> L
 }
 
 fn read_well(role: Role, reading: Reading, blank_mean: F64, calibrated: Calibration) -> WellResult {
+  claim identical(result.role, role)
+  claim follows_from(result, reading, blank_mean, calibrated.fit.curve)
+  claim every flag: Flag {
+    result.flags.has(flag) == (own_flag(result, reading, calibrated) == flag)
+  }
+
   claim is_sound(result, calibrated)
 
   if role is :empty { return WellResult { role } }
@@ -172,6 +212,21 @@ fn summarize(role: Role, wells: [WellResult], calibrated: Calibration, max_cv: M
 
 // Repeats a group's own flags on each of its wells that has a concentration.
 fn flag_replicates(edit wells: List<WellResult>, group: Group) {
+  claim wells.size == old wells.size
+  claim every at, well in wells {
+    identical(well, WellResult { ..(old wells)[at], flags: well.flags })
+  }
+
+  claim every at, well in wells {
+    every flag: Flag {
+      is_shared = is_about_replicates(flag)
+        and group.flags.has(flag)
+        and well.amount is not none
+        and group.wells.any(member => member == at)
+      well.flags.has(flag) == ((old wells)[at].flags.has(flag) or is_shared)
+    }
+  }
+
   shared_flags = group.flags.filter(flag => flag is :high_cv | :incomplete_replicates)
   for well in group.wells {
     if wells[well].amount is not none { wells[well].flags.extend(shared_flags) }

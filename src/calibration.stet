@@ -26,6 +26,8 @@ pub Calibration is store.Row
 pub fn calibrate(points: [Point], nominals: [Concentration], max_cv: MaxCv) -> Calibration {
   proved require every i in 1..nominals.size { nominals[i - 1] < nominals[i] }
 
+  claim if fitting.fit(points) returns _ { succeeds }
+  claim if succeeds { identical(result.fit, fitting.fit(points)) }
   claim if succeeds { is_calibrated_by(result, points, nominals, max_cv) }
 
   // However the range is chosen, it never takes in a standard that failed.
@@ -183,6 +185,7 @@ fn BackCalculation.value(self) -> F64? {
 // Returns the concentration in the well, or the reason that there's none.
 pub fn back_calculate(fitted: Curve, response: F64) -> BackCalculation {
   claim identical(result.value(), read_back(fitted, response))
+  claim if result is :refused(flag) { flag == why_unreadable(fitted, response) }
   claim if not is_between_asymptotes(fitted, response) {
     result is :refused(:beyond_zero_asymptote | :beyond_infinite_asymptote)
   }
@@ -206,6 +209,13 @@ pub spec fn read_back(fitted: Curve, response: F64) -> F64? {
   if is_between_asymptotes(fitted, response) and 1e-100 <= solved <= 1e100 { solved } else { none }
 }
 
+// The flag for a response that doesn't read back. The curve starts at `a` and ends at `d`.
+pub spec fn why_unreadable(fitted: Curve, response: F64) -> Flag {
+  if is_between_asymptotes(fitted, response) { return :off_scale }
+  is_toward_d = if fitted.a < fitted.d { response > fitted.a } else { response < fitted.a }
+  if is_toward_d { :beyond_infinite_asymptote } else { :beyond_zero_asymptote }
+}
+
 pub spec fn is_between_asymptotes(fitted: Curve, response: F64) -> Bool {
   fitted.a < response < fitted.d or fitted.d < response < fitted.a
 }
@@ -213,9 +223,16 @@ pub spec fn is_between_asymptotes(fitted: Curve, response: F64) -> Bool {
 // Returns the flag for a concentration that isn't quantifiable.
 pub fn range_flag(range: Range?, measured: F64) -> Flag? {
   claim (result is none) == is_quantifiable(range, measured)
+  claim result == limit_flag(range, measured)
 
   Range { lloq, uloq } = range else return :no_quantifiable_range
   if lloq <= measured <= uloq { none } else if measured < lloq { :below_lloq } else { :above_uloq }
+}
+
+pub spec fn limit_flag(range: Range?, measured: F64) -> Flag? {
+  if is_quantifiable(range, measured) { return none }
+  limits = range else return :no_quantifiable_range
+  if measured < limits.lloq { :below_lloq } else { :above_uloq }
 }
 
 pub spec fn is_quantifiable(range: Range?, measured: F64) -> Bool {
