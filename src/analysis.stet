@@ -2,7 +2,7 @@
 part report_rules
 
 import server/store
-import ./calibration { Calibration, is_between_asymptotes, is_quantifiable }
+import ./calibration { Calibration, Range, is_between_asymptotes, is_quantifiable }
 import ./curve { Curve }
 import ./fitting { Point }
 import ./flags { Flag }
@@ -66,6 +66,21 @@ pub fn analyze(plan: Layout, plate_readings: Readings, max_cv: MaxCv) -> Report 
       identical(well.role, plan.roles[at])
         and follows_from(well, reading, result.blank_mean, result.calibration.fit.curve)
         and has_own_flag(well, reading, result.calibration)
+        and has_groups_flags(well, at, result.groups)
+    }
+  }
+
+  // Each standard, control and unknown is in exactly one group, with all of its replicates.
+  claim if succeeds {
+    every at, role in plan.roles {
+      result.groups.count(group => group.wells.has(at))
+        == if role is :blank | :empty { 0 } else { 1 }
+    }
+  }
+
+  claim if succeeds {
+    every group in result.groups {
+      has_its_wells(group, plan) and sums_up(group, result.wells, result.calibration.range, max_cv)
     }
   }
 
@@ -76,6 +91,16 @@ pub fn analyze(plan: Layout, plate_readings: Readings, max_cv: MaxCv) -> Report 
 
   claim if succeeds {
     every group in result.groups { is_sound_group(group, result.calibration, max_cv) }
+  }
+
+  claim if succeeds {
+    every group in result.groups {
+      if replicates.is_spread(measured_in(group, result.wells), max_cv) {
+        every at in group.wells {
+          result.wells[at].amount is none or result.wells[at].flags.has(:high_cv)
+        }
+      }
+    }
   }
 
   blank_mean =
@@ -90,33 +115,14 @@ pub fn analyze(plan: Layout, plate_readings: Readings, max_cv: MaxCv) -> Report 
     wells.push(read_well(plan.roles[well], plate_readings.wells[well], blank_mean, calibrated))
   }
 
-  var groups = List<Group>()
-  for role in plan.roles {
-    if role is :blank | :empty or groups.any(group => group.role == role) { continue }
-    groups.push(summarize(role, wells, calibrated, max_cv))
+  groups = groups_of(plan, wells, calibrated, max_cv)
+  spec alone = wells
+  flag_replicates(edit wells, groups)
+  prove every group in groups { sums_up(group, wells, calibrated.range, max_cv) } by {
+    prove identical(measured_in(group, wells), measured_in(group, alone))
   }
 
-  for group in groups { flag_replicates(edit wells, group) }
   Report { blank_mean, calibration: calibrated, wells, groups }
-}
-
-// A response that isn't between the asymptotes has no concentration, and a flag says so. Any
-// concentration is quantifiable or flagged.
-spec fn is_sound(well: WellResult, calibrated: Calibration) -> Bool {
-  is_back_calculable =
-    well.response is some(response) and is_between_asymptotes(calibrated.fit.curve, response)
-  match well.amount {
-    some(amount) => is_back_calculable
-      and (is_quantifiable(calibrated.range, amount.measured) or well.flags.size > 0)
-    none => well.role is :blank | :empty or well.flags.size > 0
-  }
-}
-
-spec fn is_sound_group(group: Group, calibrated: Calibration, max_cv: F64) -> Bool {
-  is_unquantifiable =
-    group.mean is some(mean) and not is_quantifiable(calibrated.range, mean.measured)
-  is_spread = group.cv_percent is some(cv) and cv > max_cv
-  (not is_unquantifiable or group.flags.size > 0) and (not is_spread or group.flags.has(:high_cv))
 }
 
 table rejection_for(failure: fitting.Failure) -> Rejection {
@@ -185,16 +191,91 @@ fn read_well(role: Role, reading: Reading, blank_mean: F64, calibrated: Calibrat
   well
 }
 
-fn summarize(role: Role, wells: [WellResult], calibrated: Calibration, max_cv: MaxCv) -> Group {
+fn groups_of(
+  plan: Layout,
+  wells: [WellResult],
+  calibrated: Calibration,
+  max_cv: MaxCv,
+) -> List<Group> {
+  proved require are_ungrouped(wells)
+
+  claim every at, role in plan.roles {
+    result.count(group => group.wells.has(at)) == if role is :blank | :empty { 0 } else { 1 }
+  }
+
+  claim every group in result {
+    has_its_wells(group, plan)
+      and sums_up(group, wells, calibrated.range, max_cv)
+      and is_sound_group(group, calibrated, max_cv)
+  }
+
+  var groups = List<Group>()
+  for done, role in plan.roles {
+    invariant every group in groups {
+      has_its_wells(group, plan)
+        and sums_up(group, wells, calibrated.range, max_cv)
+        and is_sound_group(group, calibrated, max_cv)
+    }
+
+    invariant every at in 0..well_count { groups.count(group => group.role == plan.roles[at]) <= 1 }
+    invariant every at in 0..done {
+      plan.roles[at] is :blank | :empty or groups.count(group => group.role == plan.roles[at]) == 1
+    }
+
+    if role is :blank | :empty or groups.any(group => group.role == role) { continue }
+    summary = summarize(role, plan, wells, calibrated, max_cv)
+    prove plan.roles[done] == role
+    prove summary.wells.has(done)
+    prove has_its_wells(summary, plan)
+    groups.push(summary)
+  }
+
+  prove every at, role in plan.roles {
+    groups.count(group => group.wells.has(at)) == groups.count(group => group.role == role)
+  } by {
+    prove every group in groups { group.wells.has(at) == (group.role == role) }
+  }
+
+  groups
+}
+
+fn summarize(
+  role: Role,
+  plan: Layout,
+  wells: [WellResult],
+  calibrated: Calibration,
+  max_cv: MaxCv,
+) -> Group {
+  proved require are_ungrouped(wells)
+
+  claim identical(result.role, role)
+  claim result.wells == range_list(0, well_count).filter(at => plan.roles[at] == role)
+  claim every at, each_role in plan.roles { result.wells.has(at) == (each_role == role) }
+  claim sums_up(result, wells, calibrated.range, max_cv)
   claim is_sound_group(result, calibrated, max_cv)
 
-  members = plate.all_wells.filter(well => wells[well].role == role)
+  var members = List<Well>()
+  for well, each_role in plan.roles {
+    if each_role == role { members.push(well) }
+  }
+
   measured = members.filter_map(well => wells[well].amount?.measured)
   mean = replicates.mean(measured).map(value => amount_of(role, value))
 
   var flags = List<Flag>()
-  for well in members {
-    for flag in wells[well].flags { flags.push_unique(flag) }
+  for done, well in members {
+    invariant every flag: Flag {
+      flags.has(flag) == any at in members[..done] { wells[at].flags.has(flag) }
+    }
+
+    spec before = flags
+    for added, flag in wells[well].flags {
+      invariant every other: Flag {
+        flags.has(other) == (before.has(other) or wells[well].flags[..added].has(other))
+      }
+
+      flags.push_unique(flag)
+    }
   }
 
   // Rounding can take a mean just past a limit that its wells are on.
@@ -210,9 +291,23 @@ fn summarize(role: Role, wells: [WellResult], calibrated: Calibration, max_cv: M
   Group { role, wells: members, mean, cv_percent: replicates.cv_percent(measured), flags }
 }
 
-// Repeats a group's own flags on each of its wells that has a concentration.
-fn flag_replicates(edit wells: List<WellResult>, group: Group) {
-  claim wells.size == old wells.size
+// Repeats each group's own flags on those of its wells that have a concentration.
+fn flag_replicates(edit wells: List<WellResult>, groups: [Group]) {
+  proved require wells.size == well_count
+
+  claim only_gained_flags(wells, old wells, groups)
+
+  for done, group in groups {
+    invariant only_gained_flags(wells, old wells, groups[..done])
+
+    flag_group(edit wells, group)
+  }
+}
+
+fn flag_group(edit wells: List<WellResult>, group: Group) {
+  proved require wells.size == well_count
+
+  claim wells.size == well_count
   claim every at, well in wells {
     identical(well, WellResult { ..(old wells)[at], flags: well.flags })
   }
@@ -222,7 +317,7 @@ fn flag_replicates(edit wells: List<WellResult>, group: Group) {
       is_shared = is_about_replicates(flag)
         and group.flags.has(flag)
         and well.amount is not none
-        and group.wells.any(member => member == at)
+        and group.wells.has(at)
       well.flags.has(flag) == ((old wells)[at].flags.has(flag) or is_shared)
     }
   }
@@ -230,6 +325,25 @@ fn flag_replicates(edit wells: List<WellResult>, group: Group) {
   shared_flags = group.flags.filter(flag => flag is :high_cv | :incomplete_replicates)
   for well in group.wells {
     if wells[well].amount is not none { wells[well].flags.extend(shared_flags) }
+  }
+}
+
+// No well has a flag about its replicates yet.
+spec fn are_ungrouped(wells: [WellResult]) -> Bool {
+  wells.size == well_count and every well in wells {
+    not well.flags.has(:high_cv) and not well.flags.has(:incomplete_replicates)
+  }
+}
+
+// Each well is as it was before, but for the flags that it takes from these groups.
+spec fn only_gained_flags(wells: [WellResult], before: [WellResult], groups: [Group]) -> Bool {
+  wells.size == well_count and before.size == well_count and every at, well in wells {
+    identical(well, WellResult { ..before[at], flags: well.flags }) and every flag: Flag {
+      is_shared = is_about_replicates(flag)
+        and well.amount is not none
+        and any group in groups { group.wells.has(at) and group.flags.has(flag) }
+      well.flags.has(flag) == (before[at].flags.has(flag) or is_shared)
+    }
   }
 }
 

@@ -69,3 +69,61 @@ spec fn has_own_flag(well: WellResult, reading: Reading, calibrated: Calibration
     }
   }
 }
+
+// A group has just the wells that share its role, each of them once and in order.
+spec fn has_its_wells(group: Group, plan: Layout) -> Bool {
+  group.role is not :blank | :empty
+    and group.wells.size > 0
+    and group.wells == range_list(0, well_count).filter(at => plan.roles[at] == group.role)
+}
+
+// What was measured in those of a group's wells that have a concentration.
+spec fn measured_in(group: Group, wells: [WellResult]) -> [F64] {
+  group.wells.filter_map(at => wells.get(at)?.amount?.measured)
+}
+
+// A group's mean, CV and flags follow from its wells.
+spec fn sums_up(group: Group, wells: [WellResult], range: Range?, max_cv: F64) -> Bool {
+  measured = measured_in(group, wells)
+  is_amount(group.mean, group.role, replicates.mean_of(measured))
+    and identical(group.cv_percent, replicates.cv_of(measured))
+    and every flag: Flag {
+      group.flags.has(flag) == match flag {
+        :high_cv => replicates.is_spread(measured, max_cv)
+        :incomplete_replicates => 0 < measured.size < group.wells.size
+        else => (any at in group.wells { wells.get(at) is some(well) and well.flags.has(flag) })
+          or (group.mean is some(mean) and calibration.limit_flag(range, mean.measured) == flag)
+      }
+    }
+}
+
+// A well has a flag about its replicates just when it has a concentration, and its group has that
+// flag.
+spec fn has_groups_flags(well: WellResult, at: Well, groups: [Group]) -> Bool {
+  every flag: Flag {
+    if is_about_replicates(flag) {
+      well.flags.has(flag)
+        == (well.amount is not none
+          and any group in groups { group.wells.has(at) and group.flags.has(flag) })
+    }
+  }
+}
+
+// A response that isn't between the asymptotes has no concentration, and a flag says so. Any
+// concentration is quantifiable or flagged.
+spec fn is_sound(well: WellResult, calibrated: Calibration) -> Bool {
+  is_back_calculable =
+    well.response is some(response) and is_between_asymptotes(calibrated.fit.curve, response)
+  match well.amount {
+    some(amount) => is_back_calculable
+      and (is_quantifiable(calibrated.range, amount.measured) or well.flags.size > 0)
+    none => well.role is :blank | :empty or well.flags.size > 0
+  }
+}
+
+spec fn is_sound_group(group: Group, calibrated: Calibration, max_cv: F64) -> Bool {
+  is_unquantifiable =
+    group.mean is some(mean) and not is_quantifiable(calibrated.range, mean.measured)
+  is_spread = group.cv_percent is some(cv) and cv > max_cv
+  (not is_unquantifiable or group.flags.size > 0) and (not is_spread or group.flags.has(:high_cv))
+}
