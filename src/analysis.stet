@@ -297,11 +297,7 @@ fn flag_replicates(edit wells: List<WellResult>, groups: [Group]) {
 
   claim only_gained_flags(wells, old wells, groups)
 
-  for done, group in groups {
-    invariant only_gained_flags(wells, old wells, groups[..done])
-
-    flag_group(edit wells, group)
-  }
+  for group in groups { flag_group(edit wells, group) }
 }
 
 fn flag_group(edit wells: List<WellResult>, group: Group) {

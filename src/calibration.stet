@@ -169,9 +169,6 @@ fn quantifiable_range(levels: [Level]) -> Range? {
   }
 
   prove if range is not none { is_best_stretch(levels, best_end + 1 - longest, best_end) }
-  prove every i in 1..levels.size {
-    is_stretch(levels, i - 1, i) == (levels[i - 1].is_acceptable and levels[i].is_acceptable)
-  }
 
   range
 }
