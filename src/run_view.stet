@@ -1,8 +1,10 @@
 // A run as JSON. Responses have their own types, so that what's stored can change separately.
 import json { Json }
 import ./analysis { Group, Rejection, Report, WellResult }
+import ./calibration { Level }
+import ./curve { Curve }
 import ./flags { Flag }
-import ./plate { Well }
+import ./plate { Well, well_count }
 import ./state { Outcome, Run }
 
 pub type Status = pending | fitted | rejected
@@ -67,6 +69,11 @@ pub data WellView {
 }
 
 pub fn of(id: Str, run: Run, outcome: Outcome?) -> RunView {
+  claim match outcome {
+    some(:fitted(report)) => result.results is some(shown) and shows_report(shown, report)
+    else => result.results is none
+  }
+
   RunView {
     id,
     name: run.inputs.name,
@@ -81,6 +88,8 @@ pub fn of(id: Str, run: Run, outcome: Outcome?) -> RunView {
 }
 
 fn results_of(report: Report) -> Results {
+  claim shows_report(result, report)
+
   (fit, range) = (report.calibration.fit, report.calibration.range)
   Results {
     blank_mean: report.blank_mean,
@@ -100,7 +109,7 @@ fn results_of(report: Report) -> Results {
       is_acceptable: level.is_acceptable,
     }),
     groups: report.groups.map(group_view),
-    wells: plate.all_wells.map(well => well_view(well, report.wells[well])),
+    wells: List.filled_by(well_count, well => well_view(Well(well), report.wells[well])),
   }
 }
 
@@ -132,4 +141,47 @@ fn well_view(well: Well, found: WellResult) -> WellView {
     concentration: found.amount?.concentration,
     flags: found.flags,
   }
+}
+
+// Every well and every group is shown, with its own numbers and all of its flags, beside the curve
+// and the limits that they came from.
+spec fn shows_report(shown: Results, report: Report) -> Bool {
+  Curve { a, b, c, d } = report.calibration.fit.curve
+  (levels, range) = (report.calibration.levels, report.calibration.range)
+  identical(shown.blank_mean, report.blank_mean)
+    and identical(
+      (shown.curve.a, shown.curve.b, shown.curve.c, shown.curve.d),
+      (F64(a), F64(b), F64(c), F64(d)),
+    )
+    and identical((shown.lloq, shown.uloq), (range?.lloq, range?.uloq))
+    and shown.levels.size == levels.size
+    and (every i, level in levels { shows_level(shown.levels[i], level) })
+    and shown.groups.size == report.groups.size
+    and (every i, group in report.groups { shows_group(shown.groups[i], group) })
+    and shown.wells.size == well_count
+    and (every at, well in shown.wells {
+      report.wells.get(at) is some(found) and shows_well(well, found)
+    })
+}
+
+spec fn shows_level(shown: LevelView, level: Level) -> Bool {
+  identical(shown.nominal, level.concentration)
+    and identical(shown.recovery_percent, level.recovery_percent)
+    and shown.is_acceptable == level.is_acceptable
+}
+
+spec fn shows_group(shown: GroupView, group: Group) -> Bool {
+  identical(shown.measured, group.mean?.measured)
+    and identical(shown.concentration, group.mean?.concentration)
+    and identical(shown.cv_percent, group.cv_percent)
+    and shown.flags == group.flags
+}
+
+spec fn shows_well(shown: WellView, found: WellResult) -> Bool {
+  identical(shown.density, found.density)
+    and identical(shown.response, found.response)
+    and identical(shown.residual, found.residual)
+    and identical(shown.measured, found.amount?.measured)
+    and identical(shown.concentration, found.amount?.concentration)
+    and shown.flags == found.flags
 }
