@@ -9,7 +9,9 @@ import server/scenarios {
   Reply, TestClient, anonymous, as_user, becomes_true, day, power_loss, start, wait,
 }
 import server/two_worlds
+import ./random_plate
 import ./sample_plate { at, density, export_text, layout_text }
+import ./shown
 
 fn with_server(scenario: fn()) { scenarios.run(main, scenario) }
 
@@ -210,6 +212,33 @@ test "a fitted run shows its curve, its limits and each well's result" with scen
     expect run.json_at("results.groups.8.wells") == `["A10","B10","C10"]`
     expect is_about(run.json_at("results.groups.8.concentration"), 300.0)
     expect run.json_at("results.groups.9.flags") == `["below_lloq"]`
+  })
+}
+
+test "plates that are uploaded at once each get their own results" (seeds: [u64; 3])
+    with scenarios {
+  set_time_limit(120s)
+  with_server(() => {
+    people = [sign_up("ann"), sign_up("bo")]
+    plates = seeds.map(seed => random_plate.from_seed(seed))
+    ids = tasks.map_index(3, i => {
+      fields: List<(Text, Text)> = [("unit", "unit {i}"), ("max_cv", "{plates[i].max_cv}")]
+      upload_files(people[i % 2], plates[i].export_text(), plates[i].layout_text(), fields)
+        .text_at("id")
+    })
+
+    for i, id in ids {
+      owner = people[i % 2]
+      wait_for_fits(owner)
+      run = owner.get("/runs/{id}")
+      if plates[i].report() is some(report) {
+        shown.expect_json_shows(run.body, report)
+        shown.expect_sheet_shows(owner.get("/runs/{id}/results.csv").body, report, "unit {i}")
+        expect owner.get("/runs/{id}/curve.svg").status() == 200
+      } else {
+        expect run.text_at("status") == "rejected"
+      }
+    }
   })
 }
 

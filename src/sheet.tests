@@ -1,6 +1,8 @@
 import ./layout
+import ./random_plate
 import ./readings
 import ./sample_plate { at, density, export_text, layout_text }
+import ./shown
 
 // Returns one well's cells, by heading.
 fn row_for(name: Str, changes: [(Text, Text)] = []) -> Map<Text, Text> {
@@ -39,3 +41,9 @@ test "a well beyond an asymptote has an empty concentration" {
 }
 
 test "a sample's name can't run as a formula" { expect row_for("A12")["sample"] == "'=plasma" }
+
+test "the sheet shows every well and group of any plate" (seed: u64) {
+  report = random_plate.from_seed(seed).report() else return
+  var sheet = of(report, "pg/mL")
+  shown.expect_sheet_shows(sheet.take_text(), report, "pg/mL")
+}

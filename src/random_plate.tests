@@ -1,0 +1,116 @@
+// Plates made from a seed, for the tests to share. Their wells are scattered, and some are noisy,
+// far out of range, saturated or unread.
+import csv
+import random
+import ./analysis { Report }
+import ./layout { Concentration, Dilution, Role, SampleName }
+import ./plate
+import ./readings { Density, Reading, Readings }
+import ./replicates { MaxCv }
+import ./flags
+
+// `roles` and `cells` are indexed by well.
+pub data Plate { roles: List<Role>, cells: List<Reading>, max_cv: MaxCv }
+
+// Each of these needs some care in a CSV file or in JSON.
+const samples: List<Text> = ["serum", "=1+1", "007", `lot "B", 2`, "µ\nline"]
+
+pub fn from_seed(seed: u64) -> Plate {
+  var rng = random.new(seed)
+  lowest = pick(edit rng, [1e-12, 0.5, 1e9])
+  roles = scattered_roles(edit rng, lowest)
+
+  (a, d) = pick(edit rng, [(0.1, 2.5), (3.0, 0.2)])
+  (b, c) = (0.6 + rng.float(), lowest * 16.0)
+  noise = pick(edit rng, [0.0, 0.01, 0.05, 0.2])
+  var cells = List<Reading>()
+  for role in roles {
+    held = role.nominal() else c * 1000.0.pow(2.0 * rng.float() - 1.0)
+    exact = if role is :blank { 0.05 } else { 0.05 + d + (a - d) / (1.0 + (held / c).pow(b)) }
+    cells.push(match rng.below(30) {
+      0 => :saturated
+      1 => :missing
+      else => :density(Density(exact * (1.0 + noise * (2.0 * rng.float() - 1.0))))
+    })
+  }
+
+  Plate { roles, cells, max_cv: MaxCv(pick(edit rng, [5.0, 20.0, 150.0])) }
+}
+
+fn scattered_roles(edit rng: random.Rng, lowest: F64) -> List<Role> {
+  var roles = List<Role>.filled(1 + rng.below(3), :blank)
+  for level in rng.below(2)..6 + rng.below(4) {
+    known = if level == 0 { 0.0 } else { lowest * 2.0.powi(level) }
+    roles.grow_by(1 + rng.below(3), :standard(Concentration(known)))
+  }
+
+  while roles.size < plate.well_count {
+    sample = SampleName("{pick(edit rng, samples)}{pick(edit rng, ["", "1", "2", "3"])}")
+    roles.push(match rng.below(6) {
+      0 => :empty
+      1 => :control(sample)
+      else => :unknown(sample, Dilution(pick(edit rng, [1.0, 2.5, 1e6])))
+    })
+  }
+
+  rng.shuffle(edit roles)
+  roles
+}
+
+fn pick<T: Copy + Owned>(edit rng: random.Rng, choices: [T]) -> T {
+  choices[rng.below(choices.size)]
+}
+
+// This doesn't use `plate.name`, which the program does.
+pub fn well_name(well: Int) -> Text { "{Char("ABCDEFGH"[well / 12])}{well % 12 + 1}" }
+
+// A role's word, sample, nominal concentration and dilution.
+pub table described(role: Role) -> (Text, Text?, F64?, F64?) {
+  :blank                   => ("blank", none, none, none)
+  :standard(known)         => ("standard", none, known, none)
+  :control(sample)         => ("control", sample, none, none)
+  :unknown(sample, factor) => ("unknown", sample, none, factor)
+  :empty                   => ("empty", none, none, none)
+}
+
+pub fn Plate.layout_text(self) -> Text {
+  var file = csv.Writer.for_programs(',')
+  file.write_row(["wells", "role", "sample", "concentration", "dilution"])
+  for well, role in @roles {
+    (word, sample, nominal, dilution) = described(role)
+    file.write_row([well_name(well), word, sample else "", written(nominal), written(dilution)])
+  }
+
+  file.take_text()
+}
+
+fn written(number: F64?) -> Text { "{number else return ""}" }
+
+pub fn Plate.export_text(self) -> Text {
+  var text = ",1,2,3,4,5,6,7,8,9,10,11,12"
+  for well, cell in @cells {
+    if well % 12 == 0 { text.add("\n{well_name(well)[..1]}") }
+    text.add(match cell {
+      :density(density) => ",{density}"
+      :saturated => ",OVRFLW"
+      :missing => ","
+    })
+  }
+
+  text
+}
+
+// Returns none if the plate is rejected.
+pub fn Plate.report(self) -> Report? {
+  (plan, read) = (layout.parse(@layout_text()), readings.parse(@export_text()))
+  expect plan.roles == @roles and read.wells == @cells
+  analysis.analyze(plan, read, @max_cv) catch _ { return none }
+}
+
+// Otherwise, the tests that use these could pass without seeing much.
+test "most plates are fitted, and between them they raise every flag but off_scale" {
+  reports = List.filled_by(30, seed => from_seed(u64(seed))).filter_map(made => made.report())
+  raised = Set.of(reports.flat_map(report => report.wells.flat_map(well => well.flags)))
+  expect reports.size >= 20
+  expect flags.Flag.all.filter(flag => not raised.has(flag)) == [:off_scale]
+}
