@@ -27,6 +27,7 @@ const usual_max_iterations = 20_000
 pub fn fit(points: [Point], max_iterations: Int = usual_max_iterations) -> Fit {
   claim if succeeds { has_converged(points, result.curve) }
   claim if succeeds { result.curve.is_monotone_over(levels_of(points)) }
+  claim if succeeds { levels_of(points).size >= 5 }
 
   levels = levels_of(points)
   if levels.size < min_levels { fail Failure.too_few_standards }
@@ -39,6 +40,10 @@ pub fn fit(points: [Point], max_iterations: Int = usual_max_iterations) -> Fit {
 
 // Returns each concentration once, from lowest to highest.
 pub fn levels_of(points: [Point]) -> List<F64> {
+  claim every i in 1..result.size { result[i - 1] < result[i] }
+  claim every point in points { result.any(level => level == point.concentration) }
+  claim every level in result { points.any(point => point.concentration == level) }
+
   var levels = points.map(point => F64(point.concentration)).sorted_by(level => level)
   levels.dedup()
   levels

@@ -42,6 +42,14 @@ pub fn parse_well(text: Str) -> Well? {
 pub data Block { top: Row, bottom: Row, left: Column, right: Column }
 
 pub fn Block.covers(self, well: Well) -> Bool {
+  claim every row: Row {
+    every column: Column {
+      if well == 12 * row + column {
+        result == (@top <= row <= @bottom and @left <= column <= @right)
+      }
+    }
+  }
+
   @top <= well / column_count <= @bottom and @left <= well % column_count <= @right
 }
 
