@@ -1,4 +1,6 @@
 // The routes for each scientist's runs.
+part privacy
+
 import error
 import json { Json }
 import multipart
@@ -15,7 +17,7 @@ import ./fits
 import ./plot
 import ./run_view { RunView, Status }
 import ./sheet
-import ./state { database, Pending, Run, State }
+import ./state { database, Outcome, Pending, Run, RunKey, State }
 import ./upload { Upload }
 
 // An export of one plate is a few kilobytes.
@@ -75,45 +77,53 @@ data Summary is Json { id: Text, name: Text, uploaded_at: Moment, status: Status
 data RunList { runs: List<Summary>, next: Text? }
 RunList is Json { writes_null = true }
 
-// Lists the caller's runs, newest first.
 fn list(caller: SignedIn<Text>, request: Request, wanted: Wanted) -> RunList {
-  database.read(request, state => {
-    viewer = access.viewer_for(caller)
-    rows = state.runs.all().under(viewer.customer()).reversed()
-    page = rows.page(wanted.from, wanted.limit, ((_, id), stored) => {
-      run = try access.read_run(viewer, stored)
-      Summary {
-        id,
-        name: run.inputs.name,
-        uploaded_at: run.uploaded_at,
-        status: run_view.status_of(access.outcome(state, viewer, id)),
-      }
-    })
-
-    RunList { runs: page.items, next: page.next }
-  })
+  database.read(request, state => list_reply(state, access.viewer_for(caller), wanted))
 }
 
-fn show(caller: SignedIn<Text>, request: Request, id: Str) -> RunView {
-  database.read(request, state => {
-    viewer = access.viewer_for(caller)
-    run_view.of(id, access.run(state, viewer, id), access.outcome(state, viewer, id))
+// Lists the viewer's runs, newest first.
+fn list_reply(state: State, viewer: Viewer, wanted: Wanted) -> RunList {
+  rows = state.runs.all().under(viewer.customer()).reversed()
+  page = rows.page(wanted.from, wanted.limit, ((_, id), stored) => {
+    run = try access.read_run(viewer, stored)
+    Summary {
+      id,
+      name: run.inputs.name,
+      uploaded_at: run.uploaded_at,
+      status: run_view.status_of(access.outcome(state, viewer, id)),
+    }
   })
+
+  RunList { runs: page.items, next: page.next }
+}
+
+// privacy.stet covers the next three replies, so put any new logic in them and not in their
+// handlers.
+fn show(caller: SignedIn<Text>, request: Request, id: Str) -> RunView {
+  database.read(request, state => run_reply(state, access.viewer_for(caller), id))
+}
+
+fn run_reply(state: State, viewer: Viewer, id: Str) -> RunView {
+  run_view.of(id, access.run(state, viewer, id), access.outcome(state, viewer, id))
 }
 
 fn show_plot(caller: SignedIn<Text>, request: Request, id: Str) -> Response {
-  database.read(request, state => {
-    (run, report) = fitted_run(state, access.viewer_for(caller), id)
-    svg = plot.of(report, run.inputs.name, run.inputs.unit)
-    http.bytes(200, "image/svg+xml", copy svg.text().bytes)
-  })
+  database.read(request, state => plot_reply(state, access.viewer_for(caller), id))
+}
+
+fn plot_reply(state: State, viewer: Viewer, id: Str) -> Response {
+  (run, report) = fitted_run(state, viewer, id)
+  svg = plot.of(report, run.inputs.name, run.inputs.unit)
+  http.bytes(200, "image/svg+xml", copy svg.text().bytes)
 }
 
 fn download_sheet(caller: SignedIn<Text>, request: Request, id: Str) -> Response {
-  database.read(request, state => {
-    (run, report) = fitted_run(state, access.viewer_for(caller), id)
-    sheets.download("results-{id}.csv", sheet.of(report, run.inputs.unit))
-  })
+  database.read(request, state => sheet_reply(state, access.viewer_for(caller), id))
+}
+
+fn sheet_reply(state: State, viewer: Viewer, id: Str) -> Response {
+  (run, report) = fitted_run(state, viewer, id)
+  sheets.download("results-{id}.csv", sheet.of(report, run.inputs.unit))
 }
 
 fn fitted_run(state: State, viewer: Viewer, id: Str) -> (Run, Report) {

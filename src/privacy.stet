@@ -1,0 +1,48 @@
+// Proves that asking for a run tells a scientist nothing about anyone else's. Nothing calls this
+// code. The list of runs walks a table, which such a proof can't follow, so main.tests covers that.
+part of runs
+
+// Every GET of one run. Add a case for each new one.
+pub type Get = run | plot | sheet | export
+
+// An export is streamed from the file that its run names, so that run stands for the reply.
+type Answer = view(RunView) | response(Response) | export_of(Run) | refused(error.Error)
+
+fn answer_to(state: State, viewer: Viewer, get: Get, id: Str) -> Answer {
+  {
+    match get {
+      :run => Answer.view(run_reply(state, viewer, id))
+      :plot => Answer.response(plot_reply(state, viewer, id))
+      :sheet => Answer.response(sheet_reply(state, viewer, id))
+      :export => Answer.export_of(access.run(state, viewer, id))
+    }
+  } catch refusal {
+    :refused(refusal)
+  }
+}
+
+// Whatever is added, replaced or removed under another scientist's key, the viewer gets the same
+// reply or the same refusal.
+pub fn others_runs_change_no_reply(
+  edit state: State,
+  viewer: Viewer,
+  get: Get,
+  id: Str,
+  key: RunKey,
+  run: Private<Run>?,
+  is_pending: Bool,
+  outcome: Private<Outcome>?,
+) -> ProofOnly<Bool> fails nothing {
+  claim result
+
+  if key.0 == viewer.customer() { return proof_only(true) }
+
+  before = answer_to(state, viewer, get, id)
+  state.remove_run(key)
+  if run is some(row) { state.runs.put(key, row) }
+  if is_pending { state.pending.put(key, Pending {}) }
+  if outcome is some(row) { state.outcomes.put(key, row) }
+  after = answer_to(state, viewer, get, id)
+
+  proof_only(identical(before, after))
+}
