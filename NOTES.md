@@ -12,7 +12,7 @@
 1. Every well on my plate has exactly one role, and a layout with fewer than five distinct standard concentrations is refused.
 2. I'm never shown a curve that didn't converge, or that isn't monotone over my standards.
 3. A response at or beyond either asymptote is never turned into a concentration. It's flagged instead.
-4. Every concentration that I'm given is within the quantifiable range, or carries a flag.
+4. Every concentration that I'm given is within the quantifiable range, or carries a flag that says why it isn't. That range never takes in a standard that failed.
 5. Replicates that spread by more than the allowed CV are flagged.
 6. An upload that was accepted gets its outcome, even after a crash. Its raw export and its outcome then never change while the run exists.
 7. Nobody else can see or change my runs.

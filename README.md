@@ -64,18 +64,36 @@ A standard is acceptable if its wells read back within 20% of its nominal concen
 ## What's proved, and what isn't
 
 **Proved**
-- In an accepted layout, exactly one entry covers each well and gives it its role, and there are at least five distinct standard concentrations. Reading entries from the CSV, which wells a block covers, and that a good layout is accepted are only tested.
-- A response at or beyond either asymptote gets no concentration, and a standard, control or unknown that has none is flagged.
-- Every well's concentration and every group's mean is, before dilution, within the run's quantifiable range, or is flagged. Finding that range is only tested.
-- A replicate group whose CV is over the limit is flagged. Working out the CV, and repeating the flag on the group's wells, are only tested.
-- A stored run can be opened only for its owner, or by the background worker for fitting. That trusts sign-in.
-- No route or background job changes a run except on its owner's behalf, or edits a run or its outcome, and every run is either pending or has its outcome. That trusts the store, and the last part starts from an empty one.
+
+*The layout*
+- In an accepted layout, exactly one entry covers each well and gives it its role. There are at least five distinct standard concentrations, and none is left out. Reading entries from the CSV, and that a good layout is accepted, are only tested.
+
+*The analysis of any plate* (src/report_rules.stet and src/calibration.stet)
+- The blanks' mean and the curve come from that plate's own blanks and standards. It's rejected only if no blank was read or the fit fails.
+- Each well has its role in the layout. Its response is its density less the blanks' mean, `measured` is that read back by the curve's formula, and its concentration is `measured` times its dilution.
+- A response at or beyond either asymptote gets no concentration. Every well's concentration and every group's mean is, before dilution, within the quantifiable range, or is flagged.
+- Each well and each group has just the flags that apply to it, so one that's out of range or beyond an asymptote has the flag that says so.
+- Each standard, control and unknown is in exactly one group, with all of its replicates, and the group's mean and CV are those of its wells that have a concentration. If the CV is over the limit, the group and each of those wells has `high_cv`.
+- The quantifiable range is the longest stretch of acceptable standards, as described above, and never takes in a standard that isn't acceptable.
+
+These say which formulas are used, and not how much their rounding matters. They start from the parsed layout and export, and don't cover outcomes that an earlier version saved.
+
+*What's shown*
+- The results that go into the JSON have every well and group, each with its own numbers and all of its flags, and the curve and the limits. Their labels, and writing them as JSON, are only tested.
+- A well's row in the sheet has its concentration, its flags, the limits, and its group's mean, CV and flags, each under its heading. The other columns, turning numbers and flags into text, and writing the rows are only tested.
+
+*Stored runs.* These trust sign-in and the store.
+- A run can be opened only for its owner, or by the background worker for fitting.
+- Other scientists' runs make no difference to what you get when you ask for a run, its plot or its sheet, or to which export you're sent. That includes refusals, but not timing. It trusts each handler to pass on who is asking.
+- No route or background job changes a run except on its owner's behalf, or edits a run or its outcome. Starting from an empty store, every run is either pending or has its outcome.
 
 **Checked as it runs**
-- On every fit: it's reported only if it passes the tests of convergence and of being monotone over the standards.
-- On every change to the data: the rules on stored runs again, and the limit of 10,000 runs.
+- On every fit: it's reported only if it passes the tests of convergence and of being monotone over the standards that were read.
+- On every change to the data: the rules on changing runs again, and the limit of 10,000 runs.
 
 **Only tested**
-- The numbers themselves, against R's fit of a published ELISA and against generated plates whose true curves are known.
-- Reading exports, and that the JSON, the sheet and the plot show what the analysis found.
-- That an accepted upload is kept and fitted, once, through crashes, power failures, a full disk and retries.
+- The fit itself, its test of convergence and the curve's value at a concentration, which gives the residuals. They're tested against R's fit of a published ELISA, and against generated plates whose true curves are known.
+- Reading exports, and drawing the plot.
+- That each upload gets the analysis of its own files and settings, and that the JSON and the sheet that are sent show it, for every well and group of generated plates.
+- That the list of runs, uploading and deleting reveal nothing of anyone else's runs.
+- That an accepted upload is kept, byte for byte, and fitted once, through crashes, power failures, a full disk and retries.

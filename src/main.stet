@@ -8,11 +8,16 @@
 //   it checks both.
 // - A response at or beyond an asymptote gets a concentration, or one that isn't quantifiable has
 //   no flag. Only `analysis.analyze` can make a Report, and its claims refuse both.
+// - A result has the wrong numbers or flags for its well, or replicates that spread have no flag.
+//   `analyze` claims the rules in report_rules.stet.
+// - The quantifiable range takes in a standard that failed. See `calibration.calibrate`'s claims.
+// - A result is shown without its flags. See the claims in run_view.stet and sheet.stet.
 // - An accepted upload is never fitted, or its outcome changes. `State.rules` keeps a run pending
 //   until it has its one outcome, and fits.stet sweeps up what's pending.
-// - Someone reads another scientist's run. access.stet's claims refuse that, whichever route tries.
+// - Someone reads another scientist's run. access.stet's claims refuse that, whichever route tries,
+//   and privacy.stet proves that asking for a run gives nothing away.
 // - Someone changes another scientist's run, or a run's raw export is replaced. `State.rules`
-//   refuses that, whichever route tries.
+//   refuses that, and it's proved that no route tries.
 // - A scientist's runs are kept after they leave. `State.remove_run` won't compile until it
 //   lists every table.
 

@@ -78,7 +78,7 @@ pub State is saved_state.Stored {
   keeps_files = true
 
   // This runs after every change, whichever route or job made it. If a rule is broken, nothing is
-  // saved.
+  // saved. Each rule but the limit on runs is also proved, for every route and job.
   fn rules(before: State, after: State, edit tx: Tx) {
     // A new table won't compile until it's listed here. Give it a rule, or write `name: _`.
     State { runs, pending, outcomes } = after
