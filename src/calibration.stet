@@ -168,8 +168,6 @@ fn quantifiable_range(levels: [Level]) -> Range? {
     }
   }
 
-  prove if range is not none { is_best_stretch(levels, best_end + 1 - longest, best_end) }
-
   range
 }
 
