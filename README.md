@@ -79,7 +79,7 @@ A standard is acceptable if its wells read back within 20% of its nominal concen
 These say which formulas are used, and not how much their rounding matters. They start from the parsed layout and export, and don't cover outcomes that an earlier version saved.
 
 *What's shown*
-- The results that go into the JSON have every well and group, each with its own numbers and all of its flags, and the curve and the limits. Their labels, and writing them as JSON, are only tested.
+- The results that go into the JSON have every well and group, each with its own numbers and all of its flags, and the curve and the limits. The wells' names and roles beside them, with each nominal concentration and dilution, and writing it all as JSON, are only tested.
 - A well's row in the sheet has its concentration, its flags, the limits, and its group's mean, CV and flags, each under its heading. The other columns, turning numbers and flags into text, and writing the rows are only tested.
 
 *Stored runs.* These trust sign-in and the store.
