@@ -60,6 +60,13 @@ test "an export needs exactly one grid of 12 columns" {
   expect parse(numbered(",") + numbered(",")) fails :second_grid(10)
 }
 
+test "two wavelengths side by side are refused" {
+  (signal, reference) = (numbered(",").lines(), grid(",", _ => "0.04").lines())
+  expect parse(List.filled_by(9, i => "{signal[i]},,{reference[i]}").join("\n")) fails :second_grid(
+    1
+  )
+}
+
 test "any densities read back in their own wells" (densities: [Density; 96]) {
   readings = parse(grid("\t", well => "{densities[well]}"))
   expect readings.wells == densities.map(density => Reading.density(density))
