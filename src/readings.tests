@@ -67,6 +67,40 @@ test "two wavelengths side by side are refused" {
   )
 }
 
+type Padding = Int where 0 <= it <= 3
+
+// What a reader may put around a grid: empty cells, a label in the corner, and one after each line.
+data Frame { indent: Padding, has_corner: Bool, has_label: Bool, padding: Padding }
+
+fn Frame.lines_of(self, text: Str, separator: Str) -> List<Text> {
+  corner = if @has_corner { "<>" } else { "" }
+  label = if @has_label { "{separator}450 nm" } else { "" }
+  "{corner}{text}".lines()
+    .map(line => "{separator.repeat(@indent)}{line}{label}{separator.repeat(@padding)}")
+}
+
+test "two grids are refused, however they're placed and labeled" (
+  frames: [Frame; 2],
+  is_beside: Bool,
+) {
+  separator = each(",", ";", "\t")
+  one = frames[0].lines_of(numbered(separator), separator)
+  other = frames[1].lines_of(grid(separator, _ => "0.04"), separator)
+  lines = if is_beside {
+    List.filled_by(9, i => "{one[i]}{separator}{other[i]}")
+  } else {
+    one + other
+  }
+
+  expect parse(lines.join("\n")) fails :second_grid(_)
+}
+
+test "one grid is read, unless there's something after column 12" (frame: Frame) {
+  separator = each(",", ";", "\t")
+  text = frame.lines_of(numbered(separator), separator).join("\n")
+  if frame.has_label { expect parse(text) fails :no_grid } else { expect is_numbered(parse(text)) }
+}
+
 test "any densities read back in their own wells" (densities: [Density; 96]) {
   readings = parse(grid("\t", well => "{densities[well]}"))
   expect readings.wells == densities.map(density => Reading.density(density))
