@@ -33,7 +33,7 @@ An upload may be 1 MiB. Each scientist may keep 10,000 runs, and 1 GiB of export
 
 ## The files
 
-**The export** has one grid: a line with the column numbers 1 to 12, and then rows A to H, each after its letter. Cells are separated by commas, semicolons or tabs, and other lines are ignored. A cell is a density, is empty, or marks a saturated well, as `OVRFLW`, `OVER`, `#Sat`, `>4.0` and `****` do.
+**The export** has one grid: a line with the column numbers 1 to 12, and then rows A to H, each after its letter. Cells are separated by commas, semicolons or tabs, and other lines are ignored. A second grid, below it or beside it, is refused. A cell is a density, is empty, or marks a saturated well, as `OVRFLW`, `OVER`, `#Sat`, `>4.0` and `****` do.
 
 **The layout** is a CSV file like [example/layout.csv](example/layout.csv), with the columns `wells`, `role`, `sample`, `concentration` and `dilution`. `wells` is one well or a block, such as `A1:B3`, and every well has to be listed once. It needs a blank, and five distinct standard concentrations.
 

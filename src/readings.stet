@@ -62,28 +62,33 @@ data Header { separator: csv.Separator, letter_at: Size }
 
 const separators: List<csv.Separator> = ['\t', ';', ',']
 
-// Returns the position of the only header. Choosing among several could read the wrong wavelength.
+// Returns the position of the only header. Choosing among several grids could read the wrong
+// wavelength, so each run of column numbers counts as one, even if that grid couldn't be read.
 fn find_header(lines: [Str]) -> (Int, Header) {
-  var found: (Int, Header)? = none
+  var found: (Int, Header)? = none, has_grid = false
   for at, line in lines {
     for separator in separators {
-      header = parse_header(line, separator) else continue
-      if found is not none { fail Problem.second_grid(at + 1) }
-      found = (at, header)
+      cells = split(line, separator) else continue
+      for first in 0..cells.size {
+        if not starts_with_column_numbers(cells[first..]) { continue }
+        if has_grid { fail Problem.second_grid(at + 1) }
+        has_grid = true
+
+        is_last = cells[first + column_count..].all(cell => cell.is_empty())
+        if is_last and first > 0 { found = (at, Header { separator, letter_at: first - 1 }) }
+      }
     }
   }
 
   found else fail Problem.no_grid
 }
 
-fn parse_header(line: Str, separator: csv.Separator) -> Header? {
-  cells = try split(line, separator)
-  letter_at = try Size.of(try cells.find_last_where(cell => not cell.is_empty()) - column_count)
-  for number in 1..=column_count {
-    if cells[letter_at + number].to_int() != number { return none }
+fn starts_with_column_numbers(cells: [Text]) -> Bool {
+  for column in 0..column_count {
+    if cells.get(column)?.to_int() != column + 1 { return false }
   }
 
-  Header { separator, letter_at }
+  true
 }
 
 // Returns the row's 12 cells. A row with more is refused, because a stray separator would move

@@ -62,9 +62,8 @@ test "an export needs exactly one grid of 12 columns" {
 
 test "two wavelengths side by side are refused" {
   (signal, reference) = (numbered(",").lines(), grid(",", _ => "0.04").lines())
-  expect parse(List.filled_by(9, i => "{signal[i]},,{reference[i]}").join("\n")) fails :second_grid(
-    1
-  )
+  lines = List.filled_by(9, i => "{signal[i]},,{reference[i]}")
+  expect parse(lines.join("\n")) fails :second_grid(1)
 }
 
 type Padding = Int where 0 <= it <= 3
