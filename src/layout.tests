@@ -34,6 +34,11 @@ test "a spreadsheet's semicolons, decimal commas and byte-order mark are read" {
   expect parse("\u{feff}" + text.replace("\n", "\r\n")).roles[95] == :unknown("serum", 2.5)
 }
 
+test "a dilution of 1.000 among semicolons isn't taken for 1" {
+  text = with_lines("C1:H12,unknown,serum,,1.000").replace(",", ";")
+  expect message_for(text).starts_with("line 8: a number such as 1.000 is ambiguous")
+}
+
 test "a well with no role, or with two, is named" {
   expect message_for(with_lines("C1:H11,empty,,,"))
     == "well C12 has no role (mark an unused well as empty)"
