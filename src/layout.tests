@@ -39,6 +39,47 @@ test "a dilution of 1.000 among semicolons isn't taken for 1" {
   expect message_for(text).starts_with("line 8: a number such as 1.000 is ambiguous")
 }
 
+// How a spreadsheet saves a file. One with decimal commas is usually saved with semicolons.
+table Locale   | separator: Str | decimal: Str | thousands: Str {
+  english      | ","            | "."          | ","
+  english_tabs | "\t"           | "."          | ","
+  german       | ";"            | ","          | "."
+  german_tabs  | "\t"           | ","          | "."
+  swiss        | ";"            | "."          | "'"
+}
+
+type Whole = Int where 1 <= it <= 2_000_000
+
+fn Locale.write(self, whole: Whole, fraction: Str, is_grouped: Bool) -> Text {
+  digits = if is_grouped { whole.with_commas().replace(",", @thousands) } else { "{whole}" }
+  if fraction.is_empty() { digits } else { "{digits}{@decimal}{fraction}" }
+}
+
+// A layout with this standard in C1, and this dilution in the wells after it.
+fn Locale.layout_with(self, concentration: Str, dilution: Str) -> Text {
+  with_lines(`C1,standard,,"?",` + "\nC2:C12,empty,,,\n" + `D1:H12,unknown,serum,,"!"`)
+    .replace(",", @separator)
+    .replace("?", concentration)
+    .replace("!", dilution)
+}
+
+test "a number is read as its spreadsheet meant it, or is refused" (
+  locale: Locale,
+  wholes: [Whole; 2],
+  is_grouped: Bool,
+) {
+  fractions = [each("", "5", "125"), each("", "5", "125")]
+  written = List.filled_by(2, i => locale.write(wholes[i], fractions[i], is_grouped))
+  meant = List.filled_by(2, i => "{wholes[i]}.{fractions[i]}0".to_float())
+  layout = parse(locale.layout_with(written[0], written[1])) catch _ {
+    // Only thousands, or three decimal places, leave any doubt.
+    expect (is_grouped and wholes.any(whole => whole >= 1000)) or fractions.has("125")
+    return
+  }
+
+  expect layout.roles[24].nominal() == meant[0] and layout.roles[95].dilution() == meant[1]
+}
+
 test "a well with no role, or with two, is named" {
   expect message_for(with_lines("C1:H11,empty,,,"))
     == "well C12 has no role (mark an unused well as empty)"
