@@ -29,6 +29,7 @@
 - Standards and controls are flagged as unknowns are, so the top standard is often `above_uloq` by a hair. Blanks get no concentration and no CV.
 - A group's mean and CV cover its wells that have a concentration, flagged or not. The group carries all of its wells' flags.
 - A layout's number such as `1,000` is refused as ambiguous. Any other comma in a number is a decimal comma.
+- One such as `1.000` is refused too if another number has a decimal comma, or if the file isn't comma-separated and no number shows a decimal point, as `62.5` does. `15,6250` and `15.6250` are always decimals.
 - A layout must be UTF-8. An export may also be Latin-1, or little-endian UTF-16 with a byte-order mark.
 - Densities are from -100 to 100, concentrations are 0 or from 1e-18 to 1e18, and dilutions are from 1 to 1e18.
 - A run's name, unit and file name may have 200 characters and no control characters. A sample's name may have 100.

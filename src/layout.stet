@@ -161,24 +161,48 @@ spec fn has_standard(roles: [Role], level: F64) -> Bool {
 const columns: List<Text> = ["wells", "role", "sample", "concentration", "dilution"]
 
 fn read_entries(text: Str) -> List<Entry> {
-  var reader = csv.named_reader(text, csv.guess_separator(text), max_cells: 100)
+  separator = csv.guess_separator(text)
+  var reader = csv.named_reader(text, separator, max_cells: 100)
   reader.rename_columns(name => name.trim().lower_ascii())
   if not columns.all(column => reader.names.has(column)) {
     fail Problem.bad_line(1, "the columns must be wells, role, sample, concentration and dilution")
   }
 
-  var entries = List<Entry>()
+  var entries = List<Entry>(), numbers = List<WrittenNumber>()
   while reader.next() {
     if reader.row.all(cell => cell.is_blank()) { continue }
     entries.push(read_entry(reader) catch BadCell(bad) {
       fail Problem.bad_line(reader.line, bad.why)
     })
 
+    for column in ["concentration", "dilution"] {
+      numbers.push(WrittenNumber { line: reader.line, text: cell(reader, column) })
+    }
+
     // Each entry covers a well, so these already overlap, however much of the file is left.
     if entries.size > well_count { break }
   }
 
+  check_points(numbers, separator)
   entries
+}
+
+data WrittenNumber { line: Int, text: Text }
+
+// A spreadsheet that writes decimal commas writes a thousand as 1.000. So such a number is taken as
+// a decimal only where the rest of the file shows that it wasn't saved by one.
+fn check_points(numbers: [WrittenNumber], separator: csv.Separator) {
+  doubtful = numbers.first_where(number => may_be_thousands(number.text, '.')) else return
+  has_decimal_comma = numbers.any(number => number.text.contains(","))
+  has_decimal_point =
+    numbers.any(number => number.text.contains(".") and not may_be_thousands(number.text, '.'))
+
+  if has_decimal_comma or (separator != ',' and not has_decimal_point) {
+    fail Problem.bad_line(
+      doubtful.line,
+      "a number such as 1.000 is ambiguous here, so write 1000, or add a 0 if it's a decimal",
+    )
+  }
 }
 
 data BadCell { why: Sentence }
@@ -235,16 +259,17 @@ fn read_dilution(row: csv.Reader) -> Dilution {
 
 fn read_number(row: csv.Reader, column: Str) -> F64? {
   text = cell(row, column)
-  if may_have_thousands_comma(text) {
+  if may_be_thousands(text, ',') {
     fail BadCell {
-      why: "a number such as 1,000 is ambiguous, so leave out the comma or use a point",
+      why: "a number such as 1,000 is ambiguous, so write 1000, or add a 0 if it's a decimal",
     }
   }
 
   plate.parse_number(text)
 }
 
-fn may_have_thousands_comma(number: Str) -> Bool {
-  (whole, rest) = number.cut(',')
-  rest is some(digits) and digits.size == 3 and not whole.starts_with("0")
+fn may_be_thousands(number: Str, mark: u8) -> Bool {
+  (whole, rest) = number.cut(mark)
+  digits = rest else return false
+  digits.size == 3 and digits.to_u64() is not none and whole.to_int() is some(count) and count > 0
 }

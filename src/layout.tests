@@ -80,6 +80,20 @@ test "a number is read as its spreadsheet meant it, or is refused" (
   expect layout.roles[24].nominal() == meant[0] and layout.roles[95].dilution() == meant[1]
 }
 
+test "three decimal places are read where the file shows that its points are decimal" {
+  (locale, concentration) = each((Locale.english, "20"), (Locale.swiss, "62.5"))
+  expect parse(locale.layout_with(concentration, "15.625")).roles[95].dilution() == 15.625
+}
+
+test "a decimal comma anywhere makes 1.000 ambiguous" {
+  expect parse(each(Locale.all).layout_with("62,5", "1.000")) fails :bad_line(10, _)
+}
+
+test "a decimal with a 0 added, or with an exponent, isn't ambiguous" {
+  (written, meant) = each(("15,6250", 15.625), ("15.6250", 15.625), ("1.5e3", 1500.0))
+  expect parse(each(Locale.all).layout_with("62,5", written)).roles[95].dilution() == meant
+}
+
 test "a well with no role, or with two, is named" {
   expect message_for(with_lines("C1:H11,empty,,,"))
     == "well C12 has no role (mark an unused well as empty)"
