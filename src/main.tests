@@ -86,6 +86,19 @@ test "a bad upload is refused with the reason, and nothing is saved" with scenar
   })
 }
 
+// Some clients send every part as a file, as Python's requests does with `files=`.
+test "a max_cv that's sent as a file is refused" with scenarios {
+  with_server(() => {
+    refused = post_form(sign_up("ann"), [
+      :file("export", "plate 7.txt", "text/plain", export_text()),
+      :file("layout", "layout.csv", "text/csv", layout_text),
+      :file("max_cv", "max_cv", "text/plain", "5"),
+    ])
+
+    expect refused.status() == 400 and refused.text_at("field") == "max_cv"
+  })
+}
+
 test "the raw export comes back byte for byte, even after a power failure" with scenarios {
   with_server(() => {
     ann = sign_up("ann")
