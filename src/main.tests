@@ -24,9 +24,9 @@ fn log_in(name: Str) -> TestClient {
     .with_login(anonymous().post("/login", "name={name}&password={name}+password", :form))
 }
 
-fn post_form(client: TestClient, parts: [multipart.Part]) -> Reply {
+fn post_form(client: TestClient, parts: [multipart.Part], path: Str = "/runs") -> Reply {
   form = multipart.encode(parts)
-  client.with_header("content-type", form.content_type).call_with_bytes("POST", "/runs", form.body)
+  client.with_header("content-type", form.content_type).call_with_bytes("POST", path, form.body)
 }
 
 fn upload_files(
@@ -96,6 +96,38 @@ test "a max_cv that's sent as a file is refused" with scenarios {
     ])
 
     expect refused.status() == 400 and refused.text_at("field") == "max_cv"
+  })
+}
+
+type Placement = as_field | as_file | in_query
+
+test "whatever else an upload has, and wherever, it takes effect or is refused" with scenarios {
+  with_server(() => {
+    ann = sign_up("ann")
+    for name in ["name", "unit", "max_cv", "maxcv", "export", "layout"] {
+      for placement in Placement.all {
+        var path = "/runs"
+        var parts: List<multipart.Part> = [
+          :file("export", "plate 7.txt", "text/plain", export_text()),
+          :file("layout", "layout.csv", "text/csv", layout_text),
+        ]
+
+        match placement {
+          :as_field => parts.push(:field(name, "5"))
+          :as_file => parts.push(:file(name, name, "text/plain", "5"))
+          :in_query => path.add("?{name}=5")
+        }
+
+        reply = post_form(ann, parts, path)
+        if placement is :as_field and name is "name" | "unit" | "max_cv" {
+          expect ann.get("/runs/{reply.text_at("id")}").json_at(name).trim_chars(`"`) == "5"
+        } else {
+          expect (name, placement, reply.status()) == (name, placement, 400)
+        }
+      }
+    }
+
+    expect ann.get("/runs").int_at("runs.size") == 3
   })
 }
 
