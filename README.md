@@ -20,7 +20,7 @@ That returns the run's id. The fit takes a moment, and then:
 
 | Route | What it does |
 |-|-|
-| `POST /runs` | Takes the files `export` and `layout`, and optionally `name`, `unit` and `max_cv` (a percentage, 20 by default). Replies 202, or 400 with what's wrong. The same upload again gets the same id |
+| `POST /runs` | Takes a form with the files `export` and `layout`, and optionally the text fields `name`, `unit` and `max_cv` (a percentage, 20 by default). Any other part, or a query, is refused. Replies 202, or 400 with what's wrong. The same upload again gets the same id |
 | `GET /runs` | Lists your runs, newest first. Pass the reply's `next` as `?from=` for more |
 | `GET /runs/:id` | Its `status` is `pending`, `fitted` with `results`, or `rejected` with a `reason`: `no_blank_reading`, `too_few_standards`, `not_converged` or `not_monotone` |
 | `GET /runs/:id/curve.svg` | The curve and its residuals, or 409 unless it's fitted |

@@ -41,6 +41,10 @@ data Uploaded is Json { id: Text }
 // `attachments.create` ignores idempotency keys, so a retry is recognized by what it uploads, and
 // gets the run that's already there.
 fn create(caller: SignedIn<Text>, request: Request, form: multipart.Form) -> Accepted<Uploaded> {
+  if request.target().cut('?').1 is some(query) and not query.is_empty() {
+    fail error.bad_request("an upload's settings go in its form, and not in the query")
+  }
+
   Upload { inputs, raw_export, fingerprint } = request.compute(() => upload.read(form))
 
   var at: Size = 0

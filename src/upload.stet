@@ -29,12 +29,7 @@ pub data Upload { inputs: Inputs, raw_export: List<u8>, fingerprint: Text }
 const default_max_cv = 20.0
 
 pub fn read(form: multipart.Form) -> Upload {
-  // A misspelled max_cv would otherwise leave the default in force, unnoticed.
-  for (field, _) in form.fields.all {
-    if field is not "name" | "unit" | "max_cv" | "export" | "layout" {
-      fail invalid(field, "isn't a field of a run")
-    }
-  }
+  refuse_unread_parts(form)
 
   export_file = error.check_field("export", form.file("export"), "is needed, as a file")
   layout_file = error.check_field("layout", form.file("layout"), "is needed, as a file")
@@ -60,6 +55,20 @@ pub fn read(form: multipart.Form) -> Upload {
     inputs,
     raw_export: export_file.content,
     fingerprint: fingerprint(inputs, export_file.content, layout_text),
+  }
+}
+
+// A max_cv that's misspelled, or sent as a file, would otherwise leave the default in force.
+fn refuse_unread_parts(form: multipart.Form) {
+  for (field, _) in form.fields.all {
+    if field is "export" | "layout" { fail invalid(field, "is needed, as a file") }
+    if field is not "name" | "unit" | "max_cv" { fail invalid(field, "isn't a field of a run") }
+  }
+
+  for file in form.files {
+    if file.header.field_name is not "export" | "layout" {
+      fail invalid(file.header.field_name, "was sent as a file, and only export and layout may be")
+    }
   }
 }
 
