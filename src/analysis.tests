@@ -117,6 +117,14 @@ test "replicates that spread too far are all flagged, and no other well is" {
     == [at("A10"), at("B10"), at("C10")]
 }
 
+test "a space that can't be seen after a sample's name doesn't hide its spread" {
+  space = each(" ", "\u{a0}", "\u{3000}")
+  plan = layout_text.replace("A9:B9,control,QC,,", "A9,control,QC,,\nB9,control,QC{space},,")
+  report = analyze(layout.parse(plan), readings.parse(export_text([("B9", density(10.0))])), 20.0)
+  expect group_at(report, "A9").wells == [at("A9"), at("B9")]
+  expect report.wells[at("A9")].flags == [:high_cv]
+}
+
 test "a well whose duplicate has no concentration doesn't look fine" {
   report = analyzed([("B9", each("2.5", "OVRFLW", ""))])
   expect report.wells[at("A9")].flags == [:incomplete_replicates]
