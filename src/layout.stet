@@ -1,6 +1,7 @@
 // A plate layout, which says what's in each well, and the CSV file that it's read from.
 import csv
 import error { Sentence }
+import unicode
 import server/store
 import ./plate { Block, Well, well_count }
 
@@ -163,14 +164,14 @@ const columns: List<Text> = ["wells", "role", "sample", "concentration", "diluti
 fn read_entries(text: Str) -> List<Entry> {
   separator = csv.guess_separator(text)
   var reader = csv.named_reader(text, separator, max_cells: 100)
-  reader.rename_columns(name => name.trim().lower_ascii())
+  reader.rename_columns(name => unicode.trim(name).lower_ascii())
   if not columns.all(column => reader.names.has(column)) {
     fail Problem.bad_line(1, "the columns must be wells, role, sample, concentration and dilution")
   }
 
   var entries = List<Entry>(), numbers = List<WrittenNumber>()
   while reader.next() {
-    if reader.row.all(cell => cell.is_blank()) { continue }
+    if reader.row.all(cell => unicode.trim(cell).is_empty()) { continue }
     entries.push(read_entry(reader) catch BadCell(bad) {
       fail Problem.bad_line(reader.line, bad.why)
     })
@@ -233,7 +234,7 @@ fn read_entry(row: csv.Reader) -> Entry {
 }
 
 fn cell(row: csv.Reader, column: Str) -> Str {
-  (row.get(column) else panic("the header has every column")).trim()
+  unicode.trim(row.get(column) else panic("the header has every column"))
 }
 
 fn read_sample(row: csv.Reader) -> SampleName {
