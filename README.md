@@ -69,11 +69,11 @@ A standard is acceptable if its wells read back within 20% of its nominal concen
 - In an accepted layout, exactly one entry covers each well and gives it its role. There are at least five distinct standard concentrations, and none is left out. Reading entries from the CSV, and that a good layout is accepted, are only tested.
 
 *The analysis of any plate* (src/report_rules.stet and src/calibration.stet)
-- The blanks' mean and the curve come from that plate's own blanks and standards. It's rejected only if no blank was read or the fit fails.
+- The blanks' mean and the curve come from that plate's own blanks and standards. It's rejected only if no blank was read or the fit fails. That good standards get a fit is only tested.
 - Each well has its role in the layout. Its response is its density less the blanks' mean, `measured` is that read back by the curve's formula, and its concentration is `measured` times its dilution.
 - A response at or beyond either asymptote gets no concentration. Every well's concentration and every group's mean is, before dilution, within the quantifiable range, or is flagged.
 - Each well and each group has just the flags that apply to it, so one that's out of range or beyond an asymptote has the flag that says so.
-- Each standard, control and unknown is in exactly one group, with all of its replicates, and the group's mean and CV are those of its wells that have a concentration. If the CV is over the limit, the group and each of those wells has `high_cv`.
+- Each standard, control and unknown is in exactly one group, with all of its replicates, whose names have to match exactly, and the group's mean and CV are those of its wells that have a concentration. If the CV is over the limit, the group and each of those wells has `high_cv`.
 - The quantifiable range is the longest stretch of acceptable standards, as described above, and never takes in a standard that isn't acceptable.
 
 These say which formulas are used, and not how much their rounding matters. They start from the parsed layout and export, and don't cover outcomes that an earlier version saved.
@@ -93,7 +93,7 @@ These say which formulas are used, and not how much their rounding matters. They
 
 **Only tested**
 - The fit itself, its test of convergence and the curve's value at a concentration, which gives the residuals. They're tested against R's fit of a published ELISA, and against generated plates whose true curves are known.
-- Reading exports, and drawing the plot.
+- Reading exports and an upload's settings, refusing what's ambiguous in them, and drawing the plot.
 - That each upload gets the analysis of its own files and settings, and that the JSON and the sheet that are sent show it, for every well and group of generated plates.
 - That the list of runs, uploading and deleting reveal nothing of anyone else's runs.
 - That an accepted upload is kept, byte for byte, and fitted once, through crashes, power failures, a full disk and retries.

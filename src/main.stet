@@ -4,6 +4,8 @@
 //
 // What must never happen, and what stops it. Check every change against these.
 // - A well has no role or two, or a layout has under five standards. See layout.stet's claims.
+// - An upload is misread without warning. readings.stet refuses a second grid, layout.stet an
+//   ambiguous number, and upload.stet a part that it wouldn't read. Their tests draw such cases.
 // - A curve is shown that didn't converge or isn't monotone. Only `fitting.fit` can make a Fit, and
 //   it checks both.
 // - A response at or beyond an asymptote gets a concentration, or one that isn't quantifiable has
