@@ -1,4 +1,4 @@
-// Fits a curve to the standards by Levenberg-Marquardt, with every well weighted equally.
+// Fits a curve to the standards by Levenberg-Marquardt.
 //
 // The search moves a, ln b, ln c and d, which keeps b and c positive.
 import extra/dual { Dual }
@@ -8,6 +8,11 @@ import ./layout { Concentration, min_levels }
 
 // One standard's well. Its response is its density less the mean of the blanks.
 pub data Point { concentration: Concentration, response: F64 }
+
+pub table Weighting | label: Str {
+  equal             | "none"
+  inverse_square    | "1/y^2"
+}
 
 // Only `fit` can make one of these, so a curve that's reported has passed its checks.
 pub type Fit {
@@ -24,18 +29,41 @@ pub type Failure = too_few_standards | not_converged | not_monotone
 // asymptote has to recede until it makes no difference.
 const usual_max_iterations = 20_000
 
-pub fn fit(points: [Point], max_iterations: Int = usual_max_iterations) -> Fit {
-  claim if succeeds { has_converged(points, result.curve) }
+pub fn fit(
+  points: [Point],
+  weighting: Weighting = :equal,
+  max_iterations: Int = usual_max_iterations,
+) -> Fit {
+  claim if succeeds { has_converged(weigh(points, weighting), result.curve) }
   claim if succeeds { result.curve.is_monotone_over(levels_of(points)) }
   claim if succeeds { levels_of(points).size >= 5 }
 
   levels = levels_of(points)
   if levels.size < min_levels { fail Failure.too_few_standards }
 
-  (best, iterations) = descend(points, first_guess(points, levels), max_iterations)
-  if not has_converged(points, best) { fail Failure.not_converged }
+  weighted = weigh(points, weighting)
+  (best, iterations) = descend(weighted, first_guess(points, levels), max_iterations)
+  if not has_converged(weighted, best) { fail Failure.not_converged }
   if not best.is_monotone_over(levels) { fail Failure.not_monotone }
-  Fit { curve: best, iterations, sum_of_squares: sum_of_squares(points, best) }
+  Fit { curve: best, iterations, sum_of_squares: sum_of_squares(weighted, best) }
+}
+
+// A point whose squared residual is multiplied by `weight`.
+data WeightedPoint { concentration: Concentration, response: F64, weight: F64 }
+
+// Without this, a standard that reads about the same as the blanks would outweigh all the rest.
+const min_weighting_response = 0.02
+
+fn weigh(points: [Point], weighting: Weighting) -> List<WeightedPoint> {
+  points.map(point => WeightedPoint {
+    concentration: point.concentration,
+    response: point.response,
+    weight: match weighting {
+      :equal => 1.0
+      :inverse_square =>
+        1.0 / max(mean_response(points, point.concentration), min_weighting_response).powi(2)
+    },
+  })
 }
 
 // Returns each concentration once, from lowest to highest.
@@ -67,7 +95,7 @@ const min_damping = 1e-15
 const max_damping = 1e15
 
 // Returns the best curve that it reached, and how many steps it tried. It may not have converged.
-fn descend(points: [Point], start: Curve, max_iterations: Int) -> (Curve, Int) {
+fn descend(points: [WeightedPoint], start: Curve, max_iterations: Int) -> (Curve, Int) {
   var best = start, damping = 1e-3, iterations = 0
   while iterations < max_iterations and damping < max_damping and not has_converged(points, best) {
     iterations += 1
@@ -83,8 +111,10 @@ fn descend(points: [Point], start: Curve, max_iterations: Int) -> (Curve, Int) {
   (best, iterations)
 }
 
-fn sum_of_squares(points: [Point], fitted: Curve) -> F64 {
-  points.sum(point => (point.response - fitted.response_at(point.concentration)).powi(2))
+fn sum_of_squares(points: [WeightedPoint], fitted: Curve) -> F64 {
+  points.sum(
+    point => point.weight * (point.response - fitted.response_at(point.concentration)).powi(2)
+  )
 }
 
 // The sum of squares can't show an improvement much smaller than this, because of rounding.
@@ -92,26 +122,28 @@ const tolerance = 1e-7
 
 // A fit has converged when the residuals are at right angles to every column of the Jacobian, so
 // that no parameter can reduce them. Stalling or running out of steps doesn't count.
-fn has_converged(points: [Point], fitted: Curve) -> Bool {
+fn has_converged(points: [WeightedPoint], fitted: Curve) -> Bool {
   Linearized { normal, gradient } = linearize(points, fitted)
-  allowed = tolerance * points.sum(point => point.response.powi(2)).sqrt()
+  allowed = tolerance * points.sum(point => point.weight * point.response.powi(2)).sqrt()
   [0, 1, 2, 3].all(i => gradient[i].abs() <= allowed * normal[i][i].sqrt())
 }
 
 type Vector = [F64; 4]
 type Matrix = [Vector; 4]
 
-// With J as the Jacobian and r as the residuals, `normal` is JᵀJ and `gradient` is Jᵀr.
+// With J as the Jacobian, W as the weights and r as the residuals, `normal` is JᵀWJ and `gradient`
+// is JᵀWr.
 data Linearized { normal: Matrix, gradient: Vector }
 
-fn linearize(points: [Point], at: Curve) -> Linearized {
+fn linearize(points: [WeightedPoint], at: Curve) -> Linearized {
   [a, ln_b, ln_c, d] = Dual.variables([at.a, at.b.ln(), at.c.ln(), at.d])
   var normal: Matrix = [[0.0; 4]; 4], gradient: Vector = [0.0; 4]
   for point in points {
     predicted = curve.logistic(a, ln_b.exp(), ln_c, d, point.concentration)
     for i in 0..4 {
-      gradient[i] += predicted.d[i] * (point.response - predicted.v)
-      for j in 0..4 { normal[i][j] += predicted.d[i] * predicted.d[j] }
+      slope = point.weight * predicted.d[i]
+      gradient[i] += slope * (point.response - predicted.v)
+      for j in 0..4 { normal[i][j] += slope * predicted.d[j] }
     }
   }
 
@@ -119,7 +151,7 @@ fn linearize(points: [Point], at: Curve) -> Linearized {
 }
 
 // Takes one damped step. Returns none if it has no solution, or goes too far.
-fn step_from(points: [Point], from: Curve, damping: F64) -> Curve? {
+fn step_from(points: [WeightedPoint], from: Curve, damping: F64) -> Curve? {
   Linearized { normal, gradient } = linearize(points, from)
   var damped = copy normal
   for i in 0..4 {

@@ -33,8 +33,13 @@ fn random_assay(seed: u64, noise: F64) -> Assay {
   Assay { truth, points }
 }
 
-fn plain_sum_of_squares(points: [Point], guess: Curve) -> F64 {
-  points.sum(point => (point.response - textbook(guess, point.concentration)).powi(2))
+fn plain_sum_of_squares(points: [Point], guess: Curve, weighting: Weighting) -> F64 {
+  points.sum(point => {
+    own = points.filter(other => other.concentration == point.concentration)
+    mean = own.sum(other => other.response) / F64(own.size)
+    y = if weighting is :equal { 1.0 } else if mean < 0.02 { 0.02 } else { mean }
+    ((point.response - textbook(guess, point.concentration)) / y).powi(2)
+  })
 }
 
 fn points_of(pairs: [(F64, F64)]) -> List<Point> {
@@ -79,16 +84,28 @@ test "exact standards are fitted to within a tenth of what a reader can see" (se
   )
 }
 
+// Weighting makes each error relative to its response, and so the test of convergence too.
+test "with weighting, exact standards are fitted to within 1% of each response" (seed: u64) {
+  Assay { truth, points } = random_assay(seed, noise: 0.0)
+  found = fit(points, :inverse_square).curve
+  expect points.all(
+    point => found.response_at(point.concentration)
+      .is_near(textbook(truth, point.concentration), 0.01 * max(point.response, 0.02))
+  )
+}
+
 test "noisy standards nearly always get a fit, which is at least as close as the true curve" {
+  weighting = each(Weighting.all)
   var refused = 0
   for seed in 0..500 {
     Assay { truth, points } = random_assay(u64(seed), noise: 0.02)
-    found = fit(points) catch _ {
+    found = fit(points, weighting) catch _ {
       refused += 1
       continue
     }
 
-    expect plain_sum_of_squares(points, found.curve) <= plain_sum_of_squares(points, truth)
+    expect plain_sum_of_squares(points, found.curve, weighting)
+      <= plain_sum_of_squares(points, truth, weighting)
   }
 
   // In those few, only the top standard rises above the noise, so the best fit is a step.
@@ -102,7 +119,7 @@ test "standards that never level off still get a curve through them" {
 }
 
 test "the gradient agrees with finite differences" {
-  (at, h) = (Curve { a: 0.1, b: 1.3, c: 2.0, d: 2.0 }, 1e-6)
+  (at, h) = (Curve { a: 0.1, b: 1.3, c: 2.0, d: 2.0 }, 1e-8)
   nudged = [
     Curve { ..at, a: at.a + h },
     Curve { ..at, b: at.b * h.exp() },
@@ -110,15 +127,17 @@ test "the gradient agrees with finite differences" {
     Curve { ..at, d: at.d + h },
   ]
 
-  i = each(0..4)
-  slope = (plain_sum_of_squares(dnase, nudged[i]) - plain_sum_of_squares(dnase, at)) / h
-  expect linearize(dnase, at).gradient[i].is_near(-slope / 2.0, 1e-4)
+  (i, weighting) = (each(0..4), each(Weighting.all))
+  rise =
+    plain_sum_of_squares(dnase, nudged[i], weighting) - plain_sum_of_squares(dnase, at, weighting)
+  expect linearize(weigh(dnase, weighting), at).gradient[i].is_near(-rise / h / 2.0, 1e-4)
 }
 
 test "a curve that's off in any parameter hasn't converged" {
-  best = fit(dnase).curve
+  weighting = each(Weighting.all)
+  best = fit(dnase, weighting).curve
   expect not has_converged(
-    dnase,
+    weigh(dnase, weighting),
     each(
       Curve { ..best, a: best.a + 1e-4 },
       Curve { ..best, b: best.b * 1.0001 },
@@ -126,6 +145,30 @@ test "a curve that's off in any parameter hasn't converged" {
       Curve { ..best, d: best.d + 1e-4 },
     ),
   )
+}
+
+test "a weight comes from its standard's mean response, or from 0.02 if that's larger" {
+  points = points_of([(0.0, -0.5), (1.0, 0.01), (2.0, 0.25), (4.0, 2.0), (2.0, 0.75)])
+  expect weigh(points, :inverse_square).map(point => point.weight)
+    == [2500.0, 2500.0, 4.0, 0.25, 4.0]
+  expect weigh(points, :equal).all(point => point.weight == 1.0)
+}
+
+// The lowest standard's mean is under 0.02.
+test "a weighted fit reports the weighted sum, and no curve near it has a smaller one" {
+  found = fit(dnase, :inverse_square)
+  (best, least) = (found.curve, plain_sum_of_squares(dnase, found.curve, :inverse_square))
+  expect found.sum_of_squares.is_near(least, 1e-12)
+
+  factor = each(0.9999, 1.0001)
+  nearby = each(
+    Curve { ..best, a: best.a * factor },
+    Curve { ..best, b: best.b * factor },
+    Curve { ..best, c: best.c * factor },
+    Curve { ..best, d: best.d * factor },
+  )
+
+  expect plain_sum_of_squares(dnase, nearby, :inverse_square) > least
 }
 
 expect fit(dnase, max_iterations: 2) fails :not_converged
@@ -146,6 +189,6 @@ type Response = F64 where -200.0 <= it <= 200.0
 
 test "any standards get a finite fit or a refusal" (wells: [(Concentration, Response); 8]) {
   points = wells.map(((concentration, response)) => Point { concentration, response })
-  found = fit(points, max_iterations: 500) catch _ { return }
+  found = fit(points, each(Weighting.all), max_iterations: 500) catch _ { return }
   expect found.sum_of_squares.is_finite()
 }
