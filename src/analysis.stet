@@ -56,7 +56,7 @@ pub fn analyze(plan: Layout, plate_readings: Readings, max_cv: MaxCv) -> Report 
     points = standards_on(plan, plate_readings, result.blank_mean)
     identical(some(result.blank_mean), replicates.mean_of(blanks_on(plan, plate_readings)))
       and identical(result.calibration.fit, fitting.fit(points))
-      and calibration.is_calibrated_by(result.calibration, points, plan.levels, max_cv)
+      and calibration.is_calibrated_by(result.calibration, points, plan.levels, max_cv, [])
   }
 
   // Each well has its role in the layout, and the numbers and the flag that its reading gives.

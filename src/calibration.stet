@@ -1,7 +1,7 @@
 // A fitted curve with its limits of quantitation, and reading a response back off it.
 import server/store
 import ./curve { Curve }
-import ./fitting { Fit, Point }
+import ./fitting { Fit, Point, Weighting }
 import ./flags { Flag }
 import ./layout { Concentration }
 import ./replicates { MaxCv }
@@ -22,13 +22,20 @@ pub type Calibration {
 pub Calibration is store.Row
 
 // `nominals` has each of the layout's standard concentrations, from lowest to highest. One whose
-// wells were all saturated or unread has no points, and isn't acceptable.
-pub fn calibrate(points: [Point], nominals: [Concentration], max_cv: MaxCv) -> Calibration {
+// wells were all saturated or unread has no points, and isn't acceptable. `excluded` has those
+// whose wells were all excluded, which aren't judged at all.
+pub fn calibrate(
+  points: [Point],
+  nominals: [Concentration],
+  max_cv: MaxCv,
+  excluded: [Concentration] = [],
+  weighting: Weighting = :equal,
+) -> Calibration {
   proved require every i in 1..nominals.size { nominals[i - 1] < nominals[i] }
 
-  claim if fitting.fit(points) returns _ { succeeds }
-  claim if succeeds { identical(result.fit, fitting.fit(points)) }
-  claim if succeeds { is_calibrated_by(result, points, nominals, max_cv) }
+  claim if fitting.fit(points, weighting) returns _ { succeeds }
+  claim if succeeds { identical(result.fit, fitting.fit(points, weighting)) }
+  claim if succeeds { is_calibrated_by(result, points, nominals, max_cv, excluded) }
 
   // However the range is chosen, it never takes in a standard that failed.
   claim if succeeds {
@@ -37,9 +44,23 @@ pub fn calibrate(points: [Point], nominals: [Concentration], max_cv: MaxCv) -> C
     }
   }
 
-  fit = fitting.fit(points)
+  // Nor does it end at a standard that was excluded, or take in two neighbors that were.
+  claim if succeeds and result.range is some(limits) {
+    every nominal in excluded { nominal != limits.lloq and nominal != limits.uloq }
+  }
+
+  claim if succeeds {
+    every i in 1..nominals.size {
+      if excluded.has(nominals[i - 1]) and excluded.has(nominals[i]) {
+        not (is_quantifiable(result.range, nominals[i - 1])
+          and is_quantifiable(result.range, nominals[i]))
+      }
+    }
+  }
+
+  fit = fitting.fit(points, weighting)
   levels = nominals
-    .filter(concentration => concentration > 0.0)
+    .filter(concentration => concentration > 0.0 and not excluded.has(concentration))
     .map(concentration => judge_level(fit.curve, points, concentration, max_cv))
 
   prove every i in 0..nominals.size {
@@ -50,23 +71,25 @@ pub fn calibrate(points: [Point], nominals: [Concentration], max_cv: MaxCv) -> C
     every j in 0..i { levels[j].concentration < levels[i].concentration }
   }
 
-  Calibration { fit, levels, range: quantifiable_range(levels) }
+  Calibration { fit, levels, range: quantifiable_range(levels, nominals) }
 }
 
-// Each standard above zero has its level, and the range is what those levels allow.
+// Each standard above zero has its level unless it was excluded, and the range is what those levels
+// allow.
 pub spec fn is_calibrated_by(
   calibrated: Calibration,
   points: [Point],
   nominals: [Concentration],
   max_cv: F64,
+  excluded: [Concentration],
 ) -> Bool {
-  (levels, above_zero) = (calibrated.levels, nominals.filter(nominal => nominal > 0.0))
-  levels.size == above_zero.size
+  levels = calibrated.levels
+  judged = nominals.filter(nominal => nominal > 0.0 and not excluded.has(nominal))
+  levels.size == judged.size
     and (every i, level in levels {
-      level.concentration == above_zero[i]
-        and is_judged(level, calibrated.fit.curve, points, max_cv)
+      level.concentration == judged[i] and is_judged(level, calibrated.fit.curve, points, max_cv)
     })
-    and is_range_of(calibrated.range, levels)
+    and is_range_of(calibrated.range, levels, nominals)
 }
 
 // A standard is acceptable if all of its points read back, within 20% on average and without too
@@ -86,35 +109,46 @@ pub spec fn is_judged(level: Level, fitted: Curve, points: [Point], max_cv: F64)
 
 // The range runs from one end of the best stretch to the other. There's none only if there's no
 // stretch.
-pub spec fn is_range_of(range: Range?, levels: [Level]) -> Bool {
+pub spec fn is_range_of(range: Range?, levels: [Level], nominals: [Concentration]) -> Bool {
   match range {
     some(limits) => any low in 0..levels.size {
       any high in 0..levels.size {
-        is_best_stretch(levels, low, high)
+        is_best_stretch(levels, nominals, low, high)
           and identical(limits.lloq, levels[low].concentration)
           and identical(limits.uloq, levels[high].concentration)
       }
     }
     none => every i in 1..levels.size {
-      not (levels[i - 1].is_acceptable and levels[i].is_acceptable)
+      not (levels[i - 1].is_acceptable
+        and levels[i].is_acceptable
+        and are_near(levels[i - 1], levels[i], nominals))
     }
   }
 }
 
 // No stretch is longer than this one, or as long and lower.
-spec fn is_best_stretch(levels: [Level], low: Int, high: Int) -> Bool {
-  is_stretch(levels, low, high) and every from in 0..levels.size {
+spec fn is_best_stretch(levels: [Level], nominals: [Concentration], low: Int, high: Int) -> Bool {
+  is_stretch(levels, nominals, low, high) and every from in 0..levels.size {
     every to in 0..levels.size {
-      if is_stretch(levels, from, to) {
+      if is_stretch(levels, nominals, from, to) {
         to - from < high - low or (to - from == high - low and from >= low)
       }
     }
   }
 }
 
-// Two or more neighboring levels, all of them acceptable.
-spec fn is_stretch(levels: [Level], low: Int, high: Int) -> Bool {
-  0 <= low < high < levels.size and every i in low..=high { levels[i].is_acceptable }
+// Two or more levels in a row, all of them acceptable, and each of them near the last.
+spec fn is_stretch(levels: [Level], nominals: [Concentration], low: Int, high: Int) -> Bool {
+  0 <= low < high < levels.size
+    and (every i in low..=high { levels[i].is_acceptable })
+    and (every i in low + 1..=high { are_near(levels[i - 1], levels[i], nominals) })
+}
+
+// No two of the layout's neighboring standards both lie between these levels.
+spec fn are_near(lower: Level, upper: Level, nominals: [Concentration]) -> Bool {
+  every i in 1..nominals.size {
+    not (lower.concentration < nominals[i - 1] and nominals[i] < upper.concentration)
+  }
 }
 
 // The usual tolerance for a ligand-binding assay's standards.
@@ -135,18 +169,21 @@ fn judge_level(fitted: Curve, points: [Point], concentration: F64, max_cv: MaxCv
 }
 
 // The range spans the longest run of two or more acceptable levels, or the lowest of equal runs.
-fn quantifiable_range(levels: [Level]) -> Range? {
-  claim is_range_of(result, levels)
+fn quantifiable_range(levels: [Level], nominals: [Concentration]) -> Range? {
+  claim is_range_of(result, levels, nominals)
 
   var range: Range? = none, longest = 1, length = 0
   spec var best_end = 0
   for at, level in levels {
     invariant 0 <= length <= at and length <= longest and 1 <= longest
     invariant every i in at - length..at { levels[i].is_acceptable }
-    invariant length == at or not levels[at - length - 1].is_acceptable
+    invariant every i in at - length + 1..at { are_near(levels[i - 1], levels[i], nominals) }
+    invariant length == at
+      or not levels[at - length - 1].is_acceptable
+      or (length > 0 and not are_near(levels[at - length - 1], levels[at - length], nominals))
     invariant (range is none) == (longest == 1)
     invariant if range is some(limits) {
-      is_stretch(levels, best_end + 1 - longest, best_end)
+      is_stretch(levels, nominals, best_end + 1 - longest, best_end)
         and best_end < at
         and identical(limits.lloq, levels[best_end + 1 - longest].concentration)
         and identical(limits.uloq, levels[best_end].concentration)
@@ -154,12 +191,13 @@ fn quantifiable_range(levels: [Level]) -> Range? {
 
     invariant every from in 0..at {
       every to in 0..at {
-        if is_stretch(levels, from, to) {
+        if is_stretch(levels, nominals, from, to) {
           to - from + 1 < longest or (to - from + 1 == longest and to >= best_end)
         }
       }
     }
 
+    if at > 0 and skips_two(levels[at - 1], level, nominals) { length = 0 }
     length = if level.is_acceptable { length + 1 } else { 0 }
     if length > longest {
       longest = length
@@ -169,6 +207,17 @@ fn quantifiable_range(levels: [Level]) -> Range? {
   }
 
   range
+}
+
+// Any standard that lies between two levels in a row was excluded. A run may reach across one.
+fn skips_two(lower: Level, upper: Level, nominals: [Concentration]) -> Bool {
+  claim result != are_near(lower, upper, nominals)
+
+  for i in 1..nominals.size {
+    if lower.concentration < nominals[i - 1] and nominals[i] < upper.concentration { return true }
+  }
+
+  false
 }
 
 pub type BackCalculation = measured(F64) | refused(Flag)

@@ -62,17 +62,66 @@ test "the range is the longest run of acceptable levels" (acceptable: [Bool; 7])
     is_acceptable: acceptable[at],
   })
 
+  series = levels.map(level => Concentration(level.concentration))
+
   // This tries every span, longest and lowest first.
   for width in reverse 1..7 {
     for low in 0..7 - width {
       if acceptable[low..low + width + 1].all(is_good => is_good) {
-        expect quantifiable_range(levels) == Range { lloq: F64(low), uloq: F64(low + width) }
+        expect quantifiable_range(levels, series)
+          == Range { lloq: F64(low), uloq: F64(low + width) }
         return
       }
     }
   }
 
-  expect quantifiable_range(levels) is none
+  expect quantifiable_range(levels, series) is none
+}
+
+type Verdict = acceptable | failed | excluded
+
+// This tries every span of standards, lowest first, and keeps the one with the most acceptable.
+fn plain_range(verdicts: [Verdict]) -> Range? {
+  var best: Range? = none, most = 1
+  for low in 0..verdicts.size {
+    for high in low..verdicts.size {
+      span = verdicts[low..high + 1]
+      words = span.map(verdict => verdict.name).join(" ")
+      if words.contains("failed") or words.contains("excluded excluded") { continue }
+      if words.starts_with("excluded") or words.ends_with("excluded") { continue }
+
+      length = span.count(verdict => verdict is :acceptable)
+      if length > most {
+        most = length
+        best = Range { lloq: F64(low), uloq: F64(high) }
+      }
+    }
+  }
+
+  best
+}
+
+test "a run reaches across one excluded standard at a time, which adds nothing to its length" {
+  series = List.filled_by(8, at => Concentration(F64(at)))
+  for pattern in 0..3.pow(8) {
+    verdicts = List.filled_by(8, at => Verdict.all[pattern / 3.pow(at) % 3])
+    var levels = List<Level>()
+    for at, verdict in verdicts {
+      if verdict is :excluded { continue }
+      is_acceptable = verdict is :acceptable
+      levels.push(Level { concentration: series[at], recovery_percent: none, is_acceptable })
+    }
+
+    expect (verdicts, quantifiable_range(levels, series)) == (verdicts, plain_range(verdicts))
+  }
+}
+
+test "a standard that was excluded has no level, and is never a limit" {
+  excluded: List<Concentration> = [0.0, 1.0, 8.0, 128.0]
+  points = standards((nominal, _) => nominal).filter(point => not excluded.has(point.concentration))
+  calibration = calibrate(points, nominals, 20.0, excluded)
+  expect calibration.levels.map(level => level.concentration) == [2.0, 4.0, 16.0, 32.0, 64.0]
+  expect calibration.range == Range { lloq: 2.0, uloq: 64.0 }
 }
 
 test "the limits themselves are quantifiable" {
