@@ -4,9 +4,9 @@ part report_rules
 import server/store
 import ./calibration { Calibration, Range, is_between_asymptotes, is_quantifiable }
 import ./curve { Curve }
-import ./fitting { Point }
+import ./fitting { Point, Weighting }
 import ./flags { Flag }
-import ./layout { Layout, Role }
+import ./layout { Concentration, Layout, Role }
 import ./plate { Well, well_count }
 import ./readings { Reading, Readings }
 import ./replicates { MaxCv }
@@ -41,31 +41,44 @@ pub Report is store.Row
 
 pub type Rejection = no_blank_reading | too_few_standards | not_converged | not_monotone
 
-pub fn analyze(plan: Layout, plate_readings: Readings, max_cv: MaxCv) -> Report {
+pub fn analyze(
+  plan: Layout,
+  plate_readings: Readings,
+  max_cv: MaxCv,
+  excluded: [Well] = [],
+  weighting: Weighting = :equal,
+) -> Report {
   claim if succeeds { result.wells.size == well_count }
 
-  // A plate is rejected only if no blank was read, or its standards can't be fitted.
-  claim (fails Rejection.no_blank_reading) == (blanks_on(plan, plate_readings).size == 0)
-  claim if replicates.mean_of(blanks_on(plan, plate_readings)) is some(mean)
-      and fitting.fit(standards_on(plan, plate_readings, mean)) returns _ {
+  // A plate is rejected only if no blank that counts was read, or its standards can't be fitted.
+  claim (fails Rejection.no_blank_reading) == (blanks_on(plan, plate_readings, excluded).size == 0)
+  claim if replicates.mean_of(blanks_on(plan, plate_readings, excluded)) is some(mean)
+      and fitting.fit(standards_on(plan, plate_readings, excluded, mean), weighting) returns _ {
     succeeds
   }
 
-  // The blanks' mean and the curve come from this plate's own blanks and standards.
+  // The blanks' mean and the curve come from this plate's own blanks and standards, apart from
+  // those that were excluded.
   claim if succeeds {
-    points = standards_on(plan, plate_readings, result.blank_mean)
-    identical(some(result.blank_mean), replicates.mean_of(blanks_on(plan, plate_readings)))
-      and identical(result.calibration.fit, fitting.fit(points))
-      and calibration.is_calibrated_by(result.calibration, points, plan.levels, max_cv, [])
+    points = standards_on(plan, plate_readings, excluded, result.blank_mean)
+    lost = excluded_standards(plan, excluded)
+    identical(
+      some(result.blank_mean),
+      replicates.mean_of(blanks_on(plan, plate_readings, excluded)),
+    )
+      and identical(result.calibration.fit, fitting.fit(points, weighting))
+      and calibration.is_calibrated_by(result.calibration, points, plan.levels, max_cv, lost)
   }
 
   // Each well has its role in the layout, and the numbers and the flag that its reading gives.
   claim if succeeds {
     every at, well in result.wells {
-      reading = plate_readings.wells[at]
+      (reading, is_excluded) = (plate_readings.wells[at], excluded.has(at))
       identical(well.role, plan.roles[at])
-        and follows_from(well, reading, result.blank_mean, result.calibration.fit.curve)
-        and has_own_flag(well, reading, result.calibration)
+        and follows_from(
+          well, reading, is_excluded, result.blank_mean, result.calibration.fit.curve,
+        )
+        and has_own_flag(well, reading, is_excluded, result.calibration)
         and has_groups_flags(well, at, result.groups)
     }
   }
@@ -80,13 +93,21 @@ pub fn analyze(plan: Layout, plate_readings: Readings, max_cv: MaxCv) -> Report 
 
   claim if succeeds {
     every group in result.groups {
-      has_its_wells(group, plan) and sums_up(group, result.wells, result.calibration.range, max_cv)
+      has_its_wells(group, plan)
+        and sums_up(group, result.wells, excluded, result.calibration.range, max_cv)
     }
   }
 
   // Whatever those rules say, nothing doubtful is left without a flag.
   claim if succeeds {
     every well in result.wells { is_sound(well, result.calibration) }
+  }
+
+  claim if succeeds {
+    every at in excluded {
+      WellResult { role, residual, amount, flags, .. } = result.wells[at]
+      residual is none and amount is none and (role is :empty or flags.has(:excluded))
+    }
   }
 
   claim if succeeds {
@@ -103,22 +124,24 @@ pub fn analyze(plan: Layout, plate_readings: Readings, max_cv: MaxCv) -> Report 
     }
   }
 
-  blank_mean =
-    replicates.mean(blank_densities(plan, plate_readings)) else fail Rejection.no_blank_reading
-  points = standard_points(plan, plate_readings, blank_mean)
-  calibrated = calibration.calibrate(points, plan.levels, max_cv) catch failure {
+  blank_mean = replicates.mean(blank_densities(plan, plate_readings, excluded))
+    else fail Rejection.no_blank_reading
+  points = standard_points(plan, plate_readings, excluded, blank_mean)
+  lost = plan.levels_lost_with(excluded)
+  calibrated = calibration.calibrate(points, plan.levels, max_cv, lost, weighting) catch failure {
     fail rejection_for(failure)
   }
 
   var wells = List<WellResult>()
   for well in 0..well_count {
-    wells.push(read_well(plan.roles[well], plate_readings.wells[well], blank_mean, calibrated))
+    (role, reading) = (plan.roles[well], plate_readings.wells[well])
+    wells.push(read_well(role, reading, excluded.has(well), blank_mean, calibrated))
   }
 
-  groups = groups_of(plan, wells, calibrated, max_cv)
+  groups = groups_of(plan, wells, excluded, calibrated, max_cv)
   spec alone = wells
   flag_replicates(edit wells, groups)
-  prove every group in groups { sums_up(group, wells, calibrated.range, max_cv) } by {
+  prove every group in groups { sums_up(group, wells, excluded, calibrated.range, max_cv) } by {
     prove identical(measured_in(group, wells), measured_in(group, alone))
   }
 
@@ -131,11 +154,12 @@ table rejection_for(failure: fitting.Failure) -> Rejection {
   :not_monotone      => :not_monotone
 }
 
-fn blank_densities(plan: Layout, plate_readings: Readings) -> List<F64> {
-  claim identical(result[..], blanks_on(plan, plate_readings))
+fn blank_densities(plan: Layout, plate_readings: Readings, excluded: [Well]) -> List<F64> {
+  claim identical(result[..], blanks_on(plan, plate_readings, excluded))
 
   var densities = List<F64>()
   for well, role in plan.roles {
+    if excluded.has(well) { continue }
     if role is :blank and plate_readings.wells[well] is :density(density) {
       densities.push(density)
     }
@@ -144,11 +168,17 @@ fn blank_densities(plan: Layout, plate_readings: Readings) -> List<F64> {
   densities
 }
 
-fn standard_points(plan: Layout, plate_readings: Readings, blank_mean: F64) -> List<Point> {
-  claim identical(result[..], standards_on(plan, plate_readings, blank_mean))
+fn standard_points(
+  plan: Layout,
+  plate_readings: Readings,
+  excluded: [Well],
+  blank_mean: F64,
+) -> List<Point> {
+  claim identical(result[..], standards_on(plan, plate_readings, excluded, blank_mean))
 
   var points = List<Point>()
   for well, role in plan.roles {
+    if excluded.has(well) { continue }
     if role is :standard(concentration) and plate_readings.wells[well] is :density(density) {
       points.push(Point { concentration, response: density - blank_mean })
     }
@@ -157,16 +187,27 @@ fn standard_points(plan: Layout, plate_readings: Readings, blank_mean: F64) -> L
   points
 }
 
-fn read_well(role: Role, reading: Reading, blank_mean: F64, calibrated: Calibration) -> WellResult {
+fn read_well(
+  role: Role,
+  reading: Reading,
+  is_excluded: Bool,
+  blank_mean: F64,
+  calibrated: Calibration,
+) -> WellResult {
   claim identical(result.role, role)
-  claim follows_from(result, reading, blank_mean, calibrated.fit.curve)
+  claim follows_from(result, reading, is_excluded, blank_mean, calibrated.fit.curve)
   claim every flag: Flag {
-    result.flags.has(flag) == (own_flag(result, reading, calibrated) == flag)
+    result.flags.has(flag) == (own_flag(result, reading, is_excluded, calibrated) == flag)
   }
 
   claim is_sound(result, calibrated)
 
   if role is :empty { return WellResult { role } }
+  if is_excluded {
+    :density(density) = reading else return WellResult { role, flags: [:excluded] }
+    return WellResult { role, density, response: density - blank_mean, flags: [:excluded] }
+  }
+
   density = match reading {
     :density(value) => value
     :saturated => return WellResult { role, flags: [:saturated] }
@@ -194,6 +235,7 @@ fn read_well(role: Role, reading: Reading, blank_mean: F64, calibrated: Calibrat
 fn groups_of(
   plan: Layout,
   wells: [WellResult],
+  excluded: [Well],
   calibrated: Calibration,
   max_cv: MaxCv,
 ) -> List<Group> {
@@ -205,7 +247,7 @@ fn groups_of(
 
   claim every group in result {
     has_its_wells(group, plan)
-      and sums_up(group, wells, calibrated.range, max_cv)
+      and sums_up(group, wells, excluded, calibrated.range, max_cv)
       and is_sound_group(group, calibrated, max_cv)
   }
 
@@ -213,7 +255,7 @@ fn groups_of(
   for done, role in plan.roles {
     invariant every group in groups {
       has_its_wells(group, plan)
-        and sums_up(group, wells, calibrated.range, max_cv)
+        and sums_up(group, wells, excluded, calibrated.range, max_cv)
         and is_sound_group(group, calibrated, max_cv)
     }
 
@@ -223,7 +265,7 @@ fn groups_of(
     }
 
     if role is :blank | :empty or groups.any(group => group.role == role) { continue }
-    summary = summarize(role, plan, wells, calibrated, max_cv)
+    summary = summarize(role, plan, wells, excluded, calibrated, max_cv)
     prove plan.roles[done] == role
     prove summary.wells.has(done)
     prove has_its_wells(summary, plan)
@@ -243,6 +285,7 @@ fn summarize(
   role: Role,
   plan: Layout,
   wells: [WellResult],
+  excluded: [Well],
   calibrated: Calibration,
   max_cv: MaxCv,
 ) -> Group {
@@ -251,7 +294,7 @@ fn summarize(
   claim identical(result.role, role)
   claim result.wells == range_list(0, well_count).filter(at => plan.roles[at] == role)
   claim every at, each_role in plan.roles { result.wells.has(at) == (each_role == role) }
-  claim sums_up(result, wells, calibrated.range, max_cv)
+  claim sums_up(result, wells, excluded, calibrated.range, max_cv)
   claim is_sound_group(result, calibrated, max_cv)
 
   var members = List<Well>()
@@ -286,7 +329,10 @@ fn summarize(
 
   // Without this, a duplicate that's so far off as to have no concentration would leave its partner
   // looking fine.
-  if 0 < measured.size < members.size { flags.push(:incomplete_replicates) }
+  if 0 < measured.size < members.count(well => not excluded.has(well)) {
+    flags.push(:incomplete_replicates)
+  }
+
   if replicates.spread_exceeds(measured, max_cv) { flags.push(:high_cv) }
   Group { role, wells: members, mean, cv_percent: replicates.cv_percent(measured), flags }
 }

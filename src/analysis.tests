@@ -1,3 +1,5 @@
+import random
+import ./random_plate { Plate }
 import ./sample_plate { at, density, export_text, layout_text }
 
 fn analyzed(changes: [(Text, Text)] = []) -> Report {
@@ -157,5 +159,86 @@ test "a result is unflagged just when it's in range and agrees with its replicat
     if is_fine {
       expect is_about(well.amount?.concentration, 10.0 * actual[i])
     }
+  }
+}
+
+fn without(names: [Str], changes: [(Text, Text)] = []) -> Report {
+  excluded = names.map(name => at(name))
+  analyze(layout.parse(layout_text), readings.parse(export_text(changes)), 20.0, excluded)
+}
+
+test "an excluded well keeps its reading, and has no result and no other flag" {
+  name = each("A3", "A8", "A9", "A10")
+  (cell, read) = each(("3.5", some(3.5)), ("0.5", some(0.5)), ("OVRFLW", none), ("", none))
+  report = without([name], [(copy name, copy cell)])
+  expect report.wells[at(name)] == WellResult {
+    role: analyzed().wells[at(name)].role,
+    density: read,
+    response: read.map(value => value - report.blank_mean),
+    flags: [:excluded],
+  }
+}
+
+test "an excluded blank is left out of the mean" {
+  expect without(["A8"]).blank_mean == 0.06
+  expect without(["A8"], [("B8", "")]) fails :no_blank_reading
+}
+
+test "an excluded well stays in its group, and its replicates aren't flagged for it" {
+  report = without(["C10"], [("C10", each(density(60.0), "OVRFLW"))])
+  serum = group_at(report, "C10")
+  expect serum.wells == [at("A10"), at("B10"), at("C10")] and serum.flags == [:excluded]
+  expect is_about(serum.mean?.concentration, 300.0) and serum.cv_percent == 0.0
+  expect report.wells[at("A10")].flags == []
+}
+
+test "a replicate with no concentration still counts beside an excluded one" {
+  report = without(["C10"], [("B10", "OVRFLW")])
+  expect report.wells[at("A10")].flags == [:incomplete_replicates]
+  expect report.wells[at("C10")].flags == [:excluded]
+}
+
+test "an unread standard is bridged only if all of its wells are excluded" {
+  unread: List<(Text, Text)> = [("A3", ""), ("B3", "")]
+  expect without(["A3"], unread).calibration.range?.lloq == 8.0
+  expect without(["A3", "B3"], unread).calibration.range?.lloq == 1.0
+  expect without(["A3", "B3", "A4", "B4"], unread).calibration.range?.lloq == 16.0
+}
+
+test "what an excluded well read makes no difference to anything else" (seed: u64) {
+  made = random_plate.from_seed(seed)
+  (excluded, weighting) = (made.wells_to_exclude(seed), each(Weighting.all))
+  var rng = random.new(seed), cells = copy made.cells
+  others: List<Reading> = [:missing, :saturated, :density(-100.0), :density(0.7), :density(100.0)]
+  for well in excluded { cells[well] = others[rng.below(others.size)] }
+
+  (one, other) =
+    (made.report(excluded, weighting), Plate { ..made, cells }.report(excluded, weighting))
+  expect one?.blank_mean == other?.blank_mean and one?.calibration == other?.calibration
+  expect one?.groups == other?.groups
+  for well in plate.all_wells {
+    if not excluded.has(well) { expect one?.wells.get(well) == other?.wells.get(well) }
+  }
+}
+
+// The layout that leaves them out is analyzed with no exclusions, so this doesn't rest on that
+// code.
+test "excluding wells gives the numbers that calling them empty does" (seed: u64) {
+  made = random_plate.from_seed(seed)
+  (excluded, weighting) = (made.wells_to_exclude(seed), each(Weighting.all))
+  var roles = copy made.roles
+  for well in excluded { roles[well] = :empty }
+
+  (found, plain) = (made.report(excluded, weighting), Plate { ..made, roles }.report([], weighting))
+  expect found?.calibration.fit == plain?.calibration.fit
+  expect found?.calibration.levels == plain?.calibration.levels
+  (some(report), some(wanted)) = (found, plain) else return
+  expect report.wells.map(well => (well.residual, well.amount))
+    == wanted.wells.map(well => (well.residual, well.amount))
+
+  for group in wanted.groups {
+    same = report.groups.first_where(candidate => candidate.role == group.role)
+    expect same?.mean == group.mean and same?.cv_percent == group.cv_percent
+    expect same?.flags.has(:incomplete_replicates) == group.flags.has(:incomplete_replicates)
   }
 }

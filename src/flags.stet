@@ -14,3 +14,5 @@ pub type Flag =
   // Its replicates disagree, or some of them have no concentration to compare.
   | high_cv
   | incomplete_replicates
+  // A scientist left the well out, so it has no concentration. Its group carries this too.
+  | excluded

@@ -59,6 +59,13 @@ fn is_increasing(levels: [Concentration]) -> Bool {
   every i in 1..levels.size { levels[i - 1] < levels[i] }
 }
 
+// The concentrations of the standards that have no well left once these are taken out.
+pub fn Layout.levels_lost_with(self, excluded: [Well]) -> List<Concentration> {
+  @levels.filter(level => plate.all_wells.all(well => {
+    excluded.has(well) or @roles[well] is not :standard(known) or known != level
+  }))
+}
+
 pub type Problem =
   | not_csv(csv.ParseError)
   | bad_line(line: Int, why: Sentence)

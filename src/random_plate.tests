@@ -3,8 +3,9 @@
 import csv
 import random
 import ./analysis { Report }
+import ./fitting { Weighting }
 import ./layout { Concentration, Dilution, Role, SampleName }
-import ./plate
+import ./plate { Well }
 import ./readings { Density, Reading, Readings }
 import ./replicates { MaxCv }
 import ./flags
@@ -100,17 +101,47 @@ pub fn Plate.export_text(self) -> Text {
   text
 }
 
+// Some of the wells that are in use, in order. They leave a blank and five standards.
+pub fn Plate.wells_to_exclude(self, seed: u64) -> List<Well> {
+  var rng = random.new(seed), chosen = List<Well>()
+  one_in = pick(edit rng, [2, 5, 20])
+  for well in plate.all_wells {
+    if @roles[well] is :empty or rng.below(one_in) != 0 { continue }
+    left = plate.all_wells.filter(at => at != well and not chosen.has(at)).map(at => @roles[at])
+    standards = Set.of(left.filter_map(role => role.nominal()?.bits()))
+    if left.has(:blank) and standards.size >= 5 { chosen.push(well) }
+  }
+
+  chosen
+}
+
 // Returns none if the plate is rejected.
-pub fn Plate.report(self) -> Report? {
+pub fn Plate.report(self, excluded: [Well] = [], weighting: Weighting = :equal) -> Report? {
   (plan, read) = (layout.parse(@layout_text()), readings.parse(@export_text()))
   expect plan.roles == @roles and read.wells == @cells
-  analysis.analyze(plan, read, @max_cv) catch _ { return none }
+  analysis.analyze(plan, read, @max_cv, excluded, weighting) catch _ { return none }
 }
 
 // Otherwise, the tests that use these could pass without seeing much.
-test "most plates are fitted, and between them they raise every flag but off_scale" {
+test "most plates are fitted, and between them they raise every flag but off_scale and excluded" {
   reports = List.filled_by(30, seed => from_seed(u64(seed))).filter_map(made => made.report())
   raised = Set.of(reports.flat_map(report => report.wells.flat_map(well => well.flags)))
   expect reports.size >= 20
-  expect flags.Flag.all.filter(flag => not raised.has(flag)) == [:off_scale]
+  expect flags.Flag.all.filter(flag => not raised.has(flag)) == [:off_scale, :excluded]
+}
+
+test "most are still fitted with wells excluded, and some of those lose a whole standard" {
+  var fitted = 0, with_lost_standard = 0
+  for seed in 0..30 {
+    made = from_seed(u64(seed))
+    excluded = made.wells_to_exclude(u64(seed))
+    report = made.report(excluded, :inverse_square) else continue
+    fitted += 1
+    lost = layout.parse(made.layout_text()).levels_lost_with(excluded)
+    if report.wells.any(well => well.flags.has(:excluded)) and lost.size > 0 {
+      with_lost_standard += 1
+    }
+  }
+
+  expect fitted >= 20 and with_lost_standard >= 3
 }

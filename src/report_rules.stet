@@ -2,31 +2,59 @@
 // mustn't call the analysis's own helpers, or one slip would change both the code and its rule.
 part of analysis
 
-// The densities of the blanks that were read, in the order of their wells.
-spec fn blanks_on(plan: Layout, plate_readings: Readings) -> [F64] {
+// The densities of the blanks that were read and not excluded, in the order of their wells.
+spec fn blanks_on(plan: Layout, plate_readings: Readings, excluded: [Well]) -> [F64] {
   range_list(0, well_count)
     .filter_map(well => match (plan.roles[well], plate_readings.wells[well]) {
-      (:blank, :density(density)) => some(F64(density))
+      (:blank, :density(density)) if not excluded.has(well) => some(F64(density))
       else => none
     })
 }
 
-// The standards that were read, in the order of their wells.
-spec fn standards_on(plan: Layout, plate_readings: Readings, blank_mean: F64) -> [Point] {
+// The standards that were read and not excluded, in the order of their wells.
+spec fn standards_on(
+  plan: Layout,
+  plate_readings: Readings,
+  excluded: [Well],
+  blank_mean: F64,
+) -> [Point] {
   range_list(0, well_count)
     .filter_map(well => match (plan.roles[well], plate_readings.wells[well]) {
-      (:standard(known), :density(density)) =>
+      (:standard(known), :density(density)) if not excluded.has(well) =>
         some(Point { concentration: known, response: density - blank_mean })
       else => none
     })
 }
 
+// The standards whose wells were all excluded.
+spec fn excluded_standards(plan: Layout, excluded: [Well]) -> [Concentration] {
+  plan.levels.filter(level => every at, role in plan.roles {
+    if role is :standard(known) and known == level { excluded.has(at) }
+  })
+}
+
 // Each of a well's numbers is there just when it should be, and follows from the well's reading.
-spec fn follows_from(well: WellResult, reading: Reading, blank_mean: F64, fitted: Curve) -> Bool {
+spec fn follows_from(
+  well: WellResult,
+  reading: Reading,
+  is_excluded: Bool,
+  blank_mean: F64,
+  fitted: Curve,
+) -> Bool {
   if well.role is not :empty and reading is :density(density) {
     response = density - blank_mean
-    residual = well.role.nominal().map(known => response - fitted.response_at(known))
-    measured = if well.role is :blank { none } else { calibration.read_back(fitted, response) }
+    residual = if is_excluded {
+      none
+    } else {
+      well.role.nominal().map(known => response - fitted.response_at(known))
+    }
+
+    measured = if is_excluded or well.role is :blank {
+      none
+    } else {
+      calibration.read_back(fitted, response)
+    }
+
     identical(well.density, some(F64(density)))
       and identical(well.response, some(response))
       and identical(well.residual, residual)
@@ -47,8 +75,14 @@ spec fn is_amount(found: Amount?, role: Role, measured: F64?) -> Bool {
 }
 
 // The one flag, if any, that a well earns by itself, whatever its replicates read.
-spec fn own_flag(well: WellResult, reading: Reading, calibrated: Calibration) -> Flag? {
+spec fn own_flag(
+  well: WellResult,
+  reading: Reading,
+  is_excluded: Bool,
+  calibrated: Calibration,
+) -> Flag? {
   if well.role is :empty { return none }
+  if is_excluded { return :excluded }
   if reading is :saturated { return :saturated }
   if reading is :missing { return :no_reading }
   if well.role is :blank { return none }
@@ -62,10 +96,15 @@ spec fn own_flag(well: WellResult, reading: Reading, calibrated: Calibration) ->
 spec fn is_about_replicates(flag: Flag) -> Bool { flag is :high_cv | :incomplete_replicates }
 
 // Apart from flags about its replicates, a well has the flag that it has earned and no other.
-spec fn has_own_flag(well: WellResult, reading: Reading, calibrated: Calibration) -> Bool {
+spec fn has_own_flag(
+  well: WellResult,
+  reading: Reading,
+  is_excluded: Bool,
+  calibrated: Calibration,
+) -> Bool {
   every flag: Flag {
     if not is_about_replicates(flag) {
-      well.flags.has(flag) == (own_flag(well, reading, calibrated) == flag)
+      well.flags.has(flag) == (own_flag(well, reading, is_excluded, calibrated) == flag)
     }
   }
 }
@@ -83,14 +122,20 @@ spec fn measured_in(group: Group, wells: [WellResult]) -> [F64] {
 }
 
 // A group's mean, CV and flags follow from its wells.
-spec fn sums_up(group: Group, wells: [WellResult], range: Range?, max_cv: F64) -> Bool {
+spec fn sums_up(
+  group: Group,
+  wells: [WellResult],
+  excluded: [Well],
+  range: Range?,
+  max_cv: F64,
+) -> Bool {
   measured = measured_in(group, wells)
   is_amount(group.mean, group.role, replicates.mean_of(measured))
     and identical(group.cv_percent, replicates.cv_of(measured))
     and every flag: Flag {
       group.flags.has(flag) == match flag {
         :high_cv => replicates.is_spread(measured, max_cv)
-        :incomplete_replicates => 0 < measured.size < group.wells.size
+        :incomplete_replicates => 0 < measured.size < group.wells.count(at => not excluded.has(at))
         else => (any at in group.wells { wells.get(at) is some(well) and well.flags.has(flag) })
           or (group.mean is some(mean) and calibration.limit_flag(range, mean.measured) == flag)
       }
@@ -121,9 +166,13 @@ spec fn is_sound(well: WellResult, calibrated: Calibration) -> Bool {
   }
 }
 
+// A mean that isn't quantifiable needs a flag about the range, since `excluded` doesn't say that.
 spec fn is_sound_group(group: Group, calibrated: Calibration, max_cv: F64) -> Bool {
   is_unquantifiable =
     group.mean is some(mean) and not is_quantifiable(calibrated.range, mean.measured)
   is_spread = group.cv_percent is some(cv) and cv > max_cv
-  (not is_unquantifiable or group.flags.size > 0) and (not is_spread or group.flags.has(:high_cv))
+  says_so = group.flags.has(:below_lloq)
+    or group.flags.has(:above_uloq)
+    or group.flags.has(:no_quantifiable_range)
+  (not is_unquantifiable or says_so) and (not is_spread or group.flags.has(:high_cv))
 }
