@@ -39,7 +39,7 @@ None. The owner has settled the earlier ones, which are now among the rules belo
 *Revisions*
 - The upload's own analysis is revision 1. Every revision starts from the upload and inherits nothing. Any run can be revised, even a pending or rejected one.
 - Asking again for a revision's wells, reasons and weighting, in any order, gets its number and creates nothing, even at a limit. `d1` and `D01` are D1, but reasons are kept and compared exactly as they're sent.
-- A revision is refused if it has an unknown field or weighting, or a query; a well that doesn't exist, is `empty` or is listed twice; or a reason that's missing, is only spaces of any kind, or wouldn't do as a run's name.
+- A revision is refused if it has an unknown field or weighting, or a query; a well that doesn't exist, is `empty` or is listed twice; or a reason that's missing, is only spaces or invisible characters, or wouldn't do as a run's name.
 - It's also refused if it leaves the layout no blank, or fewer than five distinct standard concentrations. That goes by the layout alone, so if those that are left weren't read, it's accepted and its fit is rejected.
 - A run has at most 20 revisions, and each after the first counts toward its owner's 10,000 runs. They can't be edited, and are deleted only with their run or its account.
 - An excluded well keeps its role, density and response, and has no residual, measured value or concentration. Its only flag is `excluded`, even if it was saturated or unread.

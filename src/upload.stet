@@ -98,6 +98,6 @@ fn read_max_cv(text: Str) -> MaxCv {
   fail invalid("max_cv", "must be a percentage above 0, such as 15")
 }
 
-fn invalid(field: Str, why: Sentence) -> error.Error {
+pub fn invalid(field: Str, why: Sentence) -> error.Error {
   error.with_field(error.bad_request(why), field)
 }
