@@ -7,7 +7,8 @@ import error
 import server/http
 import server/private_rows { Private, Reader }
 import server/saved_state { Operator, Tx }
-import ./state { Outcome, Run, RunKey, State }
+import ./revision { Choices, RevisionNumber }
+import ./state { Outcome, RevisionKey, Run, RunKey, State }
 import ./upload { Inputs }
 
 // Who is asking. The field is private, so that handlers can't test a role or read a row themselves.
@@ -34,6 +35,10 @@ pub fn Viewer.customer(self) -> Str { @reader.owner }
 // The key of one of those rows.
 pub fn Viewer.key(self, id: Str) -> RunKey { (@customer(), id) }
 
+pub fn Viewer.revision_key(self, id: Str, number: RevisionNumber) -> RevisionKey {
+  (@customer(), id, number)
+}
+
 // Returns none if the viewer may not see this run. Lists and searches call this for each row.
 pub fn read_run(viewer: Viewer, stored: Private<Run>) -> Run? {
   claim if result is not none { stored.owner == viewer.reader.owner }
@@ -47,14 +52,19 @@ pub fn run(state: State, viewer: Viewer, id: Str) -> Run {
   error.found(read_run(viewer, stored))
 }
 
-// Returns none while the run is waiting for its fit, or if the viewer has no such run.
-pub fn outcome(state: State, viewer: Viewer, id: Str) -> Outcome? {
-  (try state.outcomes.get(viewer.key(id))).read(viewer.reader)
+// Returns none while the revision is waiting for its fit, or if the viewer has no such revision.
+pub fn outcome(state: State, viewer: Viewer, id: Str, number: RevisionNumber) -> Outcome? {
+  (try state.outcomes.get(viewer.revision_key(id, number))).read(viewer.reader)
 }
 
-// Returns what a pending run was given, whoever owns it. Only background work has an Operator.
-pub fn inputs_to_fit(state: State, _operator: Operator, key: RunKey) -> Inputs? {
+// Returns what a pending revision was given, whoever owns it. Only background work has an Operator.
+pub fn inputs_to_fit(state: State, _operator: Operator, key: RevisionKey) -> (Inputs, Choices)? {
   if not state.pending.has(key) { return none }
-  stored = state.runs.get(key) else panic("a pending run exists")
-  stored.read(private_rows.read_as(stored.owner))?.inputs
+  stored = state.runs.get((key.0, key.1)) else panic("a pending revision's run exists")
+  reader = private_rows.read_as(stored.owner)
+  inputs = (try stored.read(reader)).inputs
+  if key.2 == 1 { return (inputs, Choices {}) }
+
+  revised = state.revisions.get(key) else panic("a pending revision exists")
+  (inputs, (try revised.read(reader)).choices)
 }

@@ -28,8 +28,9 @@ pub fn others_runs_change_no_reply(
   viewer: Viewer,
   get: Get,
   id: Str,
-  key: RunKey,
+  key: RevisionKey,
   run: Private<Run>?,
+  revised: Private<Revision>?,
   is_pending: Bool,
   outcome: Private<Outcome>?,
 ) -> ProofOnly<Bool> fails nothing {
@@ -38,10 +39,11 @@ pub fn others_runs_change_no_reply(
   if key.0 == viewer.customer() { return proof_only(true) }
 
   before = answer_to(state, viewer, get, id)
-  state.remove_run(key)
-  if run is some(row) { state.runs.put(key, row) }
-  if is_pending { state.pending.put(key, Pending {}) }
-  if outcome is some(row) { state.outcomes.put(key, row) }
+  run_key = (key.0, key.1)
+  if run is some(row) { state.runs.put(run_key, row) } else { state.runs.remove(run_key) }
+  if revised is some(row) { state.revisions.put(key, row) } else { state.revisions.remove(key) }
+  if is_pending { state.pending.put(key, Pending {}) } else { state.pending.remove(key) }
+  if outcome is some(row) { state.outcomes.put(key, row) } else { state.outcomes.remove(key) }
   after = answer_to(state, viewer, get, id)
 
   proof_only(identical(before, after))

@@ -7,6 +7,14 @@ import ./layout { Layout, min_levels }
 import ./plate { Well, well_count }
 import ./upload { Label, invalid }
 
+pub const max_revisions = 20
+
+// Revision 1 is the upload's own analysis.
+pub type RevisionNumber = Int where 1 <= it <= max_revisions
+
+pub const all_numbers: List<RevisionNumber> =
+  List.filled_by(max_revisions, i => RevisionNumber(i + 1))
+
 pub data Exclusion { well: Well, reason: Label }
 
 // `exclude` is in plate order, so equal choices are `==`. The defaults are the upload's own.

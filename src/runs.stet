@@ -17,7 +17,7 @@ import ./fits
 import ./plot
 import ./run_view { RunView, Status }
 import ./sheet
-import ./state { database, Outcome, Pending, Run, RunKey, State }
+import ./state { database, Outcome, Pending, Revision, RevisionKey, Run, State }
 import ./upload { Upload }
 
 // An export of one plate is a few kilobytes.
@@ -65,12 +65,12 @@ fn create(caller: SignedIn<Text>, request: Request, form: multipart.Form) -> Acc
       id = tx.new_id()
       run = Run { inputs, uploaded_at: tx.now, raw_export: file, fingerprint }
       state.runs.insert(viewer.key(id), Private(tx.user_id, run))
-      state.pending.insert(viewer.key(id), Pending {})
+      state.pending.insert(viewer.revision_key(id, 1), Pending {})
       id
     },
   )
 
-  fits.enqueue((caller.id, run_id))
+  fits.enqueue((caller.id, run_id, 1))
   Accepted(Uploaded { id: run_id })
 }
 
@@ -94,7 +94,7 @@ fn list_reply(state: State, viewer: Viewer, wanted: Wanted) -> RunList {
       id,
       name: run.inputs.name,
       uploaded_at: run.uploaded_at,
-      status: run_view.status_of(access.outcome(state, viewer, id)),
+      status: run_view.status_of(access.outcome(state, viewer, id, 1)),
     }
   })
 
@@ -108,7 +108,7 @@ fn show(caller: SignedIn<Text>, request: Request, id: Str) -> RunView {
 }
 
 fn run_reply(state: State, viewer: Viewer, id: Str) -> RunView {
-  run_view.of(id, access.run(state, viewer, id), access.outcome(state, viewer, id))
+  run_view.of(id, access.run(state, viewer, id), access.outcome(state, viewer, id, 1))
 }
 
 fn show_plot(caller: SignedIn<Text>, request: Request, id: Str) -> Response {
@@ -132,7 +132,7 @@ fn sheet_reply(state: State, viewer: Viewer, id: Str) -> Response {
 
 fn fitted_run(state: State, viewer: Viewer, id: Str) -> (Run, Report) {
   run = access.run(state, viewer, id)
-  match access.outcome(state, viewer, id) {
+  match access.outcome(state, viewer, id, 1) {
     some(:fitted(report)) => (run, report)
     some(:rejected(why)) => fail error.conflict("the fit was rejected: {why}", code: "rejected")
     none => fail error.conflict("the run hasn't been fitted yet", code: "pending")

@@ -18,10 +18,10 @@ test "a pending run says so, and has no sheet or plot yet" {
   run = Run { inputs, uploaded_at: Moment.epoch(), raw_export: fake_file(), fingerprint: "" }
   var state = State {}
   state.runs.insert(("ann", "1"), Private("ann", run))
-  state.pending.insert(("ann", "1"), Pending {})
+  state.pending.insert(("ann", "1", 1), Pending {})
 
   viewer = access.writer_for(saved_state.fake_tx("ann", Moment.epoch()))
-  view = run_view.of("1", run, access.outcome(state, viewer, "1"))
+  view = run_view.of("1", run, access.outcome(state, viewer, "1", 1))
   expect view.status == :pending and view.results is none
   expect fitted_run(state, viewer, "1") fails error.Error { status: 409, .. }
 }

@@ -5,10 +5,14 @@ import server/private_rows { Private }
 import server/saved_state { Tx }
 import server/store
 import ./analysis { Rejection, Report }
+import ./revision { Choices, RevisionNumber }
 import ./upload { Inputs }
 
 // A run's owner, and its id.
 pub type RunKey = (Text, Text)
+
+// The same, and the number of one of the run's revisions.
+pub type RevisionKey = (Text, Text, RevisionNumber)
 
 // One plate, as it was uploaded. `raw_export` is the reader's file, byte for byte.
 pub data Run {
@@ -27,47 +31,81 @@ pub RunIndexes is store.Indexes<RunKey, Private<Run>> {
   }
 }
 
+pub data Revision { created_at: Moment, choices: Choices }
+
 // An outcome is saved and not worked out again, so a later release can't change what's in a
 // notebook.
 pub type Outcome = fitted(Report) | rejected(Rejection)
 
 pub data Pending {}
 
+// A run's first revision is the run itself, so it has no row in `revisions`.
 pub type State {
   pub runs: store.Table<RunKey, Private<Run>, store.InMemory, RunIndexes> = store.Table(),
-  pub pending: store.Table<RunKey, Pending> = store.Table(),
-  pub outcomes: store.Table<RunKey, Private<Outcome>> = store.Table(),
+  pub revisions: store.Table<RevisionKey, Private<Revision>> = store.Table(),
+  pub pending: store.Table<RevisionKey, Pending> = store.Table(),
+  pub outcomes: store.Table<RevisionKey, Private<Outcome>> = store.Table(),
 }
 
-pub State is store.Tables
+pub State is store.Tables {
+  pending as store.key_version(2, by: first_revision_of)
+  outcomes as store.key_version(2, by: first_revision_of)
+}
+
+// Before there were revisions, those two tables had a run's key.
+fn first_revision_of(run: RunKey) -> RevisionKey? { (run.0, run.1, 1) }
 
 pub const database = saved_state.Database<State>.new()
 
 pub fn State.remove_run(edit self, key: RunKey) {
   // A new table won't compile until it's listed here.
-  State { runs: _, pending: _, outcomes: _ } = self
+  State { runs: _, revisions: _, pending: _, outcomes: _ } = self
   @runs.remove(key)
-  @pending.remove(key)
-  @outcomes.remove(key)
+  _ = @revisions.remove_range(:under(key))
+  _ = @pending.remove_range(:under(key))
+  _ = @outcomes.remove_range(:under(key))
 }
+
+pub fn State.revision_count(self, key: RunKey) -> Int { 1 + @revisions.count_under(key) }
+
+// Each revision after a run's first counts as another run.
+fn State.quota_used_by(self, member_id: Str) -> Int {
+  @runs.count_under(member_id) + @revisions.count_under(member_id)
+}
+
+const batch_size = 200
 
 // Deletes some of a removed member's runs, and returns whether there are more. Deleting a full
 // quota in one change would hold up every other writer for over a second.
 pub fn State.remove_some_runs(edit self, member_id: Str) -> Bool {
-  for key in @runs.all().under(member_id).limit(200).keys() { @remove_run(key) }
+  var removed = 0
+  for key in @runs.all().under(member_id).limit(batch_size).keys() {
+    removed += @revision_count(key)
+    @remove_run(key)
+    if removed >= batch_size { break }
+  }
+
   @runs.count_under(member_id) > 0
 }
 
-// A run is either waiting for its fit or has its outcome, and a deleted one leaves nothing behind.
-fn State.is_accounted_for(self, key: RunKey) -> Bool {
+// A revision is either waiting for its fit or has its outcome, and a deleted run leaves nothing
+// behind.
+fn State.is_accounted_for(self, key: RevisionKey) -> Bool {
+  (has_run, is_first) = (@runs.has((key.0, key.1)), key.2 == 1)
+  if @revisions.has(key) and (is_first or not has_run) { return false }
+
   (is_pending, has_outcome) = (@pending.has(key), @outcomes.has(key))
-  if @runs.has(key) { is_pending != has_outcome } else { not is_pending and not has_outcome }
+  exists = if is_first { has_run } else { @revisions.has(key) }
+  if exists { is_pending != has_outcome } else { not is_pending and not has_outcome }
 }
 
 spec fn State.accounts_for_all(self) -> Bool {
-  every key: RunKey {
+  every key: RevisionKey {
+    (has_run, has_row) = (@runs.row((key.0, key.1)) is not none, @revisions.row(key) is not none)
     (is_pending, has_outcome) = (@pending.row(key) is not none, @outcomes.row(key) is not none)
-    (@runs.row(key) is not none) == (is_pending or has_outcome) and not (is_pending and has_outcome)
+    (if has_row { has_run and key.2 > 1 })
+      and (has_row or (has_run and key.2 == 1)) == (is_pending or has_outcome)
+      and not (is_pending and has_outcome)
   }
 }
 
@@ -81,16 +119,18 @@ pub State is saved_state.Stored {
   // saved. Each rule but the limit on runs is also proved, for every route and job.
   fn rules(before: State, after: State, edit tx: Tx) {
     // A new table won't compile until it's listed here. Give it a rule, or write `name: _`.
-    State { runs, pending, outcomes } = after
+    State { runs, revisions, pending, outcomes } = after
 
     only_own_runs = runs.all_changes(before.runs, ((owner, _), _, _) => owner == tx.user_id)
-      and pending.all_changes(before.pending, ((owner, _), _, _) => owner == tx.user_id)
-      and outcomes.all_changes(before.outcomes, ((owner, _), _, _) => owner == tx.user_id)
+      and revisions.all_changes(before.revisions, ((owner, _, _), _, _) => owner == tx.user_id)
+      and pending.all_changes(before.pending, ((owner, _, _), _, _) => owner == tx.user_id)
+      and outcomes.all_changes(before.outcomes, ((owner, _, _), _, _) => owner == tx.user_id)
     kept_only_own_runs = tx.keeps_rule("a scientist can change only their own runs", only_own_runs)
     proved require kept_only_own_runs
 
     // A run's owner decides who can read it.
     true_owner = runs.all_new_values(before.runs, row => row.owner, id => id == tx.user_id)
+      and revisions.all_new_values(before.revisions, row => row.owner, id => id == tx.user_id)
       and outcomes.all_new_values(before.outcomes, row => row.owner, id => id == tx.user_id)
     kept_true_owner = tx.keeps_rule("a run belongs to the scientist who uploaded it", true_owner)
     proved require kept_true_owner
@@ -99,16 +139,29 @@ pub State is saved_state.Stored {
     kept_runs_are_fixed = tx.keeps_rule("a run and its raw export are never edited", runs_are_fixed)
     proved require kept_runs_are_fixed
 
-    outcomes_are_final =
-      outcomes.all_changes(before.outcomes, (key, was, _) => was is none or not runs.has(key))
+    revisions_are_final = revisions.all_changes(
+      before.revisions,
+      (key, was, _) => was is none or not runs.has((key.0, key.1)),
+    )
+    kept_revisions_are_final =
+      tx.keeps_rule("a revision stays as it is until its run is deleted", revisions_are_final)
+    proved require kept_revisions_are_final
+
+    outcomes_are_final = outcomes.all_changes(
+      before.outcomes,
+      (key, was, _) => was is none or not runs.has((key.0, key.1)),
+    )
     kept_outcomes_are_final =
       tx.keeps_rule("an outcome stays as it is until its run is deleted", outcomes_are_final)
     proved require kept_outcomes_are_final
 
-    none_forgotten = runs.all_changes(before.runs, (key, _, _) => after.is_accounted_for(key))
+    none_forgotten = runs.all_changes(before.runs, ((owner, id), _, _) => {
+      revision.all_numbers.all(number => after.is_accounted_for((owner, id, number)))
+    })
+      and revisions.all_changes(before.revisions, (key, _, _) => after.is_accounted_for(key))
       and pending.all_changes(before.pending, (key, _, _) => after.is_accounted_for(key))
       and outcomes.all_changes(before.outcomes, (key, _, _) => after.is_accounted_for(key))
-    tx.guard_rule("every run is either pending or has an outcome", none_forgotten)
+    tx.guard_rule("every revision is either pending or has an outcome", none_forgotten)
 
     // That rule's proof needs it to have held before the change, so it starts from the empty State.
     if not tx.skips_proof {
@@ -118,8 +171,8 @@ pub State is saved_state.Stored {
 
     // A request may break this rule. It has a message, so going over the limit gets 409 and that
     // text, and not 500.
-    run_count = runs.count_under(tx.user_id)
-    within_limit = run_count <= 10_000 or run_count <= before.runs.count_under(tx.user_id)
+    run_count = after.quota_used_by(tx.user_id)
+    within_limit = run_count <= 10_000 or run_count <= before.quota_used_by(tx.user_id)
     tx.guard_rule(
       "a scientist has at most 10,000 runs",
       within_limit,
