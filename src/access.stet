@@ -1,14 +1,14 @@
 // Who may do what. Handlers look inside rows only through these functions, and don't test the
 // caller themselves.
 //
-// A scientist may upload, read and delete their own runs, and nothing of anyone else's.
+// A scientist may upload, read, revise and delete their own runs, and nothing of anyone else's.
 
 import error
 import server/http
 import server/private_rows { Private, Reader }
 import server/saved_state { Operator, Tx }
 import ./revision { Choices, RevisionNumber }
-import ./state { Outcome, RevisionKey, Run, RunKey, State }
+import ./state { Outcome, Revision, RevisionKey, Run, RunKey, State }
 import ./upload { Inputs }
 
 // Who is asking. The field is private, so that handlers can't test a role or read a row themselves.
@@ -50,6 +50,16 @@ pub fn read_run(viewer: Viewer, stored: Private<Run>) -> Run? {
 pub fn run(state: State, viewer: Viewer, id: Str) -> Run {
   stored = error.found(state.runs.get(viewer.key(id)))
   error.found(read_run(viewer, stored))
+}
+
+// Returns none if the viewer has no such revision.
+pub fn find_revision(state: State, viewer: Viewer, id: Str, number: RevisionNumber) -> Revision? {
+  if number > 1 {
+    return (try state.revisions.get(viewer.revision_key(id, number))).read(viewer.reader)
+  }
+
+  uploaded = try read_run(viewer, try state.runs.get(viewer.key(id)))
+  Revision { created_at: uploaded.uploaded_at, choices: Choices {} }
 }
 
 // Returns none while the revision is waiting for its fit, or if the viewer has no such revision.

@@ -1,5 +1,6 @@
 // These tests run the real server on a simulated network, disk and clock.
 import codec
+import json
 import multipart
 import sha256
 import tasks
@@ -10,6 +11,7 @@ import server/scenarios {
 }
 import server/two_worlds
 import ./random_plate
+import ./revision
 import ./sample_plate { at, density, export_text, layout_text }
 import ./shown
 
@@ -395,6 +397,151 @@ test "when two requests delete the same run, only one succeeds" with scenarios {
   })
 }
 
+fn excluding(wells: [Str], reason: Str = "bubble", weighting: Text = "none") -> Text {
+  exclude = wells.map(well => revision.AskedExclusion { well, reason })
+  json.encode(revision.Asked { exclude, weighting })
+}
+
+// Returns the revision's number.
+fn revise(client: TestClient, run: Str, body: Str) -> Int {
+  reply = client.post("{run}/revisions", body)
+  expect reply.status() == 202
+  reply.int_at("revision")
+}
+
+// Returns the revision's path, once it and the rest of the run's have their outcomes.
+fn revised(client: TestClient, run: Str, body: Str) -> Text {
+  number = revise(client, run, body)
+  expect becomes_true(2s, () => not client.get(run).contains("pending"))
+  "{run}/revisions/{number}"
+}
+
+test "a revision shows its own choices and outcome, and lists the run's others" with scenarios {
+  with_server(() => {
+    ann = sign_up("ann")
+    run = finished_run(ann, [("B8", "")])
+    wait(1m)
+    rejected = ann.get(revised(ann, run, excluding(["B1", "a8"], weighting: "1/y^2")))
+    wells = `[{"well":"A8","reason":"bubble"},{"well":"B1","reason":"bubble"}]`
+    expect rejected.text_at("reason") == "no_blank_reading" and rejected.int_at("revision") == 2
+    expect rejected.json_at("exclude") == wells and rejected.text_at("weighting") == "1/y^2"
+
+    first = ann.get(run)
+    expect first.body == ann.get("{run}/revisions/1").body
+    expect first.text_at("status") == "fitted" and first.int_at("revision") == 1
+    expect first.json_at("exclude") == "[]" and first.text_at("weighting") == "none"
+    expect ann.get("/runs").text_at("runs.0.status") == "fitted"
+
+    (uploaded_at, later) = (first.json_at("uploaded_at"), first.json_at("revisions.1.created_at"))
+    expect later > uploaded_at and rejected.json_at("uploaded_at") == uploaded_at
+    expect first.json_at("revisions") == rejected.json_at("revisions")
+    expect first.json_at("revisions")
+      == [
+        `[{"revision":1,"created_at":`,
+        uploaded_at,
+        `,"status":"fitted","weighting":"none","exclude":[]},{"revision":2,"created_at":`,
+        later,
+        `,"status":"rejected","weighting":"1/y^2","exclude":`,
+        wells,
+        "}]",
+      ].join("")
+
+    for number in ["0", "3", "21", "-1", "two"] {
+      expect ann.get("{run}/revisions/{number}").status() == 404
+    }
+  })
+}
+
+test "the same choices give the same revision, and any difference gives another" with scenarios {
+  with_server(() => {
+    ann = sign_up("ann")
+    run = finished_run(ann)
+    bodies = [
+      excluding(["A1", "B2"]),
+      excluding(["b2", "A01"]),
+      excluding(["A1", "B2"], "dust"),
+      excluding(["A1", "B2"], weighting: "1/y^2"),
+      excluding(["A1"]),
+      `{"exclude":[],"weighting":"none"}`,
+    ]
+
+    expect bodies.map(body => revise(ann, run, body)) == [2, 2, 3, 4, 5, 1]
+    expect ann.get("/runs").int_at("runs.0.revision_count") == 5
+  })
+}
+
+test "a revision with a setting that wouldn't be used is refused" with scenarios {
+  with_server(() => {
+    ann = sign_up("ann")
+    run = finished_run(ann)
+    expect ann.post("{run}/revisions?weighting=1/y%5E2", `{}`).status() == 400
+    for body in [
+      `{"max_cv":5}`,
+      `{"exclude":[{"well":"A1"}]}`,
+      `{"exclude":[{"well":"A1","reason":"dry","weighting":"1/y^2"}]}`,
+      `{"exclude":[{"well":"A1","well":"A2","reason":"dry"}]}`,
+      `{"exclude":[{"well":"A1","reason":"dry"}],"exclude":[]}`,
+    ] {
+      expect (body, ann.post("{run}/revisions", body).status()) == (body, 400)
+    }
+
+    expect ann.get(run).int_at("revisions.size") == 1
+  })
+}
+
+test "revisions that are asked for at once get one number for each set of choices" with scenarios {
+  with_server(() => {
+    ann = sign_up("ann")
+    run = finished_run(ann)
+    wells = ["A1", "A2", "A1"]
+    numbers =
+      simulate(only: [], () => tasks.map_index(3, i => revise(ann, run, excluding([wells[i]]))))
+    expect numbers[0] == numbers[2] and numbers[..2].sorted() == [2, 3]
+    for i, number in numbers {
+      expect ann.get("{run}/revisions/{number}").text_at("exclude.0.well") == wells[i]
+    }
+  })
+}
+
+test "whatever fails, an accepted revision is kept and fitted, and the run is as it was"
+    with scenarios {
+  set_time_limit(120s)
+  with_server(() => {
+    ann = sign_up("ann")
+    run = finished_run(ann)
+    before = ann.get(run).json_at("results")
+    reply = simulate(() => {
+      sent = ann.post("{run}/revisions", excluding(["A1"]))
+      wait(1s)
+      sent
+    })
+
+    if reply.end is :status(202) {
+      expect becomes_true(1m, () => ann.get("{run}/revisions/2").text_at("status") == "fitted")
+    }
+
+    expect revise(ann, run, excluding(["A1"])) == 2
+    expect ann.get(run).json_at("results") == before
+    expect ann.get("{run}/export").body == export_text()
+  })
+}
+
+test "a run that's deleted while it's being revised leaves no revision" with scenarios {
+  with_server(() => {
+    ann = sign_up("ann")
+    run = finished_run(ann)
+    statuses = simulate(only: [], () => tasks.map_index(2, i => if i == 0 {
+      ann.post("{run}/revisions", excluding(["A1"])).status()
+    } else {
+      ann.delete(run).status()
+    }))
+
+    wait(1m)
+    expect statuses[0] is 202 | 404 and statuses[1] == 204
+    expect ann.get("{run}/revisions/2").status() == 404
+  })
+}
+
 // Creates one customer, which here is a single scientist. The next three tests find each route by
 // themselves, but can't make up an upload.
 fn set_up_customer(name: Str) -> Customer {
@@ -402,7 +549,8 @@ fn set_up_customer(name: Str) -> Customer {
   plan = layout_text.replace("serum", "{name}'s serum")
   fields: List<(Text, Text)> = [("name", "{name}'s plate")]
   expect upload_files(owner, "Operator: {name}\n{export_text()}", plan, fields).status() == 202
-  wait_for_fits(owner)
+  run = "/runs/{owner.get("/runs").text_at("runs.0.id")}"
+  _ = revised(owner, run, excluding(["A1"], "{name}'s bubble"))
   Customer { people: [owner], leavers: [(spare, spare.new_request("POST", "/logout", ""))] }
 }
 

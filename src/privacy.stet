@@ -2,16 +2,16 @@
 // code. The list of runs walks a table, which such a proof can't follow, so main.tests covers that.
 part of runs
 
-// Every GET of one run. Add a case for each new one.
+// Every GET of one run or revision. Add a case for each new one.
 pub type Get = run | plot | sheet | export
 
 // An export is streamed from the file that its run names, so that run stands for the reply.
 type Answer = view(RunView) | response(Response) | export_of(Run) | refused(error.Error)
 
-fn answer_to(state: State, viewer: Viewer, get: Get, id: Str) -> Answer {
+fn answer_to(state: State, viewer: Viewer, get: Get, id: Str, number: RevisionNumber) -> Answer {
   {
     match get {
-      :run => Answer.view(run_reply(state, viewer, id))
+      :run => Answer.view(run_reply(state, viewer, id, number))
       :plot => Answer.response(plot_reply(state, viewer, id))
       :sheet => Answer.response(sheet_reply(state, viewer, id))
       :export => Answer.export_of(access.run(state, viewer, id))
@@ -28,6 +28,7 @@ pub fn others_runs_change_no_reply(
   viewer: Viewer,
   get: Get,
   id: Str,
+  number: RevisionNumber,
   key: RevisionKey,
   run: Private<Run>?,
   revised: Private<Revision>?,
@@ -38,13 +39,13 @@ pub fn others_runs_change_no_reply(
 
   if key.0 == viewer.customer() { return proof_only(true) }
 
-  before = answer_to(state, viewer, get, id)
+  before = answer_to(state, viewer, get, id, number)
   run_key = (key.0, key.1)
   if run is some(row) { state.runs.put(run_key, row) } else { state.runs.remove(run_key) }
   if revised is some(row) { state.revisions.put(key, row) } else { state.revisions.remove(key) }
   if is_pending { state.pending.put(key, Pending {}) } else { state.pending.remove(key) }
   if outcome is some(row) { state.outcomes.put(key, row) } else { state.outcomes.remove(key) }
-  after = answer_to(state, viewer, get, id)
+  after = answer_to(state, viewer, get, id, number)
 
   proof_only(identical(before, after))
 }

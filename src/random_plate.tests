@@ -8,6 +8,8 @@ import ./layout { Concentration, Dilution, Role, SampleName }
 import ./plate { Well }
 import ./readings { Density, Reading, Readings }
 import ./replicates { MaxCv }
+import ./revision { Choices, Exclusion }
+import ./upload { Label }
 import ./flags
 
 // `roles` and `cells` are indexed by well.
@@ -113,6 +115,15 @@ pub fn Plate.wells_to_exclude(self, seed: u64) -> List<Well> {
   }
 
   chosen
+}
+
+const reasons: List<Text> = ["bubble", "=1+1", "007", `tip "B", 2`, "<µ> & dust"]
+
+pub fn Plate.choices(self, seed: u64) -> Choices {
+  var rng = random.new(seed)
+  exclude =
+    @wells_to_exclude(seed).map(well => Exclusion { well, reason: Label(pick(edit rng, reasons)) })
+  Choices { exclude, weighting: pick(edit rng, Weighting.all) }
 }
 
 // Returns none if the plate is rejected.

@@ -22,6 +22,15 @@ pub data Choices { exclude: List<Exclusion> = [], weighting: Weighting = :equal 
 
 pub fn Choices.excluded_wells(self) -> List<Well> { @exclude.map(exclusion => exclusion.well) }
 
+pub fn Choices.reason_for(self, well: Well) -> Text? {
+  claim (result is not none) == @excluded_wells().has(well)
+  claim if result is some(reason) {
+    @exclude.any(exclusion => exclusion.well == well and exclusion.reason == reason)
+  }
+
+  @exclude.first_where(exclusion => exclusion.well == well)?.reason
+}
+
 // A request's body.
 pub data Asked is Json { exclude: List<AskedExclusion> = [], weighting: Text = "none" }
 pub data AskedExclusion { well: Text, reason: Text }

@@ -5,7 +5,8 @@ import ./calibration { Level }
 import ./curve { Curve }
 import ./flags { Flag }
 import ./plate { Well, well_count }
-import ./state { Outcome, Run }
+import ./revision { Choices, RevisionNumber }
+import ./state { Outcome, Revision, Run }
 
 pub type Status = pending | fitted | rejected
 
@@ -24,9 +25,23 @@ pub data RunView is Json {
   unit: Text,
   max_cv: F64,
   export_sha256: Text,
+  revision: Int,
+  weighting: Text,
+  exclude: List<ExclusionView>,
   status: Status,
   reason: Rejection?,
   results: Results?,
+  revisions: List<RevisionView>,
+}
+
+pub data ExclusionView { well: Text, reason: Text }
+
+pub data RevisionView {
+  revision: Int,
+  created_at: Moment,
+  status: Status,
+  weighting: Text,
+  exclude: List<ExclusionView>,
 }
 
 pub data Results {
@@ -66,11 +81,22 @@ pub data WellView {
   measured: F64?,
   concentration: F64?,
   flags: List<Flag>,
+  exclusion_reason: Text?,
 }
 
-pub fn of(id: Str, run: Run, outcome: Outcome?) -> RunView {
+// Shows revision `number`, which has these choices and this outcome.
+pub fn of(
+  id: Str,
+  run: Run,
+  number: RevisionNumber,
+  choices: Choices,
+  outcome: Outcome?,
+  take revisions: List<RevisionView>,
+) -> RunView {
+  claim result.revision == number and result.weighting == choices.weighting.label
+  claim shows_exclusions(result.exclude, choices)
   claim match outcome {
-    some(:fitted(report)) => result.results is some(shown) and shows_report(shown, report)
+    some(:fitted(report)) => result.results is some(shown) and shows_report(shown, report, choices)
     else => result.results is none
   }
 
@@ -81,14 +107,37 @@ pub fn of(id: Str, run: Run, outcome: Outcome?) -> RunView {
     unit: run.inputs.unit,
     max_cv: run.inputs.max_cv,
     export_sha256: run.raw_export.sha256,
+    revision: number,
+    weighting: choices.weighting.label,
+    exclude: exclusion_views(choices),
     status: status_of(outcome),
     reason: if outcome is some(:rejected(why)) { why } else { none },
-    results: if outcome is some(:fitted(report)) { results_of(report) } else { none },
+    results: if outcome is some(:fitted(report)) { results_of(report, choices) } else { none },
+    revisions,
   }
 }
 
-fn results_of(report: Report) -> Results {
-  claim shows_report(result, report)
+pub fn of_revision(number: RevisionNumber, revised: Revision, outcome: Outcome?) -> RevisionView {
+  RevisionView {
+    revision: number,
+    created_at: revised.created_at,
+    status: status_of(outcome),
+    weighting: revised.choices.weighting.label,
+    exclude: exclusion_views(revised.choices),
+  }
+}
+
+fn exclusion_views(choices: Choices) -> List<ExclusionView> {
+  choices.exclude.map(exclusion => ExclusionView {
+    well: well_name(exclusion.well),
+    reason: exclusion.reason,
+  })
+}
+
+fn well_name(well: Well) -> Text { "{plate.name(well)}" }
+
+fn results_of(report: Report, choices: Choices) -> Results {
+  claim shows_report(result, report, choices)
 
   (fit, range) = (report.calibration.fit, report.calibration.range)
   Results {
@@ -109,7 +158,7 @@ fn results_of(report: Report) -> Results {
       is_acceptable: level.is_acceptable,
     }),
     groups: report.groups.map(group_view),
-    wells: List.filled_by(well_count, well => well_view(Well(well), report.wells[well])),
+    wells: List.filled_by(well_count, well => well_view(Well(well), report.wells[well], choices)),
   }
 }
 
@@ -119,7 +168,7 @@ fn group_view(group: Group) -> GroupView {
     sample: group.role.sample_name(),
     nominal: group.role.nominal(),
     dilution: group.role.dilution(),
-    wells: group.wells.map(well => "{plate.name(well)}"),
+    wells: group.wells.map(well_name),
     measured: group.mean?.measured,
     concentration: group.mean?.concentration,
     cv_percent: group.cv_percent,
@@ -127,9 +176,9 @@ fn group_view(group: Group) -> GroupView {
   }
 }
 
-fn well_view(well: Well, found: WellResult) -> WellView {
+fn well_view(well: Well, found: WellResult, choices: Choices) -> WellView {
   WellView {
-    well: "{plate.name(well)}",
+    well: well_name(well),
     role: found.role.word(),
     sample: found.role.sample_name(),
     nominal: found.role.nominal(),
@@ -140,12 +189,20 @@ fn well_view(well: Well, found: WellResult) -> WellView {
     measured: found.amount?.measured,
     concentration: found.amount?.concentration,
     flags: found.flags,
+    exclusion_reason: choices.reason_for(well),
+  }
+}
+
+// Whatever a revision's status, each well that it excludes is listed with its reason.
+spec fn shows_exclusions(shown: [ExclusionView], choices: Choices) -> Bool {
+  shown.size == choices.exclude.size and every i, exclusion in choices.exclude {
+    shown[i].well == well_name(exclusion.well) and shown[i].reason == exclusion.reason
   }
 }
 
 // Every well and every group is shown, with its own numbers and all of its flags, beside the curve
 // and the limits that they came from.
-spec fn shows_report(shown: Results, report: Report) -> Bool {
+spec fn shows_report(shown: Results, report: Report, choices: Choices) -> Bool {
   Curve { a, b, c, d } = report.calibration.fit.curve
   (levels, range) = (report.calibration.levels, report.calibration.range)
   identical(shown.blank_mean, report.blank_mean)
@@ -160,7 +217,9 @@ spec fn shows_report(shown: Results, report: Report) -> Bool {
     and (every i, group in report.groups { shows_group(shown.groups[i], group) })
     and shown.wells.size == well_count
     and (every at, well in shown.wells {
-      report.wells.get(at) is some(found) and shows_well(well, found)
+      report.wells.get(at) is some(found)
+        and shows_well(well, found)
+        and well.exclusion_reason == choices.reason_for(at)
     })
 }
 

@@ -15,6 +15,7 @@ import ./access { Viewer }
 import ./analysis { Report }
 import ./fits
 import ./plot
+import ./revision { Asked, RevisionNumber, max_revisions }
 import ./run_view { RunView, Status }
 import ./sheet
 import ./state { database, Outcome, Pending, Revision, RevisionKey, Run, State }
@@ -23,15 +24,23 @@ import ./upload { Upload }
 // An export of one plate is a few kilobytes.
 const max_upload_bytes = 1 << 20
 
+// A plate's worth of the longest reasons takes about 220 kB, if each character is escaped.
+const max_revision_bytes = 1 << 20
+
 pub fn add_routes(edit router: http.Router<Text>) {
   router.with(http.Options { max_body: max_upload_bytes }, group => {
     group.write("POST /runs", create)
+  })
+
+  router.with(http.Options { max_body: max_revision_bytes }, group => {
+    group.write("POST /runs/:id/revisions", revise)
   })
 
   router.read("GET /runs", list)
   router.read("GET /runs/:id", show)
   router.read("GET /runs/:id/curve.svg", show_plot)
   router.read("GET /runs/:id/results.csv", download_sheet)
+  router.read("GET /runs/:id/revisions/:n", show_revision)
   router.stream("GET /runs/:id/export", download_export)
   router.write("DELETE /runs/:id", delete)
 }
@@ -41,7 +50,7 @@ data Uploaded is Json { id: Text }
 // `attachments.create` ignores idempotency keys, so a retry is recognized by what it uploads, and
 // gets the run that's already there.
 fn create(caller: SignedIn<Text>, request: Request, form: multipart.Form) -> Accepted<Uploaded> {
-  if request.target().cut('?').1 is some(query) and not query.is_empty() {
+  if has_query(request) {
     fail error.bad_request("an upload's settings go in its form, and not in the query")
   }
 
@@ -74,9 +83,50 @@ fn create(caller: SignedIn<Text>, request: Request, form: multipart.Form) -> Acc
   Accepted(Uploaded { id: run_id })
 }
 
+fn has_query(request: Request) -> Bool {
+  request.target().cut('?').1 is some(query) and not query.is_empty()
+}
+
+data Revised is Json { revision: Int }
+
+// As with an upload, a retry is recognized by what it asks for.
+fn revise(caller: SignedIn<Text>, request: Request, id: Str, asked: Asked) -> Accepted<Revised> {
+  if has_query(request) {
+    fail error.bad_request("a revision's settings go in its body, and not in the query")
+  }
+
+  number = database.change(rules.caller(caller), (state, tx) => {
+    viewer = access.writer_for(tx)
+    choices = revision.read(asked, access.run(state, viewer, id).inputs.layout)
+    for next in revision.all_numbers {
+      if access.find_revision(state, viewer, id, next) is some(earlier) {
+        if earlier.choices == choices { return next }
+        continue
+      }
+
+      key = viewer.revision_key(id, next)
+      state.revisions.insert(key, Private(tx.user_id, Revision { created_at: tx.now, choices }))
+      state.pending.insert(key, Pending {})
+      return next
+    }
+
+    fail error.conflict("a run has at most {max_revisions} revisions", code: "too_many_revisions")
+  })
+
+  fits.enqueue((caller.id, id, number))
+  Accepted(Revised { revision: number })
+}
+
 type PageSize = Int where 1 <= it <= 200
 data Wanted is http.Query { from: Text = "", limit: PageSize = 50 }
-data Summary is Json { id: Text, name: Text, uploaded_at: Moment, status: Status }
+
+data Summary is Json {
+  id: Text,
+  name: Text,
+  uploaded_at: Moment,
+  status: Status,
+  revision_count: Int,
+}
 
 data RunList { runs: List<Summary>, next: Text? }
 RunList is Json { writes_null = true }
@@ -95,6 +145,7 @@ fn list_reply(state: State, viewer: Viewer, wanted: Wanted) -> RunList {
       name: run.inputs.name,
       uploaded_at: run.uploaded_at,
       status: run_view.status_of(access.outcome(state, viewer, id, 1)),
+      revision_count: state.revision_count(viewer.key(id)),
     }
   })
 
@@ -104,11 +155,22 @@ fn list_reply(state: State, viewer: Viewer, wanted: Wanted) -> RunList {
 // privacy.stet covers the next three replies, so put any new logic in them and not in their
 // handlers.
 fn show(caller: SignedIn<Text>, request: Request, id: Str) -> RunView {
-  database.read(request, state => run_reply(state, access.viewer_for(caller), id))
+  show_revision(caller, request, id, 1)
 }
 
-fn run_reply(state: State, viewer: Viewer, id: Str) -> RunView {
-  run_view.of(id, access.run(state, viewer, id), access.outcome(state, viewer, id, 1))
+fn show_revision(caller: SignedIn<Text>, request: Request, id: Str, n: RevisionNumber) -> RunView {
+  database.read(request, state => run_reply(state, access.viewer_for(caller), id, n))
+}
+
+fn run_reply(state: State, viewer: Viewer, id: Str, number: RevisionNumber) -> RunView {
+  run = access.run(state, viewer, id)
+  choices = error.found(access.find_revision(state, viewer, id, number)).choices
+  history = revision.all_numbers.filter_map(other => {
+    revised = try access.find_revision(state, viewer, id, other)
+    run_view.of_revision(other, revised, access.outcome(state, viewer, id, other))
+  })
+
+  run_view.of(id, run, number, choices, access.outcome(state, viewer, id, number), history)
 }
 
 fn show_plot(caller: SignedIn<Text>, request: Request, id: Str) -> Response {

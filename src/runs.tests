@@ -21,7 +21,7 @@ test "a pending run says so, and has no sheet or plot yet" {
   state.pending.insert(("ann", "1", 1), Pending {})
 
   viewer = access.writer_for(saved_state.fake_tx("ann", Moment.epoch()))
-  view = run_view.of("1", run, access.outcome(state, viewer, "1", 1))
+  view = run_reply(state, viewer, "1", 1)
   expect view.status == :pending and view.results is none
   expect fitted_run(state, viewer, "1") fails error.Error { status: 409, .. }
 }

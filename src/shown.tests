@@ -5,8 +5,9 @@ import json { Node }
 import ./analysis { Report }
 import ./flags { Flag }
 import ./random_plate { described, well_name }
+import ./revision { Choices }
 
-pub fn expect_json_shows(body: Str, report: Report) {
+pub fn expect_json_shows(body: Str, report: Report, choices: Choices = Choices {}) {
   run = json.parse(body)
   results = run.at("results")
   (fitted, range) = (report.calibration.fit.curve, report.calibration.range)
@@ -35,6 +36,8 @@ pub fn expect_json_shows(body: Str, report: Report) {
       well.amount?.concentration,
     ]
     expect texts(shown.at("flags")) == names(well.flags)
+    expect shown.at("exclusion_reason").opt_text() == reason_at(at, choices)
+    expect well.flags.has(:excluded) == (reason_at(at, choices) is not none)
   }
 
   expect results.at("groups").items().count() == report.groups.size
@@ -46,6 +49,10 @@ pub fn expect_json_shows(body: Str, report: Report) {
       == [group.mean?.measured, group.mean?.concentration, group.cv_percent]
     expect texts(shown.at("flags")) == names(group.flags)
   }
+}
+
+fn reason_at(well: Int, choices: Choices) -> Text? {
+  Map.of(choices.exclude, exclusion => (Int(exclusion.well), Text(exclusion.reason))).get(well)
 }
 
 fn floats(object: Node, fields: [Str]) -> List<F64?> {
