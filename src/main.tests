@@ -452,6 +452,46 @@ test "a revision shows its own choices and outcome, and lists the run's others" 
   })
 }
 
+test "revisions that are fitted at once each get their own results" (seeds: [u64; 3])
+    with scenarios {
+  set_time_limit(120s)
+  with_server(() => {
+    ann = sign_up("ann")
+    made = random_plate.from_seed(seeds[0])
+    fields: List<(Text, Text)> = [("max_cv", "{made.max_cv}")]
+    run = "/runs/{upload_files(ann, made.export_text(), made.layout_text(), fields).text_at("id")}"
+    chosen = seeds.map(seed => made.choices(seed))
+    numbers = tasks.map_index(3, i => {
+      exclude = chosen[i].exclude.map(each_one => revision.AskedExclusion {
+        well: random_plate.well_name(each_one.well),
+        reason: each_one.reason,
+      })
+
+      revise(ann, run, json.encode(revision.Asked {
+        exclude,
+        weighting: chosen[i].weighting.label,
+      }))
+    })
+
+    expect becomes_true(2s, () => not ann.get(run).contains("pending"))
+    for i, choices in chosen {
+      path = "{run}/revisions/{numbers[i]}"
+      if made.report(choices.excluded_wells(), choices.weighting) is some(report) {
+        shown.expect_json_shows(ann.get(path).body, report, choices)
+        shown.expect_sheet_shows(
+          ann.get("{path}/results.csv").body,
+          report,
+          "",
+          numbers[i],
+          choices,
+        )
+      } else {
+        expect ann.get("{path}/results.csv").text_at("error") == "rejected"
+      }
+    }
+  })
+}
+
 test "the same choices give the same revision, and any difference gives another" with scenarios {
   with_server(() => {
     ann = sign_up("ann")

@@ -15,7 +15,7 @@ import ./access { Viewer }
 import ./analysis { Report }
 import ./fits
 import ./plot
-import ./revision { Asked, RevisionNumber, max_revisions }
+import ./revision { Asked, Choices, RevisionNumber, max_revisions }
 import ./run_view { RunView, Status }
 import ./sheet
 import ./state { database, Outcome, Pending, Revision, RevisionKey, Run, State }
@@ -41,6 +41,7 @@ pub fn add_routes(edit router: http.Router<Text>) {
   router.read("GET /runs/:id/curve.svg", show_plot)
   router.read("GET /runs/:id/results.csv", download_sheet)
   router.read("GET /runs/:id/revisions/:n", show_revision)
+  router.read("GET /runs/:id/revisions/:n/results.csv", download_revision_sheet)
   router.stream("GET /runs/:id/export", download_export)
   router.write("DELETE /runs/:id", delete)
 }
@@ -178,24 +179,40 @@ fn show_plot(caller: SignedIn<Text>, request: Request, id: Str) -> Response {
 }
 
 fn plot_reply(state: State, viewer: Viewer, id: Str) -> Response {
-  (run, report) = fitted_run(state, viewer, id)
+  (run, _, report) = fitted_revision(state, viewer, id, 1)
   svg = plot.of(report, run.inputs.name, run.inputs.unit)
   http.bytes(200, "image/svg+xml", copy svg.text().bytes)
 }
 
 fn download_sheet(caller: SignedIn<Text>, request: Request, id: Str) -> Response {
-  database.read(request, state => sheet_reply(state, access.viewer_for(caller), id))
+  download_revision_sheet(caller, request, id, 1)
 }
 
-fn sheet_reply(state: State, viewer: Viewer, id: Str) -> Response {
-  (run, report) = fitted_run(state, viewer, id)
-  sheets.download("results-{id}.csv", sheet.of(report, run.inputs.unit))
+fn download_revision_sheet(
+  caller: SignedIn<Text>,
+  request: Request,
+  id: Str,
+  n: RevisionNumber,
+) -> Response {
+  database.read(request, state => sheet_reply(state, access.viewer_for(caller), id, n))
 }
 
-fn fitted_run(state: State, viewer: Viewer, id: Str) -> (Run, Report) {
+fn sheet_reply(state: State, viewer: Viewer, id: Str, number: RevisionNumber) -> Response {
+  (run, choices, report) = fitted_revision(state, viewer, id, number)
+  name = if number == 1 { "results-{id}.csv" } else { "results-{id}-revision-{number}.csv" }
+  sheets.download(name, sheet.of(report, run.inputs.unit, number, choices))
+}
+
+fn fitted_revision(
+  state: State,
+  viewer: Viewer,
+  id: Str,
+  number: RevisionNumber,
+) -> (Run, Choices, Report) {
   run = access.run(state, viewer, id)
-  match access.outcome(state, viewer, id, 1) {
-    some(:fitted(report)) => (run, report)
+  choices = error.found(access.find_revision(state, viewer, id, number)).choices
+  match access.outcome(state, viewer, id, number) {
+    some(:fitted(report)) => (run, choices, report)
     some(:rejected(why)) => fail error.conflict("the fit was rejected: {why}", code: "rejected")
     none => fail error.conflict("the run hasn't been fitted yet", code: "pending")
   }

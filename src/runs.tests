@@ -5,7 +5,7 @@ import ./readings
 import ./sample_plate { export_text, layout_text }
 
 // A fit is too quick for a scene to catch a run that's still waiting.
-test "a pending run says so, and has no sheet or plot yet" {
+test "a pending run or revision says so, and has no sheet or plot yet" {
   inputs = upload.Inputs {
     name: "IL-6",
     file_name: "plate.csv",
@@ -23,5 +23,20 @@ test "a pending run says so, and has no sheet or plot yet" {
   viewer = access.writer_for(saved_state.fake_tx("ann", Moment.epoch()))
   view = run_reply(state, viewer, "1", 1)
   expect view.status == :pending and view.results is none
-  expect fitted_run(state, viewer, "1") fails error.Error { status: 409, .. }
+  expect fitted_revision(state, viewer, "1", 1) fails error.Error { status: 409, .. }
+  expect fitted_revision(state, viewer, "1", 2) fails error.Error { status: 404, .. }
+
+  choices = Choices { exclude: [revision.Exclusion { well: 1, reason: "dry" }] }
+  state.revisions.insert(("ann", "1", 2), Private("ann", Revision {
+    created_at: Moment.epoch(),
+    choices,
+  }))
+
+  state.pending.insert(("ann", "1", 2), Pending {})
+
+  second = run_reply(state, viewer, "1", 2)
+  expect second.status == :pending and second.results is none
+  expect second.exclude == [run_view.ExclusionView { well: "A2", reason: "dry" }]
+  expect second.revisions.map(listed => listed.status) == [:pending, :pending]
+  expect fitted_revision(state, viewer, "1", 2) fails error.Error { status: 409, .. }
 }

@@ -4,15 +4,22 @@ import ./analysis { Report }
 import ./flags { Flag }
 import ./numbers
 import ./plate { Well, well_count }
+import ./revision { Choices, RevisionNumber }
 
 // The group's flags are beside its mean, since a well that's in range can have a mean that isn't.
 const headings: List<Text> = [
   "well", "role", "sample", "nominal", "dilution", "density", "response", "residual", "measured",
   "concentration", "unit", "flags", "group_mean", "group_cv_percent", "group_flags", "lloq", "uloq",
+  "revision", "weighting", "exclusion_reason",
 ]
 
-pub fn of(report: Report, unit: Str) -> csv.Writer {
-  formats = headings.map(heading => if heading is "sample" | "unit" {
+pub fn of(
+  report: Report,
+  unit: Str,
+  revision_number: RevisionNumber,
+  choices: Choices,
+) -> csv.Writer {
+  formats = headings.map(heading => if heading is "sample" | "unit" | "exclusion_reason" {
     csv.ColumnFormat.words
   } else {
     :general
@@ -20,11 +27,20 @@ pub fn of(report: Report, unit: Str) -> csv.Writer {
 
   var sheet = csv.Writer.for_people(',', formats)
   sheet.write_row(headings)
-  for well in 0..well_count { sheet.write_row(row_of(report, well, unit)) }
+  for well in 0..well_count {
+    sheet.write_row(row_of(report, well, unit, revision_number, choices))
+  }
+
   sheet
 }
 
-fn row_of(report: Report, well: Well, unit: Str) -> List<Text> {
+fn row_of(
+  report: Report,
+  well: Well,
+  unit: Str,
+  revision_number: RevisionNumber,
+  choices: Choices,
+) -> List<Text> {
   claim result.size == headings.size
 
   // A result is never in the sheet without its flags, or the limits that it was held to.
@@ -39,6 +55,9 @@ fn row_of(report: Report, well: Well, unit: Str) -> List<Text> {
       and cell(result, "group_cv_percent") == number(group.cv_percent)
       and cell(result, "group_flags") == flag_names(group.flags)
   }
+
+  // No well is left out silently.
+  claim cell(result, "exclusion_reason") == (choices.reason_for(well) else "")
 
   (found, range) = (report.wells[well], report.calibration.range)
   group = report.groups.first_where(candidate => candidate.wells.has(well))
@@ -60,6 +79,9 @@ fn row_of(report: Report, well: Well, unit: Str) -> List<Text> {
     flag_names(group?.flags else []),
     number(range?.lloq),
     number(range?.uloq),
+    "{revision_number}",
+    choices.weighting.label,
+    choices.reason_for(well) else "",
   ]
 }
 

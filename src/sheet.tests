@@ -5,9 +5,18 @@ import ./sample_plate { at, density, export_text, layout_text }
 import ./shown
 
 // Returns one well's cells, by heading.
-fn row_for(name: Str, changes: [(Text, Text)] = []) -> Map<Text, Text> {
-  report = analysis.analyze(layout.parse(layout_text), readings.parse(export_text(changes)), 20.0)
-  var sheet = of(report, "pg/mL")
+fn row_for(
+  name: Str,
+  changes: [(Text, Text)] = [],
+  choices: Choices = Choices {},
+) -> Map<Text, Text> {
+  report = analysis.analyze(
+    layout.parse(layout_text),
+    readings.parse(export_text(changes)),
+    20.0,
+    choices.excluded_wells(),
+  )
+  var sheet = of(report, "pg/mL", 1, choices)
   rows = csv.rows(sheet.take_text(), ',')
   expect rows.size == 97 and rows.all(row => row.size == rows[0].size)
   Map.of_pairs(List.filled_by(rows[0].size, i => (rows[0][i], rows[1 + at(name)][i])))
@@ -17,7 +26,7 @@ test "an unknown's row has its result and its group's" {
   row = row_for("A10", [("A10", density(27.0)), ("C10", density(33.0))])
   expect headings.map(heading => row[heading]) == [
     "A10", "unknown", "serum", "", "10", "1.19894", "1.14894", "", "27", "270", "pg/mL", "", "300",
-    "10", "", "1", "64",
+    "10", "", "1", "64", "1", "none", "",
   ]
 }
 
@@ -42,8 +51,15 @@ test "a well beyond an asymptote has an empty concentration" {
 
 test "a sample's name can't run as a formula" { expect row_for("A12")["sample"] == "'=plasma" }
 
+test "nor can a reason" {
+  choices = Choices { exclude: [revision.Exclusion { well: at("A12"), reason: "=1+1" }] }
+  expect row_for("A12", choices: choices)["exclusion_reason"] == "'=1+1"
+}
+
 test "the sheet shows every well and group of any plate" (seed: u64) {
-  report = random_plate.from_seed(seed).report() else return
-  var sheet = of(report, "pg/mL")
-  shown.expect_sheet_shows(sheet.take_text(), report, "pg/mL")
+  made = random_plate.from_seed(seed)
+  choices = each(Choices {}, made.choices(seed))
+  report = made.report(choices.excluded_wells(), choices.weighting) else return
+  var sheet = of(report, "pg/mL", 12, choices)
+  shown.expect_sheet_shows(sheet.take_text(), report, "pg/mL", 12, choices)
 }

@@ -72,7 +72,13 @@ fn role_in(object: Node) -> (Text, Text?, F64?, F64?) {
   )
 }
 
-pub fn expect_sheet_shows(body: Str, report: Report, unit: Str) {
+pub fn expect_sheet_shows(
+  body: Str,
+  report: Report,
+  unit: Str,
+  revision_number: Int = 1,
+  choices: Choices = Choices {},
+) {
   rows = csv.rows(body.trim_prefix("\u{feff}"), ',')
   expect rows.size == 97 and rows.all(row => row.size == rows[0].size)
 
@@ -84,6 +90,9 @@ pub fn expect_sheet_shows(body: Str, report: Report, unit: Str) {
     expect row["sample"].trim_prefix("'") == (sample else "")
     expect row["flags"] == names(well.flags).join(" ")
     expect row["group_flags"] == names(group?.flags else []).join(" ")
+    expect row["revision"] == "{revision_number}"
+    expect row["weighting"] == if choices.weighting is :equal { "none" } else { "1/y^2" }
+    expect row["exclusion_reason"].trim_prefix("'") == (reason_at(at, choices) else "")
 
     numbers: List<(Str, F64?)> = [
       ("nominal", nominal),
