@@ -485,7 +485,9 @@ test "revisions that are fitted at once each get their own results" (seeds: [u64
           numbers[i],
           choices,
         )
+        expect ann.get("{path}/curve.svg").body.contains("Revision {numbers[i]},")
       } else {
+        expect ann.get("{path}/curve.svg").text_at("error") == "rejected"
         expect ann.get("{path}/results.csv").text_at("error") == "rejected"
       }
     }

@@ -3,6 +3,7 @@ import markup
 import ./analysis { Report }
 import ./numbers
 import ./plate
+import ./revision { Choices, RevisionNumber }
 
 // Edges, in pixels. A zero standard has no place on a log scale, so it's drawn at `zero_x`.
 const left = 72.0
@@ -20,6 +21,7 @@ fn Scale.x_of(self, concentration: F64) -> F64 {
 
 data Standard { name: Text, nominal: F64, response: F64, residual: F64 }
 
+// The standards that the curve was fitted to, which are those that have a residual.
 fn standards_in(report: Report) -> List<Standard> {
   plate.all_wells.filter_map(well => {
     found = report.wells[well]
@@ -32,10 +34,11 @@ fn standards_in(report: Report) -> List<Standard> {
   })
 }
 
-pub fn of(report: Report, title: Str, unit: Str) -> Html {
+pub fn of(report: Report, title: Str, unit: Str, number: RevisionNumber, choices: Choices) -> Html {
   (standards, curve) = (standards_in(report), report.calibration.fit.curve)
 
-  // The axis leaves out a standard that has no reading, since the curve wasn't fitted that far.
+  // The axis leaves out a standard that has no reading or was excluded, since the curve wasn't
+  // fitted that far.
   levels = report.calibration.levels.filter(
     level => standards.any(standard => standard.nominal == level.concentration)
   )
@@ -69,19 +72,22 @@ pub fn of(report: Report, title: Str, unit: Str) -> Html {
     )
 
   x_title = if unit.is_empty() { "Concentration" } else { "Concentration ({unit})" }
+  footnotes = revision_caption(number, choices)
+  height = footnote_y(footnotes.size)
   """
-    <svg xmlns="http://www.w3.org/2000/svg" viewBox="0 0 720 580" font-family="sans-serif" font-size="12" fill="#222">
-    <rect width="720" height="580" fill="white"/>
+    <svg xmlns="http://www.w3.org/2000/svg" viewBox="0 0 720 {height}" font-family="sans-serif" font-size="12" fill="#222">
+    <rect width="720" height="{height}" fill="white"/>
     <text x="{left}" y="24" font-size="16" font-weight="bold">{title}</text>
     <text x="{left}" y="43">{equation(report)}</text>
     <text x="{left}" y="60">{range_caption(report, unit)}</text>
     {range_band(report, x)}{y_axis}{misfit_axis}{level_ticks(standards, x)}
     <line x1="{left}" x2="{right}" y1="{px(misfit.at(0.0))}" y2="{px(misfit.at(0.0))}" stroke="#1f5fa8"/>
     <polyline points="{path.join(" ")}" fill="none" stroke="#1f5fa8" stroke-width="2"/>
-    {dots}
+    {dots}{crosses(report, x, y)}
     <text transform="translate(18 222) rotate(-90)" text-anchor="middle">Density less blank</text>
     <text transform="translate(18 460) rotate(-90)" text-anchor="middle">Residual</text>
     <text x="384" y="564" text-anchor="middle">{x_title}</text>
+    {List.filled_by(footnotes.size, line => footnote(line, footnotes[line]))}
     </svg>
     """
 }
@@ -90,6 +96,49 @@ fn px(position: F64) -> Text { position.to_fixed(1) }
 
 fn dot(name: Str, x: F64, y: F64) -> Html {
   "<circle cx='{px(x)}' cy='{px(y)}' r='3.5' fill='#c8501e' fill-opacity='0.75'><title>{name}</title></circle>"
+}
+
+// Marks the excluded standards that were read. They have no say in the axes, so one that's beyond
+// them is drawn at the edge.
+fn crosses(report: Report, x: Scale, y: Scale) -> List<Html> {
+  has_zero = x.start > zero_x
+  plate.all_wells.filter_map(well => {
+    found = report.wells[well]
+    if not found.flags.has(:excluded) { return none }
+    (nominal, response) = (try found.role.nominal(), try found.response)
+
+    // The log scale's left edge is short of the zero standard's place, if that has one.
+    across = if nominal > 0.0 {
+      x.x_of(nominal).clamp(x.start - (zero_x - left), right)
+    } else if has_zero {
+      zero_x
+    } else {
+      left
+    }
+
+    cross("{plate.name(well)}", across, y.at(response.clamp(y.low, y.high)))
+  })
+}
+
+fn cross(name: Str, x: F64, y: F64) -> Html {
+  "<path d='M{px(x)},{px(y)} m-4,-4 l8,8 m0,-8 l-8,8' stroke='#222' stroke-width='1.5'><title>{name}, excluded</title></path>"
+}
+
+const wells_per_line = 16
+
+fn revision_caption(number: RevisionNumber, choices: Choices) -> List<Text> {
+  var lines: List<Text> = ["Revision {number}, weighting: {choices.weighting.label}"]
+  for wells in choices.excluded_wells().chunks(wells_per_line) {
+    lines.push("Excluded: {wells.map(well => "{plate.name(well)}").join(", ")}")
+  }
+
+  lines
+}
+
+fn footnote_y(line: Int) -> Int { 586 + 17 * line }
+
+fn footnote(line: Int, text: Str) -> Html {
+  "<text x='{left}' y='{footnote_y(line)}'>{text}</text>"
 }
 
 fn equation(report: Report) -> Text {

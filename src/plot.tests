@@ -1,11 +1,17 @@
 import html
 import ./layout
+import ./random_plate { well_name }
 import ./readings
-import ./sample_plate { export_text, layout_text }
+import ./sample_plate { at, export_text, layout_text }
 
-fn drawn(plan: Str, changes: [(Text, Text)] = []) -> Text {
-  report = analysis.analyze(layout.parse(plan), readings.parse(export_text(changes)), 20.0)
-  of(report, "IL-6 <script>", "pg/mL").text()
+fn drawn(plan: Str, changes: [(Text, Text)] = [], excluded: [Str] = []) -> Text {
+  choices = Choices {
+    exclude: excluded.map(name => revision.Exclusion { well: at(name), reason: "dry" }),
+  }
+
+  read = readings.parse(export_text(changes))
+  report = analysis.analyze(layout.parse(plan), read, 20.0, choices.excluded_wells())
+  of(report, "IL-6 <script>", "pg/mL", 1, choices).text()
 }
 
 // Returns each dot's center. The standards come first in the order of their wells, and then their
@@ -61,4 +67,54 @@ test "any plate that gets a fit is drawn inside its frame" (
 
   expect not svg.contains("NaN")
   expect dots_in(svg).all(((x, y)) => left <= x <= right and 72.0 <= y <= 520.0)
+}
+
+// Returns each cross's center, in the order of their wells.
+fn crosses_in(svg: Str) -> List<(F64, F64)> {
+  html.tokens(svg).filter_map(token => {
+    :start(tag) = token else return none
+    (x, y) = (try tag.get("d")).trim_prefix("M").cut(' ').0.cut(',')
+    (try x.to_float(), try (try y).to_float())
+  })
+}
+
+test "an excluded standard that was read has a cross in place of its dots" {
+  svg = drawn(layout_text, [("B4", "OVRFLW")], ["A3", "A8", "A10", "B4"])
+  expect dots_in(svg).size == 24
+  expect crosses_in(svg) == [dots_in(svg)[8]]  // That's B3, which reads the same as A3.
+  expect svg.contains("Revision 1, weighting: none") and svg.contains("Excluded: A3, A8, A10, B4")
+  expect not drawn(layout_text).contains("Excluded")
+}
+
+test "a cross that would fall outside is at the edge, and moves nothing else" {
+  excluded = ["A1", "A7", "B1", "B7"]
+  svg = drawn(layout_text, [("A1", "100"), ("A7", "-100"), ("B1", "-100"), ("B7", "100")], excluded)
+  expect crosses_in(svg) == [(left, 72.0), (right, 372.0), (left, 372.0), (right, 72.0)]
+  expect dots_in(svg) == dots_in(drawn(layout_text, [], excluded))
+}
+
+test "a zero standard's cross is never among the others' dots, nor theirs at zero" {
+  plan = layout_text.replace("A1:B1,standard,,1,", "A1:B1,standard,,0,")
+  changes: List<(Text, Text)> = [("A1", "0.05"), ("B1", "0.05")]
+  expect crosses_in(drawn(plan, changes, ["A1"]))[0].0 == zero_x
+  expect crosses_in(drawn(plan, changes, ["A1", "B1"]))[0].0 == left
+  expect crosses_in(drawn(plan, changes, ["A2", "B2"]))[0].0 == zero_x + 36.0
+}
+
+test "any revision lists all of its excluded wells, and its crosses are inside the frame" (
+  seed: u64,
+) {
+  made = random_plate.from_seed(seed)
+  choices = made.choices(seed)
+  excluded = choices.excluded_wells()
+  report = made.report(excluded, choices.weighting) else return
+  svg = of(report, "", "", 7, choices).text()
+  expect svg.contains("Revision 7, weighting: {choices.weighting.label}")
+    and not svg.contains("NaN")
+
+  lines = svg.split_text(">Excluded: ").list()[1..].map(rest => copy rest.cut('<').0)
+  expect lines.join(", ") == excluded.map(well => well_name(well)).join(", ")
+  expect crosses_in(svg).size
+    == excluded.count(well => made.roles[well] is :standard(_) and made.cells[well] is :density(_))
+  expect crosses_in(svg).all(((x, y)) => left <= x <= right and 72.0 <= y <= 372.0)
 }

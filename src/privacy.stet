@@ -12,7 +12,7 @@ fn answer_to(state: State, viewer: Viewer, get: Get, id: Str, number: RevisionNu
   {
     match get {
       :run => Answer.view(run_reply(state, viewer, id, number))
-      :plot => Answer.response(plot_reply(state, viewer, id))
+      :plot => Answer.response(plot_reply(state, viewer, id, number))
       :sheet => Answer.response(sheet_reply(state, viewer, id, number))
       :export => Answer.export_of(access.run(state, viewer, id))
     }

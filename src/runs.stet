@@ -41,6 +41,7 @@ pub fn add_routes(edit router: http.Router<Text>) {
   router.read("GET /runs/:id/curve.svg", show_plot)
   router.read("GET /runs/:id/results.csv", download_sheet)
   router.read("GET /runs/:id/revisions/:n", show_revision)
+  router.read("GET /runs/:id/revisions/:n/curve.svg", show_revision_plot)
   router.read("GET /runs/:id/revisions/:n/results.csv", download_revision_sheet)
   router.stream("GET /runs/:id/export", download_export)
   router.write("DELETE /runs/:id", delete)
@@ -175,12 +176,21 @@ fn run_reply(state: State, viewer: Viewer, id: Str, number: RevisionNumber) -> R
 }
 
 fn show_plot(caller: SignedIn<Text>, request: Request, id: Str) -> Response {
-  database.read(request, state => plot_reply(state, access.viewer_for(caller), id))
+  show_revision_plot(caller, request, id, 1)
 }
 
-fn plot_reply(state: State, viewer: Viewer, id: Str) -> Response {
-  (run, _, report) = fitted_revision(state, viewer, id, 1)
-  svg = plot.of(report, run.inputs.name, run.inputs.unit)
+fn show_revision_plot(
+  caller: SignedIn<Text>,
+  request: Request,
+  id: Str,
+  n: RevisionNumber,
+) -> Response {
+  database.read(request, state => plot_reply(state, access.viewer_for(caller), id, n))
+}
+
+fn plot_reply(state: State, viewer: Viewer, id: Str, number: RevisionNumber) -> Response {
+  (run, choices, report) = fitted_revision(state, viewer, id, number)
+  svg = plot.of(report, run.inputs.name, run.inputs.unit, number, choices)
   http.bytes(200, "image/svg+xml", copy svg.text().bytes)
 }
 
