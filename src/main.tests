@@ -1,5 +1,6 @@
 // These tests run the real server on a simulated network, disk and clock.
 import codec
+import csv
 import json
 import multipart
 import sha256
@@ -10,6 +11,7 @@ import server/scenarios {
   Reply, TestClient, anonymous, as_user, becomes_true, day, power_loss, start, wait,
 }
 import server/two_worlds
+import ./numbers
 import ./random_plate
 import ./revision
 import ./sample_plate { at, density, export_text, layout_text }
@@ -581,6 +583,208 @@ test "a run that's deleted while it's being revised leaves no revision" with sce
     wait(1m)
     expect statuses[0] is 202 | 404 and statuses[1] == 204
     expect ann.get("{run}/revisions/2").status() == 404
+  })
+}
+
+// The next tests follow a scientist who revises the example plate.
+const example_export: Str = embed "../example/export.csv"
+const example_layout: Str = embed "../example/layout.csv"
+
+// Returns the run's path, once it has an outcome.
+fn example_run(client: TestClient, raw_export: Str = example_export) -> Text {
+  id = upload_files(client, raw_export, example_layout).text_at("id")
+  wait_for_fits(client)
+  "/runs/{id}"
+}
+
+// Returns one of a reply's results to this many digits, or "" if it's left out.
+fn result_in(reply: Reply, path: Str, digits: Int = 4) -> Text {
+  parsed = json.parse(reply.body)
+  var node = parsed.at("results")
+  for step in path.split('.') {
+    node = if step.to_int() is some(index) { node.item(index) } else { node.at(step) }
+  }
+
+  numbers.rounded(node.opt_float() else return "", digits)
+}
+
+// Returns the concentration and the flags of a well or a group.
+fn verdict(reply: Reply, path: Str) -> (Text, Text) {
+  (result_in(reply, "{path}.concentration"), reply.json_at("results.{path}.flags"))
+}
+
+fn range_in(reply: Reply) -> (Text, Text) {
+  (reply.json_at("results.lloq"), reply.json_at("results.uloq"))
+}
+
+fn row_in_sheet(client: TestClient, path: Str, well: Str) -> List<Text> {
+  csv.rows(client.get("{path}/results.csv").body, ',')[1 + at(well)]
+}
+
+const qc_high = "groups.1"
+const qc_low = "groups.3"
+const mouse_1 = "groups.5"
+const row_d_standard = "groups.6"
+const mouse_3 = "groups.9"
+
+fn with_bubble_in_d1() -> Text { example_export.replace("D,0.731", "D,0.390") }
+
+test "excluding a bad standard well restores the range, and leaves the run as it was"
+    with scenarios {
+  with_server(() => {
+    ann = sign_up("ann")
+    run = example_run(ann, with_bubble_in_d1())
+    expect range_in(ann.get(run)) == ("250", "1000")
+    expect verdict(ann.get(run), mouse_1) == ("1999", `["below_lloq"]`)
+
+    path = revised(ann, run, `{"exclude": [{"well": "D1", "reason": "bubble"}]}`)
+    (second, d1, d2) = (ann.get(path), "wells.{at("D1")}", "wells.{at("D2")}")
+    expect second.int_at("revision") == 2 and range_in(second) == ("15.625", "1000")
+    expect verdict(second, mouse_1) == ("1822", "[]")
+    expect result_in(second, "{d1}.density") == "0.39"
+      and result_in(second, "{d1}.response") == "0.342"
+    expect second.text_at("results.{d1}.exclusion_reason") == "bubble"
+    expect verdict(second, d1) == ("", `["excluded"]`) and verdict(second, d2) == ("124.2", "[]")
+    expect verdict(second, row_d_standard) == ("124.2", `["excluded"]`)
+    expect result_in(second, "{row_d_standard}.cv_percent") == ""
+    expect row_in_sheet(ann, path, "D1").last_items(3) == ["2", "none", "bubble"]
+
+    expect range_in(ann.get(run)) == ("250", "1000") and ann.get(run).int_at("revision") == 1
+    expect row_in_sheet(ann, run, "D1").last_items(5) == ["250", "1000", "1", "none", ""]
+  })
+}
+
+test "a repeat gets its number, and revisions are the same after a restart" with scenarios {
+  with_server(() => {
+    ann = sign_up("ann")
+    run = example_run(ann, with_bubble_in_d1())
+    expect [excluding(["D1"]), excluding(["D1"]), `{}`].map(body => revise(ann, run, body))
+      == [2, 2, 1]
+
+    third = ann.get(revised(ann, run, excluding(["D1"], weighting: "1/y^2")))
+    expect third.int_at("revision") == 3 and verdict(third, mouse_1).0 == "1826"
+    expect result_in(third, "curve.b") == "1.083" and result_in(third, "curve.c") == "426.3"
+
+    before = [1, 2, 3].map(n => ann.get("{run}/revisions/{n}").body)
+    power_loss()
+    start([])
+    expect [1, 2, 3].map(n => ann.get("{run}/revisions/{n}").body) == before
+    expect ann.get("/runs").int_at("runs.size") == 1
+    expect ann.get("/runs").int_at("runs.0.revision_count") == 3
+    expect ann.get("{run}/revisions/4").status() == 404
+  })
+}
+
+test "excluding a sample's well leaves the curve alone, and the next revision doesn't inherit it"
+    with scenarios {
+  with_server(() => {
+    ann = sign_up("ann")
+    run = example_run(ann)
+    first = ann.get(run)
+    expect verdict(first, mouse_3) == ("1187", `["high_cv"]`)
+
+    second = ann.get(revised(ann, run, excluding(["E4"])))
+    expect second.json_at("results.curve") == first.json_at("results.curve")
+    expect verdict(second, "wells.{at("E3")}") == ("888", "[]")
+    expect verdict(second, mouse_3) == ("888", `["excluded"]`)
+    expect result_in(second, "{mouse_3}.cv_percent") == ""
+
+    third = ann.get(revised(ann, run, excluding(["H2"])))
+    expect result_in(first, "blank_mean") == "0.048" and result_in(third, "blank_mean") == "0.047"
+    expect verdict(third, mouse_3) == ("1187", `["high_cv"]`)
+  })
+}
+
+test "the range reaches across an excluded standard, but not two neighboring ones" with scenarios {
+  with_server(() => {
+    ann = sign_up("ann")
+    run = example_run(ann)
+    one = ann.get(revised(ann, run, excluding(["D1", "D2"])))
+    expect one.int_at("results.levels.size") == 6 and range_in(one) == ("15.625", "1000")
+    expect one.json_at("results.{row_d_standard}")
+      == `{"role":"standard","nominal":125,"wells":["D1","D2"],"flags":["excluded"]}`
+
+    apart = ann.get(revised(ann, run, excluding(["B1", "B2", "D1", "D2"])))
+    expect range_in(apart) == ("15.625", "1000")
+
+    neighbors = ann.get(revised(ann, run, excluding(["C1", "C2", "D1", "D2"])))
+    expect range_in(neighbors) == ("15.625", "62.5")
+    expect verdict(neighbors, mouse_1) == ("1807", `["above_uloq"]`)
+  })
+}
+
+test "a rejected run can be revised into a fitted one" with scenarios {
+  with_server(() => {
+    ann = sign_up("ann")
+    run = example_run(ann, example_export.replace("A,2.361,2.343", "A,0.050,0.050"))
+    expect ann.get(run).text_at("reason") == "not_monotone"
+
+    path = revised(ann, run, excluding(["A1", "A2"]))
+    second = ann.get(path)
+    expect second.text_at("status") == "fitted" and range_in(second) == ("15.625", "500")
+    expect verdict(second, qc_high) == ("719.9", `["above_uloq"]`)
+    expect ann.get("{run}/results.csv").status() == 409
+    expect ann.get("{path}/results.csv").status() == 200
+  })
+}
+
+test "weighting alone gives another curve" with scenarios {
+  with_server(() => {
+    ann = sign_up("ann")
+    run = example_run(ann)
+    weighted = ann.get(revised(ann, run, `{"weighting": "1/y^2"}`))
+    expect result_in(weighted, "curve.a", 2) == "-0.0038"
+      and result_in(weighted, "curve.b", 5) == "1.0865"
+    expect result_in(weighted, "curve.c") == "420.6" and result_in(weighted, "curve.d") == "3.215"
+    expect result_in(weighted, "curve.sum_of_squares") == "0.002238"
+    expect verdict(weighted, qc_low).0 == "48.72" and verdict(ann.get(run), qc_low).0 == "49.16"
+  })
+}
+
+test "a bad revision is refused with the reason, and uses up no number" with scenarios {
+  with_server(() => {
+    ann = sign_up("ann")
+    run = example_run(ann)
+    refusals: List<(Text, Text)> = [
+      (excluding(["H1", "H2"]), "leave no blank"),
+      (excluding(["A1", "A2", "B1", "B2", "C1", "C2"]), "leave 4 distinct standard concentrations"),
+      (excluding(["A5"]), "well A5 is empty"),
+      (excluding(["I1"]), "from A1 to H12"),
+      (excluding(["D1", "D1"]), "well D1 is listed more than once"),
+      (excluding(["D1"], "   "), "well D1 needs a reason"),
+      (excluding(["D1"], "x".repeat(201)), "over 200 characters"),
+      (`{"weighting": "1/x"}`, "must be none or 1/y^2"),
+      (`{"excluded": [{"well": "D1", "reason": "bubble"}]}`, "excluded"),
+    ]
+
+    for (body, why) in refusals {
+      reply = ann.post("{run}/revisions", body)
+      expect (body, reply.status(), reply.contains(why)) == (body, 400, true)
+    }
+
+    expect revise(ann, run, excluding(["D1"])) == 2
+  })
+}
+
+test "a run has at most 20 revisions, which only its owner sees, until it's deleted"
+    with scenarios {
+  with_server(() => {
+    (ann, bo) = (sign_up("ann"), sign_up("bo"))
+    run = example_run(ann)
+    var paths = List<Text>()
+    for n in 1..=20 {
+      if n > 1 { _ = revised(ann, run, excluding(["D1"], "reason {n}")) }
+      for part in ["", "/curve.svg", "/results.csv"] { paths.push("{run}/revisions/{n}{part}") }
+    }
+
+    expect bo.post("{run}/revisions", `{}`).status() == 404
+    expect paths.all(path => ann.get(path).status() == 200 and bo.get(path).status() == 404)
+
+    expect ann.post("{run}/revisions", excluding(["D2"])).status() == 409
+    expect revise(ann, run, excluding(["D1"], "reason 2")) == 2
+
+    expect ann.delete(run).status() == 204
+    expect paths.all(path => ann.get(path).status() == 404)
   })
 }
 
