@@ -61,7 +61,7 @@ pub fn analyze(
   // those that were excluded.
   claim if succeeds {
     points = standards_on(plan, plate_readings, excluded, result.blank_mean)
-    lost = excluded_standards(plan, excluded)
+    lost = layout.excluded_standards(plan, excluded)
     identical(
       some(result.blank_mean),
       replicates.mean_of(blanks_on(plan, plate_readings, excluded)),
@@ -159,7 +159,7 @@ fn blank_densities(plan: Layout, plate_readings: Readings, excluded: [Well]) -> 
 
   var densities = List<F64>()
   for well, role in plan.roles {
-    if excluded.has(well) { continue }
+    if excluded.has(Well(well)) { continue }
     if role is :blank and plate_readings.wells[well] is :density(density) {
       densities.push(density)
     }
@@ -178,7 +178,7 @@ fn standard_points(
 
   var points = List<Point>()
   for well, role in plan.roles {
-    if excluded.has(well) { continue }
+    if excluded.has(Well(well)) { continue }
     if role is :standard(concentration) and plate_readings.wells[well] is :density(density) {
       points.push(Point { concentration, response: density - blank_mean })
     }

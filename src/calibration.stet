@@ -71,7 +71,60 @@ pub fn calibrate(
     every j in 0..i { levels[j].concentration < levels[i].concentration }
   }
 
-  Calibration { fit, levels, range: quantifiable_range(levels, nominals) }
+  range = quantifiable_range(levels, nominals)
+  prove every i in 1..nominals.size {
+    if excluded.has(nominals[i - 1]) and excluded.has(nominals[i]) {
+      not (is_quantifiable(range, nominals[i - 1]) and is_quantifiable(range, nominals[i]))
+    }
+  } by {
+    if excluded.has(nominals[i - 1]) and excluded.has(nominals[i]) {
+      prove every level in levels {
+        level.concentration < nominals[i - 1] or nominals[i] < level.concentration
+      }
+
+      range_stops_short(range, levels, nominals, i)
+    }
+  }
+
+  Calibration { fit, levels, range }
+}
+
+// If standards i - 1 and i have no levels, a range can't take in both.
+proof fn range_stops_short(range: Range?, levels: [Level], nominals: [Concentration], i: Int) {
+  require is_range_of(range, levels, nominals),
+    1 <= i < nominals.size,
+    nominals[i - 1] < nominals[i]
+  require every level in levels {
+    level.concentration < nominals[i - 1] or nominals[i] < level.concentration
+  }
+
+  claim not (is_quantifiable(range, nominals[i - 1]) and is_quantifiable(range, nominals[i]))
+
+  prove every low in 0..levels.size {
+    every high in 0..levels.size {
+      if is_stretch(levels, nominals, low, high) and levels[low].concentration < nominals[i - 1] {
+        levels[high].concentration < nominals[i - 1]
+      }
+    }
+  } by {
+    if is_stretch(levels, nominals, low, high) and levels[low].concentration < nominals[i - 1] {
+      stays_below(levels, nominals, i, low, high)
+    }
+  }
+}
+
+proof fn stays_below(levels: [Level], nominals: [Concentration], i: Int, low: Int, high: Int) {
+  require 0 <= low <= high < levels.size, 1 <= i < nominals.size
+  require every at in low + 1..=high { are_near(levels[at - 1], levels[at], nominals) }
+  require every level in levels {
+    level.concentration < nominals[i - 1] or nominals[i] < level.concentration
+  }
+
+  require levels[low].concentration < nominals[i - 1]
+
+  claim levels[high].concentration < nominals[i - 1]
+
+  if high > low { stays_below(levels, nominals, i, low, high - 1) }
 }
 
 // Each standard above zero has its level unless it was excluded, and the range is what those levels
@@ -118,11 +171,7 @@ pub spec fn is_range_of(range: Range?, levels: [Level], nominals: [Concentration
           and identical(limits.uloq, levels[high].concentration)
       }
     }
-    none => every i in 1..levels.size {
-      not (levels[i - 1].is_acceptable
-        and levels[i].is_acceptable
-        and are_near(levels[i - 1], levels[i], nominals))
-    }
+    none => every i in 1..levels.size { not is_stretch(levels, nominals, i - 1, i) }
   }
 }
 

@@ -61,9 +61,32 @@ fn is_increasing(levels: [Concentration]) -> Bool {
 
 // The concentrations of the standards that have no well left once these are taken out.
 pub fn Layout.levels_lost_with(self, excluded: [Well]) -> List<Concentration> {
-  @levels.filter(level => plate.all_wells.all(well => {
-    excluded.has(well) or @roles[well] is not :standard(known) or known != level
-  }))
+  claim identical(result[..], excluded_standards(self, excluded))
+
+  @levels.filter(level => not @has_well_left(level, excluded))
+}
+
+fn Layout.has_well_left(self, level: Concentration, excluded: [Well]) -> Bool {
+  claim result != is_all_excluded(self, level, excluded)
+
+  for well in 0..well_count {
+    if @roles[well] is :standard(known) and known == level and not excluded.has(well) {
+      return true
+    }
+  }
+
+  false
+}
+
+// The same, for claims.
+pub spec fn excluded_standards(plan: Layout, excluded: [Well]) -> [Concentration] {
+  plan.levels.filter(level => is_all_excluded(plan, level, excluded))
+}
+
+spec fn is_all_excluded(plan: Layout, level: F64, excluded: [Well]) -> Bool {
+  every well in 0..well_count {
+    if plan.roles.get(well) is some(:standard(known)) and known == level { excluded.has(well) }
+  }
 }
 
 pub type Problem =

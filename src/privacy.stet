@@ -40,12 +40,40 @@ pub fn others_runs_change_no_reply(
   if key.0 == viewer.customer() { return proof_only(true) }
 
   before = answer_to(state, viewer, get, id, number)
+  spec was = state
   run_key = (key.0, key.1)
   if run is some(row) { state.runs.put(run_key, row) } else { state.runs.remove(run_key) }
   if revised is some(row) { state.revisions.put(key, row) } else { state.revisions.remove(key) }
   if is_pending { state.pending.put(key, Pending {}) } else { state.pending.remove(key) }
   if outcome is some(row) { state.outcomes.put(key, row) } else { state.outcomes.remove(key) }
+  prove every n: RevisionNumber {
+    identical(history_entry(was, viewer, id, n), history_entry(state, viewer, id, n))
+  }
+
+  proof same_entries(was, state, viewer, id, revision.all_numbers)
+  prove identical(history(was, viewer, id), history(state, viewer, id))
   after = answer_to(state, viewer, get, id, number)
 
   proof_only(identical(before, after))
+}
+
+proof fn same_entries(
+  one: State,
+  other: State,
+  viewer: Viewer,
+  id: Str,
+  numbers: [RevisionNumber],
+) {
+  require every n: RevisionNumber {
+    identical(history_entry(one, viewer, id, n), history_entry(other, viewer, id, n))
+  }
+
+  claim identical(
+    numbers.filter_map(number => history_entry(one, viewer, id, number)),
+    numbers.filter_map(number => history_entry(other, viewer, id, number)),
+  )
+
+  if numbers.size > 0 {
+    same_entries(one, other, viewer, id, numbers[..numbers.size - 1])
+  }
 }

@@ -26,13 +26,6 @@ spec fn standards_on(
     })
 }
 
-// The standards whose wells were all excluded.
-spec fn excluded_standards(plan: Layout, excluded: [Well]) -> [Concentration] {
-  plan.levels.filter(level => every at, role in plan.roles {
-    if role is :standard(known) and known == level { excluded.has(at) }
-  })
-}
-
 // Each of a well's numbers is there just when it should be, and follows from the well's reading.
 spec fn follows_from(
   well: WellResult,

@@ -16,7 +16,7 @@ import ./analysis { Report }
 import ./fits
 import ./plot
 import ./revision { Asked, Choices, RevisionNumber, max_revisions }
-import ./run_view { RunView, Status }
+import ./run_view { RevisionView, RunView, Status }
 import ./sheet
 import ./state { database, Outcome, Pending, Revision, RevisionKey, Run, State }
 import ./upload { Upload }
@@ -167,12 +167,18 @@ fn show_revision(caller: SignedIn<Text>, request: Request, id: Str, n: RevisionN
 fn run_reply(state: State, viewer: Viewer, id: Str, number: RevisionNumber) -> RunView {
   run = access.run(state, viewer, id)
   choices = error.found(access.find_revision(state, viewer, id, number)).choices
-  history = revision.all_numbers.filter_map(other => {
-    revised = try access.find_revision(state, viewer, id, other)
-    run_view.of_revision(other, revised, access.outcome(state, viewer, id, other))
-  })
+  outcome = access.outcome(state, viewer, id, number)
+  run_view.of(id, run, number, choices, outcome, history(state, viewer, id))
+}
 
-  run_view.of(id, run, number, choices, access.outcome(state, viewer, id, number), history)
+// Lists a run's revisions, oldest first.
+fn history(state: State, viewer: Viewer, id: Str) -> List<RevisionView> {
+  revision.all_numbers.filter_map(number => history_entry(state, viewer, id, number))
+}
+
+fn history_entry(state: State, viewer: Viewer, id: Str, number: RevisionNumber) -> RevisionView? {
+  revised = try access.find_revision(state, viewer, id, number)
+  run_view.of_revision(number, revised, access.outcome(state, viewer, id, number))
 }
 
 fn show_plot(caller: SignedIn<Text>, request: Request, id: Str) -> Response {

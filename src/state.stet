@@ -80,12 +80,32 @@ const batch_size = 200
 pub fn State.remove_some_runs(edit self, member_id: Str) -> Bool {
   var removed = 0
   for key in @runs.all().under(member_id).limit(batch_size).keys() {
+    invariant @only_lost_runs_of(member_id, old self)
+    invariant if (old self).accounts_for_all() { @accounts_for_all() }
+
     removed += @revision_count(key)
     @remove_run(key)
     if removed >= batch_size { break }
   }
 
   @runs.count_under(member_id) > 0
+}
+
+// Nothing has changed since `before`, except that some of this member's runs have gone altogether.
+spec fn State.only_lost_runs_of(self, member_id: Str, before: State) -> Bool {
+  (every key: RunKey {
+    identical(@runs.row(key), before.runs.row(key))
+      or (key.0 == member_id and @runs.row(key) is none)
+  })
+    and every key: RevisionKey {
+      is_gone = key.0 == member_id and @runs.row((key.0, key.1)) is none
+      (identical(@revisions.row(key), before.revisions.row(key))
+          or (is_gone and @revisions.row(key) is none))
+        and (identical(@pending.row(key), before.pending.row(key))
+          or (is_gone and @pending.row(key) is none))
+        and (identical(@outcomes.row(key), before.outcomes.row(key))
+          or (is_gone and @outcomes.row(key) is none))
+    }
 }
 
 // A revision is either waiting for its fit or has its outcome, and a deleted run leaves nothing
