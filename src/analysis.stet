@@ -1,5 +1,5 @@
 // Turns a plate's densities into concentrations.
-part report_rules
+part report_rules, exclusion_rule
 
 import server/store
 import ./calibration { Calibration, Range, is_between_asymptotes, is_quantifiable }
@@ -68,6 +68,15 @@ pub fn analyze(
     )
       and identical(result.calibration.fit, fitting.fit(points, weighting))
       and calibration.is_calibrated_by(result.calibration, points, plan.levels, max_cv, lost)
+  }
+
+  claim if succeeds {
+    points = standards_on(plan, plate_readings, excluded, result.blank_mean)
+    lost = plan.levels_lost_with(excluded)
+    identical(
+      result.calibration,
+      calibration.calibrate(points, plan.levels, max_cv, lost, weighting),
+    )
   }
 
   // Each well has its role in the layout, and the numbers and the flag that its reading gives.
