@@ -167,3 +167,5 @@ test "a run's revisions count toward the batch, and go with it" {
   expect not state.remove_some_runs("ann")
   expect state.revisions.size() == 0 and state.pending.size() == 0 and state.outcomes.size() == 0
 }
+
+expect first_revision_of(("ann", "1")) == ("ann", "1", 1)

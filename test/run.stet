@@ -1,5 +1,5 @@
 // A short check of the built server, for what a simulation can't show: real sockets and files, and
-// the largest upload. Tests of behavior, races and failures are in src/main.tests.
+// the largest upload and revision. Tests of behavior, races and failures are in src/main.tests.
 //
 // This starts in an empty folder, with the program's path in PROGRAM, a free port in PORT, and its
 // address in URL.
@@ -17,6 +17,7 @@ const example_layout: [u8] = embed "../example/layout.csv"
 data Login is Json { name: Text, password: Text }
 data Joined is Json { token: Text }
 data Run is Json { id: Text, status: Text = "" }
+data Revised is Json { revision: Int }
 
 // Starts the server, and waits until it says that it's ready.
 fn start() -> exec.Child {
@@ -27,22 +28,52 @@ fn start() -> exec.Child {
   server
 }
 
-fn upload(api: web.Client, raw_export: [u8]) -> Text {
+fn upload(api: web.Client, raw_export: [u8], plan: [u8] = example_layout) -> Text {
   form = multipart.encode([
     :file("export", "export.csv", "text/csv", raw_export),
-    :file("layout", "layout.csv", "text/csv", example_layout),
+    :file("layout", "layout.csv", "text/csv", plan),
   ])
 
   json.decode<Run>(api.post("/runs", :bytes(form.content_type, form.body)).text()).id
 }
 
-fn wait_for_fit(api: web.Client, id: Str) {
+fn wait_for_fit(api: web.Client, id: Str, number: Int = 1) {
   for _ in 0..600 {
-    if api.get_json<Run>("/runs/{id}").status == "fitted" { return }
+    if api.get_json<Run>("/runs/{id}/revisions/{number}").status == "fitted" { return }
     _ = tasks.sleep(100ms)
   }
 
   panic("the run wasn't fitted")
+}
+
+// Excludes all of a full plate but a blank and five standards, each for 200 of this escaped emoji.
+fn largest_revision(emoji: Int) -> Text {
+  reason = (`\ud83d\ude` + emoji.hex(2)).repeat(200)
+  var entries = List<Text>()
+  for row in "ABCDEFGH".chars {
+    for column in 1..=12 {
+      if column == 1 and row is not 'F' | 'G' { continue }
+      entries.push("\{\"well\":\"{row}{column}\",\"reason\":\"{reason}\"\}")
+    }
+  }
+
+  "\{\"exclude\":[{entries.join(",")}]\}"
+}
+
+fn revise_to_the_limit(api: web.Client) {
+  full_plate = example_layout.replace("A5:H12,empty,,,", "A5:H12,unknown,serum,,1")
+  id = upload(api, example_export, full_plate)
+  for number in 2..=20 {
+    revised = api.post_json<Revised>("/runs/{id}/revisions", largest_revision(number))
+    if revised.revision != number { panic("a revision has the wrong number") }
+  }
+
+  wait_for_fit(api, id, 20)
+  sheet = copy api.get("/runs/{id}/revisions/20/results.csv").text()
+  if sheet.count("\u{1f614}".repeat(200)) != 90 { panic("the sheet lacks a reason") }
+  if not api.get("/runs/{id}/revisions/20/curve.svg").text().contains("H12</text>") {
+    panic("the plot lacks a well")
+  }
 }
 
 fn main() {
@@ -67,6 +98,8 @@ fn main() {
   if not sheet.contains("C3,unknown,mouse 1,,10,0.966,0.918,,181.121,1811.21,") {
     panic("a result is wrong")
   }
+
+  revise_to_the_limit(api)
 
   // On Windows, :term is a kill.
   stopped = exec.stop(server, :term, 10s)
