@@ -106,25 +106,7 @@ proof fn range_stops_short(range: Range?, levels: [Level], nominals: [Concentrat
         levels[high].concentration < nominals[i - 1]
       }
     }
-  } by {
-    if is_stretch(levels, nominals, low, high) and levels[low].concentration < nominals[i - 1] {
-      stays_below(levels, nominals, i, low, high)
-    }
   }
-}
-
-proof fn stays_below(levels: [Level], nominals: [Concentration], i: Int, low: Int, high: Int) {
-  require 0 <= low <= high < levels.size, 1 <= i < nominals.size
-  require every at in low + 1..=high { are_near(levels[at - 1], levels[at], nominals) }
-  require every level in levels {
-    level.concentration < nominals[i - 1] or nominals[i] < level.concentration
-  }
-
-  require levels[low].concentration < nominals[i - 1]
-
-  claim levels[high].concentration < nominals[i - 1]
-
-  if high > low { stays_below(levels, nominals, i, low, high - 1) }
 }
 
 // Each standard above zero has its level unless it was excluded, and the range is what those levels

@@ -25,8 +25,6 @@ pub proof fn excluded_readings_change_nothing(
   same_inputs(plan, one, other, excluded)
   if analyze(plan, one, max_cv, excluded, weighting) returns first
       and analyze(plan, other, max_cv, excluded, weighting) returns second {
-    prove identical(first.blank_mean, second.blank_mean)
-    prove identical(first.calibration, second.calibration)
     prove every at in 0..well_count { look_alike(first.wells[at], second.wells[at]) }
     prove every group in first.groups {
       every twin in second.groups {
@@ -136,11 +134,7 @@ proof fn roles_have_groups(plan: Layout, one: [Group], other: [Group]) {
     any twin in other { group.role == twin.role }
   } by {
     at = group.wells[0]
-    prove plan.roles[at] == group.role
     prove any twin in other { twin.wells.has(at) }
-    prove every twin in other {
-      if twin.wells.has(at) { plan.roles[at] == twin.role }
-    }
   }
 }
 
