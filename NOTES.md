@@ -59,4 +59,4 @@ None. The owner has settled the earlier ones, which are now among the rules belo
 - The sheet rounds to six significant digits. Flags are decided before rounding, and the JSON isn't rounded.
 - A saved outcome is never worked out again, and the same upload gets the old run. So an earlier release's run may have a range that reaches across an unread standard, come from one of two grids, or have a misread `1.000`, an ignored `max_cv` or replicates that were split by a space. Nothing marks such runs, and their revisions start from the files as they were read then. Delete one and upload it again.
 - Only the scientist who uploaded a run may see it. Someone who questions a result has to ask them for the raw export.
-- Anyone who can reach the server may sign up. Runs are kept in memory, where one account's 10,000 take about 0.2 GB, or 1.2 GB with the longest names, and nothing limits the total.
+- Anyone who can reach the server may sign up. Runs are kept in memory, where one account's 10,000 take about 0.2 GB, or 1.3 GB with the longest names and reasons, and nothing limits the total.

@@ -1,13 +1,13 @@
 # Plate Reader Curve Fitter
 
-An HTTP service that turns a 96-well plate's optical densities into concentrations. It subtracts the blanks, fits a four-parameter logistic curve to the standards by Levenberg-Marquardt, reads the other wells back off it, and flags what can't be trusted. The raw export stays with the run.
+An HTTP service that turns a 96-well plate's optical densities into concentrations. It subtracts the blanks, fits a four-parameter logistic curve to the standards by Levenberg-Marquardt, reads the other wells back off it, and flags what can't be trusted. The raw export stays with the run, which can be revised to exclude wells or to weight the fit.
 
 ## Running it
 
     stet build
     tmp/main
 
-It listens on 127.0.0.1:8080 and saves in data/. `HOST`, `PORT` and `DATA` change those. Sign up, and upload the example plate with the token that comes back:
+It listens on 127.0.0.1:8080 and saves in data/. `HOST`, `PORT` and `DATA` change those. Data from before there were revisions is upgraded as it's opened, and going back then takes a backup. Sign up, and upload the example plate with the token that comes back:
 
     curl 127.0.0.1:8080/join --json '{"name": "ann", "password": "a long password"}'
     curl 127.0.0.1:8080/runs -H "Authorization: Bearer $TOKEN" -F export=@example/export.csv -F layout=@example/layout.csv -F unit=pg/mL
@@ -21,15 +21,17 @@ That returns the run's id. The fit takes a moment, and then:
 | Route | What it does |
 |-|-|
 | `POST /runs` | Takes a form with the files `export` and `layout`, and optionally the text fields `name`, `unit` and `max_cv` (a percentage, 20 by default). Any other part, or a query, is refused. Replies 202, or 400 with what's wrong. The same upload again gets the same id |
-| `GET /runs` | Lists your runs, newest first. Pass the reply's `next` as `?from=` for more |
+| `GET /runs` | Lists your runs, newest first, each with its `revision_count` and revision 1's `status`. Pass the reply's `next` as `?from=` for more |
 | `GET /runs/:id` | Its `status` is `pending`, `fitted` with `results`, or `rejected` with a `reason`: `no_blank_reading`, `too_few_standards`, `not_converged` or `not_monotone` |
 | `GET /runs/:id/curve.svg` | The curve and its residuals, or 409 unless it's fitted |
 | `GET /runs/:id/results.csv` | A row for each well, or 409 unless it's fitted |
 | `GET /runs/:id/export` | The raw export, byte for byte |
-| `DELETE /runs/:id` | Deletes the run and its export |
+| `POST /runs/:id/revisions` | Takes JSON with `exclude` and `weighting`, as below. Replies 202 with the `revision`'s number, 400 with what's wrong, or 409 at a limit |
+| `GET /runs/:id/revisions/:n` | Replies as `GET /runs/:id` does, for that revision, and has its own `/curve.svg` and `/results.csv`. The run's own routes show revision 1 |
+| `DELETE /runs/:id` | Deletes the run, its revisions and its export |
 | `POST /join`, `POST /login`, `POST /logout`, `DELETE /me` | Accounts. Deleting one deletes its runs |
 
-An upload may be 1 MiB. Each scientist may keep 10,000 runs, and 1 GiB of exports.
+An upload or a request for a revision may be 1 MiB. Each scientist may keep 10,000 runs, counting each revision after a run's first, and 1 GiB of exports.
 
 ## The files
 
@@ -49,17 +51,26 @@ An upload may be 1 MiB. Each scientist may keep 10,000 runs, and 1 GiB of export
 
 The curve is y = d + (a − d) / (1 + (x / c)^b), and may rise or fall. A well's `response` is its density less the mean of the blanks, `measured` is the concentration in the well, and `concentration` is that times its dilution. A replicate group's CV is the sample standard deviation of its concentrations, over their mean.
 
-A standard is acceptable if its wells read back within 20% of its nominal concentration on average, with a CV within `max_cv`. The quantifiable range, `lloq` to `uloq`, is the longest unbroken stretch of two or more acceptable standards. It applies to `measured`.
+A standard is acceptable if its wells read back within 20% of its nominal concentration on average, with a CV within `max_cv`. The quantifiable range, `lloq` to `uloq`, is the longest unbroken stretch of two or more acceptable standards. A standard whose wells are all excluded doesn't break a stretch or add to it, but two neighboring ones break it. The range applies to `measured`.
 
 | Flag | Meaning |
 |-|-|
 | `below_lloq`, `above_uloq` | Outside the quantifiable range |
 | `no_quantifiable_range` | No two neighboring standards were acceptable |
 | `high_cv` | Its replicates' CV is over `max_cv` |
-| `incomplete_replicates` | One of its replicates has no concentration |
+| `incomplete_replicates` | One of its replicates has no concentration, and wasn't excluded |
 | `beyond_zero_asymptote`, `beyond_infinite_asymptote` | No concentration, as the response is at or beyond a, or d |
 | `off_scale` | No concentration, as it would be under 1e-100 or over 1e100 |
 | `saturated`, `no_reading` | No concentration, as the export has no density |
+| `excluded` | No concentration, as this revision leaves the well out. On a group, it leaves out one or more of its wells |
+
+## Revisions
+
+A revision analyzes the upload again, without the wells that you exclude, and with a `weighting` of `none` or `1/y^2`. The defaults are no wells and `none`, which is revision 1, the upload's own analysis. [NOTES.md](NOTES.md) has the rules.
+
+    curl 127.0.0.1:8080/runs/$ID/revisions -H "Authorization: Bearer $TOKEN" --json '{"exclude": [{"well": "D1", "reason": "bubble"}], "weighting": "1/y^2"}'
+
+Whatever its status, a reply has its `revision`, `weighting` and `exclude`, in plate order. Its `revisions` lists all of the run's, oldest first, each with those three, its `created_at` and its `status`. An excluded well has its `exclusion_reason`. Every sheet ends with the columns `revision`, `weighting` and `exclusion_reason`. The plot names its revision and weighting, lists the excluded wells, and marks the standards among them with crosses.
 
 ## What's proved, and what isn't
 
@@ -68,32 +79,38 @@ A standard is acceptable if its wells read back within 20% of its nominal concen
 *The layout*
 - In an accepted layout, exactly one entry covers each well and gives it its role. There are at least five distinct standard concentrations, and none is left out. Reading entries from the CSV, and that a good layout is accepted, are only tested.
 
-*The analysis of any plate* (src/report_rules.stet and src/calibration.stet)
-- The blanks' mean and the curve come from that plate's own blanks and standards. It's rejected only if no blank was read or the fit fails. That good standards get a fit is only tested.
+*A request for a revision*
+- If it's accepted, the revision has just the wells that it names, each with its reason, and its weighting. None of those wells is `empty`. The other refusals, reading a well's name, and that a good request is accepted, are only tested.
+
+*The analysis of any plate, in any revision* (src/report_rules.stet, src/exclusion_rule.stet and src/calibration.stet)
+- The blanks' mean and the curve come from that plate's own blanks and standards, apart from those that are excluded. It's rejected only if none of the other blanks was read or the fit fails. That good standards get a fit is only tested.
 - Each well has its role in the layout. Its response is its density less the blanks' mean, `measured` is that read back by the curve's formula, and its concentration is `measured` times its dilution.
+- An excluded well keeps its density and response, has no residual or concentration, and has only the flag `excluded`, which its group carries too.
+- If two exports differ only in excluded wells, and both get a fit, they get the same blanks' mean, curve, range and groups, and every other well has the same numbers and flags. That both get a fit if either does is only tested.
 - A response at or beyond either asymptote gets no concentration. Every well's concentration and every group's mean is, before dilution, within the quantifiable range, or is flagged.
 - Each well and each group has just the flags that apply to it, so one that's out of range or beyond an asymptote has the flag that says so.
 - Each standard, control and unknown is in exactly one group, with all of its replicates, whose names have to match exactly, and the group's mean and CV are those of its wells that have a concentration. If the CV is over the limit, the group and each of those wells has `high_cv`.
-- The quantifiable range is the longest stretch of acceptable standards, as described above, and never takes in a standard that isn't acceptable.
+- The quantifiable range is the longest stretch of acceptable standards, as described above, and never takes in a standard that failed. It never ends at a standard whose wells are all excluded, or takes in two neighboring ones.
 
 These say which formulas are used, and not how much their rounding matters. They start from the parsed layout and export, and don't cover outcomes that an earlier version saved.
 
 *What's shown*
-- The results that go into the JSON have every well and group, each with its own numbers and all of its flags, and the curve and the limits. The wells' names and roles beside them, with each nominal concentration and dilution, and writing it all as JSON, are only tested.
-- A well's row in the sheet has its concentration, its flags, the limits, and its group's mean, CV and flags, each under its heading. The other columns, turning numbers and flags into text, and writing the rows are only tested.
+- The results that go into the JSON have every well and group, each with its own numbers and all of its flags, and the curve and the limits. Whatever its status, the reply has its revision's number and weighting, and every excluded well with its reason. The wells' names and roles, each nominal concentration and dilution, the list of `revisions`, and writing it all as JSON, are only tested.
+- A well's row in the sheet has its concentration, its flags, any reason for excluding it, the limits, and its group's mean, CV and flags, each under its heading. The other columns, turning numbers and flags into text, and writing the rows are only tested.
 
 *Stored runs.* These trust sign-in and the store.
-- A run can be opened only for its owner, or by the background worker for fitting.
-- Other scientists' runs make no difference to what you get when you ask for a run, its plot or its sheet, or to which export you're sent. That includes refusals, but not timing. It trusts each handler to pass on who is asking.
-- No route or background job changes a run except on its owner's behalf, or edits a run or its outcome. Starting from an empty store, every run is either pending or has its outcome.
+- A run or a revision can be opened only for its owner, or by the background worker for fitting.
+- Other scientists' runs make no difference to what you get when you ask for a run or a revision, its plot or its sheet, or to which export you're sent. That includes refusals, but not timing. It trusts each handler to pass on who is asking.
+- No route or background job changes a run except on its owner's behalf, edits a run, a revision or an outcome, or deletes a revision without its run. Starting from an empty store, every revision is either pending or has its outcome, and none outlasts its run.
 
 **Checked as it runs**
 - On every fit: it's reported only if it passes the tests of convergence and of being monotone over the standards that were read.
 - On every change to the data: the rules on changing runs again, and the limit of 10,000 runs.
 
 **Only tested**
-- The fit itself, its test of convergence and the curve's value at a concentration, which gives the residuals. They're tested against R's fit of a published ELISA, and against generated plates whose true curves are known.
+- The fit itself, its weights, its test of convergence and the curve's value at a concentration, which gives the residuals. They're tested against R's fit of a published ELISA, and against generated plates whose true curves are known.
 - Reading exports and an upload's settings, refusing what's ambiguous in them, and drawing the plot.
-- That each upload gets the analysis of its own files and settings, and that the JSON and the sheet that are sent show it, for every well and group of generated plates.
-- That the list of runs, uploading and deleting reveal nothing of anyone else's runs.
-- That an accepted upload is kept, byte for byte, and fitted once, through crashes, power failures, a full disk and retries.
+- That each upload and revision gets the analysis of its own files, settings and choices, and that the JSON and the sheet that are sent show it, for every well and group of generated plates.
+- That the list of runs, uploading, revising and deleting reveal nothing of anyone else's runs.
+- That a repeated revision gets its number, even if both are sent at once, and that a 21st gets 409.
+- That an accepted upload is kept, byte for byte, and that it and each accepted revision are fitted once, through crashes, power failures, a full disk and retries.

@@ -13,9 +13,11 @@
 // - A result has the wrong numbers or flags for its well, or replicates that spread have no flag.
 //   `analyze` claims the rules in report_rules.stet.
 // - The quantifiable range takes in a standard that failed. See `calibration.calibrate`'s claims.
-// - A result is shown without its flags. See the claims in run_view.stet and sheet.stet.
-// - An accepted upload is never fitted, or its outcome changes. `State.rules` keeps a run pending
-//   until it has its one outcome, and fits.stet sweeps up what's pending.
+// - What an excluded well read changes another result. exclusion_rule.stet proves that it can't.
+// - A result is shown without its flags, or an excluded well without its reason. See the claims in
+//   revision.stet, run_view.stet and sheet.stet.
+// - An accepted upload or revision is never fitted, or it or its outcome changes. `State.rules`
+//   keeps it pending until it has its one outcome, and fits.stet sweeps up what's pending.
 // - Someone reads another scientist's run. access.stet's claims refuse that, whichever route tries,
 //   and privacy.stet proves that asking for a run gives nothing away.
 // - Someone changes another scientist's run, or a run's raw export is replaced. `State.rules`

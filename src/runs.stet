@@ -154,8 +154,8 @@ fn list_reply(state: State, viewer: Viewer, wanted: Wanted) -> RunList {
   RunList { runs: page.items, next: page.next }
 }
 
-// privacy.stet covers the next three replies, so put any new logic in them and not in their
-// handlers.
+// privacy.stet covers `run_reply`, `plot_reply` and `sheet_reply`, so put any new logic in them and
+// not in their handlers.
 fn show(caller: SignedIn<Text>, request: Request, id: Str) -> RunView {
   show_revision(caller, request, id, 1)
 }
