@@ -1,7 +1,7 @@
 # Notes
 
 ## Open questions about the spec
-None. The owner has settled the earlier ones, which are now among the rules below.
+- **May a lab's limit ever widen a plate's range?** The ticket on lab limits reports a run against them, but rule 4 flags whatever the plate's own standards don't vouch for. The two clash where a lab's limit is outside the plate's own range, and there the plate's limit is kept. If the 125 standard fails and leaves 250 to 1000, limits of 50 and 500 give 250 to 500. That's also so where the standards just run out, were excluded, or make a shorter acceptable stretch elsewhere, so a `lab_uloq` of 2000 over a top standard of 1000 gives 1000. Should the lab's limit win in any of those three, where it takes in no failed standard?
 
 ## Rules that must always hold
 1. Every well on my plate has exactly one role, and a layout with fewer than five distinct standard concentrations is refused.
@@ -15,11 +15,14 @@ None. The owner has settled the earlier ones, which are now among the rules belo
 9. What an excluded well read makes no difference to the curve, the range, any group or any other well.
 10. No well is left out silently: a revision's reply and sheet give every excluded well and its reason.
 11. Every rule that holds for a run holds for each revision, and making one never changes the raw export or an earlier outcome.
+12. No concentration that's outside my lab's limits, before dilution, reaches me without a flag.
+13. Giving limits never changes the curve, a concentration or a CV.
 
 ## Other rules that a user would notice
 
 *Fits and flags*
-- The limits of quantitation come from the plate's own standards. A lab's fixed limits can't be entered.
+- The quantifiable range is the part of the plate's own range that's within the lab's limits, if the upload gave any. Those apply to every revision, and make no difference to which standards are fitted or acceptable.
+- If the plate has no range of its own, or none of it is within the lab's limits, there's no `lloq` or `uloq`, and every concentration has `no_quantifiable_range`. One that's outside the lab's limits has `below_lloq` or `above_uloq` as well. If the two only touch, the range is that one value.
 - The range applies before dilution, so an unflagged result can be above the upper limit once it's multiplied by its dilution.
 - The range doesn't reach across a standard whose wells were all saturated or unread. To bridge it, exclude them.
 - "Monotone" is about the curve. A standard that's out of order doesn't reject the fit, but it narrows the range.
@@ -29,7 +32,7 @@ None. The owner has settled the earlier ones, which are now among the rules belo
 - A saturated or unread well is left out of the blanks' mean and the fit, and a standard is judged by its other wells. So one well with no CV can set a limit.
 - A fit has converged when no parameter can reduce the residuals any further. Stalling, or running out of its 20,000 steps, isn't convergence. With a gross outlier, a very different curve may fit a little better.
 - Standards that never level off nearly always get a curve. Its `c` and one asymptote are then huge and mean nothing by themselves, but concentrations in the quantifiable range hold. About 1 in 1,000 plates that are nearly straight on a log axis is rejected as `not_converged`.
-- If two stretches of acceptable standards are equally long, the lower one is the quantifiable range.
+- If two stretches of acceptable standards are equally long, the lower one is the plate's own range, whatever the lab's limits are.
 - A concentration that equals a limit is quantifiable, and a CV that equals `max_cv` isn't flagged.
 - Standards and controls are flagged as unknowns are, so the top standard is often `above_uloq` by a hair. Blanks get no concentration and no CV.
 - A group's mean and CV cover its wells that have a concentration, flagged or not. The group carries all of its wells' flags.
@@ -44,7 +47,7 @@ None. The owner has settled the earlier ones, which are now among the rules belo
 - A run has at most 20 revisions, and each after the first counts toward its owner's 10,000 runs. They can't be edited, and are deleted only with their run or its account.
 - An excluded well keeps its role, density and response, and has no residual, measured value or concentration. Its only flag is `excluded`, even if it was saturated or unread.
 - It's left out of the blanks' mean, the fit, its standard's recovery, and its group's mean and CV. It stays in its group, which carries `excluded`, and it doesn't cause `incomplete_replicates`.
-- A standard whose wells are all excluded is neither acceptable nor failed. It isn't in `levels`, is never a limit, and adds nothing to a stretch's length. The range may reach across one such standard at a time, but never across two neighboring ones.
+- A standard whose wells are all excluded is neither acceptable nor failed. It isn't in `levels`, is never one of the plate's own limits, and adds nothing to a stretch's length. The range may reach across one such standard at a time, but never across two neighboring ones.
 - With `1/y^2`, each standard well's squared residual is divided by y². Here y is the mean response of that standard's wells that were read and not excluded, or 0.02 if that's larger. Convergence and `sum_of_squares` use the weighted sum, and residuals are shown unweighted.
 - Excluded wells don't set the plot's axes. An excluded standard that was read is a cross on the curve's panel, at the edge if it would fall outside.
 
@@ -52,6 +55,7 @@ None. The owner has settled the earlier ones, which are now among the rules belo
 - A well that isn't used has the role `empty`. One that the layout leaves out is an error.
 - A layout's number such as `1,000` is refused as ambiguous. Any other comma in a number is a decimal comma.
 - One such as `1.000` is refused too if another number has a decimal comma, or if the file isn't comma-separated and no number shows a decimal point, as `62.5` does. `15,6250` and `15.6250` are always decimals.
+- A lab's limit is read as if it were one of the layout's numbers. So `62,5` is a decimal, `1,000` is refused, and so is `1.000` or `15.625` where it would be in the layout. `50` and `50.0` are the same upload.
 - A layout's other columns are ignored. So are an export's rows of densities that have no column numbers above them.
 - A layout must be UTF-8. An export may also be Latin-1, or little-endian UTF-16 with a byte-order mark.
 - Densities are from -100 to 100, concentrations are 0 or from 1e-18 to 1e18, and dilutions are from 1 to 1e18.
