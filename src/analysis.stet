@@ -2,7 +2,7 @@
 part report_rules, exclusion_rule
 
 import server/store
-import ./calibration { Calibration, Range, is_between_asymptotes, is_quantifiable }
+import ./calibration { Calibration, LabLimits, is_between_asymptotes, is_quantifiable }
 import ./curve { Curve }
 import ./fitting { Point, Weighting }
 import ./flags { Flag }
@@ -47,6 +47,7 @@ pub fn analyze(
   max_cv: MaxCv,
   excluded: [Well] = [],
   weighting: Weighting = :equal,
+  lab: LabLimits = LabLimits {},
 ) -> Report {
   claim if succeeds { result.wells.size == well_count }
 
@@ -67,7 +68,7 @@ pub fn analyze(
       replicates.mean_of(blanks_on(plan, plate_readings, excluded)),
     )
       and identical(result.calibration.fit, fitting.fit(points, weighting))
-      and calibration.is_calibrated_by(result.calibration, points, plan.levels, max_cv, lost)
+      and calibration.is_calibrated_by(result.calibration, points, plan.levels, max_cv, lost, lab)
   }
 
   claim if succeeds {
@@ -75,11 +76,11 @@ pub fn analyze(
     lost = plan.levels_lost_with(excluded)
     identical(
       result.calibration,
-      calibration.calibrate(points, plan.levels, max_cv, lost, weighting),
+      calibration.calibrate(points, plan.levels, max_cv, lost, weighting, lab),
     )
   }
 
-  // Each well has its role in the layout, and the numbers and the flag that its reading gives.
+  // Each well has its role in the layout, and the numbers and the flags that its reading gives.
   claim if succeeds {
     every at, well in result.wells {
       (reading, is_excluded) = (plate_readings.wells[at], excluded.has(at))
@@ -87,7 +88,7 @@ pub fn analyze(
         and follows_from(
           well, reading, is_excluded, result.blank_mean, result.calibration.fit.curve,
         )
-        and has_own_flag(well, reading, is_excluded, result.calibration)
+        and has_own_flags(well, reading, is_excluded, result.calibration)
         and has_groups_flags(well, at, result.groups)
     }
   }
@@ -103,7 +104,7 @@ pub fn analyze(
   claim if succeeds {
     every group in result.groups {
       has_its_wells(group, plan)
-        and sums_up(group, result.wells, excluded, result.calibration.range, max_cv)
+        and sums_up(group, result.wells, excluded, result.calibration, max_cv)
     }
   }
 
@@ -137,7 +138,9 @@ pub fn analyze(
     else fail Rejection.no_blank_reading
   points = standard_points(plan, plate_readings, excluded, blank_mean)
   lost = plan.levels_lost_with(excluded)
-  calibrated = calibration.calibrate(points, plan.levels, max_cv, lost, weighting) catch failure {
+  calibrated = calibration.calibrate(
+    points, plan.levels, max_cv, lost, weighting, lab,
+  ) catch failure {
     fail rejection_for(failure)
   }
 
@@ -150,7 +153,7 @@ pub fn analyze(
   groups = groups_of(plan, wells, excluded, calibrated, max_cv)
   spec alone = wells
   flag_replicates(edit wells, groups)
-  prove every group in groups { sums_up(group, wells, excluded, calibrated.range, max_cv) } by {
+  prove every group in groups { sums_up(group, wells, excluded, calibrated, max_cv) } by {
     prove identical(measured_in(group, wells), measured_in(group, alone))
   }
 
@@ -206,7 +209,7 @@ fn read_well(
   claim identical(result.role, role)
   claim follows_from(result, reading, is_excluded, blank_mean, calibrated.fit.curve)
   claim every flag: Flag {
-    result.flags.has(flag) == (own_flag(result, reading, is_excluded, calibrated) == flag)
+    result.flags.has(flag) == earns(result, reading, is_excluded, calibrated, flag)
   }
 
   claim is_sound(result, calibrated)
@@ -234,7 +237,7 @@ fn read_well(
     :refused(flag) => well.flags.push(flag)
     :measured(measured) => {
       well.amount = amount_of(role, measured)
-      if calibration.range_flag(calibrated.range, measured) is some(flag) { well.flags.push(flag) }
+      well.flags = calibrated.flags_for(measured)
     }
   }
 
@@ -256,7 +259,7 @@ fn groups_of(
 
   claim every group in result {
     has_its_wells(group, plan)
-      and sums_up(group, wells, excluded, calibrated.range, max_cv)
+      and sums_up(group, wells, excluded, calibrated, max_cv)
       and is_sound_group(group, calibrated, max_cv)
   }
 
@@ -264,7 +267,7 @@ fn groups_of(
   for done, role in plan.roles {
     invariant every group in groups {
       has_its_wells(group, plan)
-        and sums_up(group, wells, excluded, calibrated.range, max_cv)
+        and sums_up(group, wells, excluded, calibrated, max_cv)
         and is_sound_group(group, calibrated, max_cv)
     }
 
@@ -303,7 +306,7 @@ fn summarize(
   claim identical(result.role, role)
   claim result.wells == range_list(0, well_count).filter(at => plan.roles[at] == role)
   claim every at, each_role in plan.roles { result.wells.has(at) == (each_role == role) }
-  claim sums_up(result, wells, excluded, calibrated.range, max_cv)
+  claim sums_up(result, wells, excluded, calibrated, max_cv)
   claim is_sound_group(result, calibrated, max_cv)
 
   var members = List<Well>()
@@ -331,9 +334,8 @@ fn summarize(
   }
 
   // Rounding can take a mean just past a limit that its wells are on.
-  if mean is some(amount)
-      and calibration.range_flag(calibrated.range, amount.measured) is some(flag) {
-    flags.push_unique(flag)
+  if mean is some(amount) {
+    for flag in calibrated.flags_for(amount.measured) { flags.push_unique(flag) }
   }
 
   // Without this, a duplicate that's so far off as to have no concentration would leave its partner

@@ -1,5 +1,6 @@
 import random
 import ./random_plate { Plate }
+import ./revision
 import ./sample_plate { at, density, export_text, layout_text }
 
 fn analyzed(changes: [(Text, Text)] = []) -> Report {
@@ -240,5 +241,58 @@ test "excluding wells gives the numbers that calling them empty does" (seed: u64
     same = report.groups.first_where(candidate => candidate.role == group.role)
     expect same?.mean == group.mean and same?.cv_percent == group.cv_percent
     expect same?.flags.has(:incomplete_replicates) == group.flags.has(:incomplete_replicates)
+  }
+}
+
+test "a lab's limits change no number, and flag what's outside them" (seed: u64) {
+  made = random_plate.from_seed(seed)
+  (lab, choices) = (made.lab_limits(seed), each(revision.Choices {}, made.choices(seed)))
+  (excluded, weighting) = (choices.excluded_wells(), choices.weighting)
+  (found, plain) = (made.report(excluded, weighting, lab), made.report(excluded, weighting))
+  expect found?.blank_mean == plain?.blank_mean and found?.calibration.fit == plain?.calibration.fit
+  expect found?.calibration.levels == plain?.calibration.levels
+  (some(report), some(before)) = (found, plain) else return
+
+  for i, well in report.wells {
+    expect WellResult { ..well, flags: before.wells[i].flags } == before.wells[i]
+    expect_flags_follow(lab, well.amount, well.flags, before.wells[i].flags)
+    if well.amount is some(amount)
+        and is_inside(lab, amount)
+        and report.calibration.range is not none {
+      expect well.flags == before.wells[i].flags
+    }
+  }
+
+  expect report.groups.size == before.groups.size
+  for i, group in report.groups {
+    expect Group { ..group, flags: before.groups[i].flags } == before.groups[i]
+    expect_flags_follow(lab, group.mean, group.flags, before.groups[i].flags)
+  }
+
+  if report.calibration.range is some(range) {
+    expect report.calibration.levels.all(
+      level => level.is_acceptable or not (range.lloq <= level.concentration <= range.uloq)
+    )
+  }
+}
+
+fn is_inside(lab: LabLimits, amount: Amount) -> Bool {
+  not (lab.lloq is some(lloq) and amount.measured < lloq)
+    and not (lab.uloq is some(uloq) and amount.measured > uloq)
+}
+
+// `before` has the flags that the same well or group gets with no limits.
+fn expect_flags_follow(lab: LabLimits, amount: Amount?, flags: [Flag], before: [Flag]) {
+  measured = amount?.measured else {
+    expect flags == before
+    return
+  }
+
+  if lab.lloq is some(lloq) and measured < lloq { expect flags.has(:below_lloq) }
+  if lab.uloq is some(uloq) and measured > uloq { expect flags.has(:above_uloq) }
+  expect flags.all(flag => flags.count(other => other == flag) == 1)
+  for flag in before {
+    expect flags.has(flag)
+      or (flag is :below_lloq | :above_uloq and flags.has(:no_quantifiable_range))
   }
 }

@@ -9,14 +9,26 @@ import ./replicates { MaxCv }
 // The lower and upper limits of quantitation. They apply to what's in the well, before dilution.
 pub data Range { lloq: F64, uloq: F64 }
 
+pub type LabLimit = F64 where 1e-18 <= it <= 1e18
+
+// The limits that a lab validated its assay for, if it gave any.
+pub data LabLimits { lloq: LabLimit? = none, uloq: LabLimit? = none } where are_in_order(lloq, uloq)
+
+pub fn are_in_order(lloq: LabLimit?, uloq: LabLimit?) -> Bool {
+  (some(low), some(high)) = (lloq, uloq) else return true
+  low < high
+}
+
 // How well one non-zero standard reads back off the curve. It has no recovery unless it has points,
 // and every one of them reads back.
 pub data Level { concentration: F64, recovery_percent: F64?, is_acceptable: Bool }
 
+// `range` is the part of the plate's own range that's within the lab's limits.
 pub type Calibration {
   pub readonly fit: Fit,
   pub readonly levels: List<Level>,
   pub readonly range: Range?,
+  pub readonly lab: LabLimits = LabLimits {},
 }
 
 pub Calibration is store.Row
@@ -30,12 +42,15 @@ pub fn calibrate(
   max_cv: MaxCv,
   excluded: [Concentration] = [],
   weighting: Weighting = :equal,
+  lab: LabLimits = LabLimits {},
 ) -> Calibration {
   proved require every i in 1..nominals.size { nominals[i - 1] < nominals[i] }
 
   claim if fitting.fit(points, weighting) returns _ { succeeds }
   claim if succeeds { identical(result.fit, fitting.fit(points, weighting)) }
-  claim if succeeds { is_calibrated_by(result, points, nominals, max_cv, excluded) }
+  claim if succeeds {
+    is_calibrated_by(result, points, nominals, max_cv, excluded, lab)
+  }
 
   // However the range is chosen, it never takes in a standard that failed.
   claim if succeeds {
@@ -44,9 +59,13 @@ pub fn calibrate(
     }
   }
 
-  // Nor does it end at a standard that was excluded, or take in two neighbors that were.
+  // Nor does it end at a standard that was excluded, unless the lab put its own limit there, or
+  // take in two neighbors that were.
   claim if succeeds and result.range is some(limits) {
-    every nominal in excluded { nominal != limits.lloq and nominal != limits.uloq }
+    every nominal in excluded {
+      (nominal != limits.lloq or lab.lloq == limits.lloq)
+        and (nominal != limits.uloq or lab.uloq == limits.uloq)
+    }
   }
 
   claim if succeeds {
@@ -86,7 +105,22 @@ pub fn calibrate(
     }
   }
 
-  Calibration { fit, levels, range }
+  Calibration { fit, levels, range: narrowed(range, lab), lab }
+}
+
+// A lab's limits can only narrow the range, since the plate's standards don't vouch for anything
+// outside their own.
+fn narrowed(own: Range?, lab: LabLimits) -> Range? {
+  claim identical(result, overlap(own, lab))
+  claim every measured: F64 {
+    is_quantifiable(result, measured)
+      == (is_quantifiable(own, measured) and lab_flag(lab, measured) is none)
+  }
+
+  var range = try own
+  if lab.lloq is some(lloq) and lloq > range.lloq { range.lloq = lloq }
+  if lab.uloq is some(uloq) and uloq < range.uloq { range.uloq = uloq }
+  if range.lloq <= range.uloq { range } else { none }
 }
 
 // If standards i - 1 and i have no levels, a range can't take in both.
@@ -109,14 +143,15 @@ proof fn range_stops_short(range: Range?, levels: [Level], nominals: [Concentrat
   }
 }
 
-// Each standard above zero has its level unless it was excluded, and the range is what those levels
-// allow.
+// Each standard above zero has its level unless it was excluded, and the range is what both those
+// levels and the lab allow.
 pub spec fn is_calibrated_by(
   calibrated: Calibration,
   points: [Point],
   nominals: [Concentration],
   max_cv: F64,
   excluded: [Concentration],
+  lab: LabLimits,
 ) -> Bool {
   levels = calibrated.levels
   judged = nominals.filter(nominal => nominal > 0.0 and not excluded.has(nominal))
@@ -124,7 +159,18 @@ pub spec fn is_calibrated_by(
     and (every i, level in levels {
       level.concentration == judged[i] and is_judged(level, calibrated.fit.curve, points, max_cv)
     })
-    and is_range_of(calibrated.range, levels, nominals)
+    and identical(calibrated.lab, lab)
+    and any own: Range? {
+      is_range_of(own, levels, nominals) and identical(calibrated.range, overlap(own, lab))
+    }
+}
+
+// At each end, the tighter of the plate's limit and the lab's applies.
+pub spec fn overlap(own: Range?, lab: LabLimits) -> Range? {
+  plates = try own
+  lloq = if lab.lloq is some(given) and given > plates.lloq { F64(given) } else { plates.lloq }
+  uloq = if lab.uloq is some(given) and given < plates.uloq { F64(given) } else { plates.uloq }
+  if lloq <= uloq { Range { lloq, uloq } } else { none }
 }
 
 // A standard is acceptable if all of its points read back, within 20% on average and without too
@@ -142,8 +188,8 @@ pub spec fn is_judged(level: Level, fitted: Curve, points: [Point], max_cv: F64)
   }
 }
 
-// The range runs from one end of the best stretch to the other. There's none only if there's no
-// stretch.
+// The plate's own range runs from one end of the best stretch to the other. There's none only if
+// there's no stretch.
 pub spec fn is_range_of(range: Range?, levels: [Level], nominals: [Concentration]) -> Bool {
   match range {
     some(limits) => any low in 0..levels.size {
@@ -295,8 +341,28 @@ pub spec fn is_between_asymptotes(fitted: Curve, response: F64) -> Bool {
   fitted.a < response < fitted.d or fitted.d < response < fitted.a
 }
 
-// Returns the flag for a concentration that isn't quantifiable.
-pub fn range_flag(range: Range?, measured: F64) -> Flag? {
+// Returns the flags for a concentration that isn't quantifiable. The lab's limits only add to the
+// range's flag where there's no range.
+pub fn Calibration.flags_for(self, measured: F64) -> List<Flag> {
+  claim every flag: Flag { result.has(flag) == is_flag_for(self, measured, flag) }
+
+  var flags = List<Flag>()
+  if range_flag(@range, measured) is some(flag) { flags.push(flag) }
+  if @lab.lloq is some(lloq) and measured < lloq { flags.push_unique(:below_lloq) }
+  if @lab.uloq is some(uloq) and measured > uloq { flags.push_unique(:above_uloq) }
+  flags
+}
+
+pub spec fn is_flag_for(calibrated: Calibration, measured: F64, flag: Flag) -> Bool {
+  limit_flag(calibrated.range, measured) == flag or lab_flag(calibrated.lab, measured) == flag
+}
+
+pub spec fn lab_flag(lab: LabLimits, measured: F64) -> Flag? {
+  if lab.lloq is some(lloq) and measured < lloq { return :below_lloq }
+  if lab.uloq is some(uloq) and measured > uloq { :above_uloq } else { none }
+}
+
+fn range_flag(range: Range?, measured: F64) -> Flag? {
   claim (result is none) == is_quantifiable(range, measured)
   claim result == limit_flag(range, measured)
 

@@ -134,3 +134,31 @@ test "the limits themselves are quantifiable" {
 test "a number that overflows isn't a concentration" {
   expect back_calculate(Curve { ..truth, b: 0.001 }, each(0.1, 1.9)) == :refused(:off_scale)
 }
+
+test "a lab's limits narrow the range, and never widen it" {
+  own = Range { lloq: 10.0, uloq: 100.0 }
+  expect narrowed(own, LabLimits {}) == own
+  expect narrowed(own, LabLimits { lloq: 20.0, uloq: 50.0 }) == Range { lloq: 20.0, uloq: 50.0 }
+  expect narrowed(own, LabLimits { lloq: 20.0 }) == Range { lloq: 20.0, uloq: 100.0 }
+  expect narrowed(own, LabLimits { lloq: 5.0, uloq: 50.0 }) == Range { lloq: 10.0, uloq: 50.0 }
+  expect narrowed(own, LabLimits { lloq: 1e-18, uloq: 1e18 }) == own
+  expect narrowed(own, LabLimits { uloq: 10.0 }) == Range { lloq: 10.0, uloq: 10.0 }
+  expect narrowed(own, each(LabLimits { uloq: 9.0 }, LabLimits { lloq: 101.0 })) is none
+  expect narrowed(none, LabLimits { lloq: 20.0, uloq: 50.0 }) is none
+}
+
+test "a lab's limits are themselves quantifiable" {
+  lab = LabLimits { lloq: 3.0, uloq: 50.0 }
+  calibration = calibrate(standards((nominal, _) => nominal), nominals, 20.0, lab: lab)
+  expect calibration.flags_for(each(3.0, 50.0)) == []
+  expect calibration.flags_for(2.999) == [:below_lloq]
+  expect calibration.flags_for(50.001) == [:above_uloq]
+}
+
+test "with no range, a concentration outside the lab's limits says that too" {
+  lab = LabLimits { lloq: 200.0, uloq: 500.0 }
+  calibration = calibrate(standards((nominal, _) => nominal), nominals, 20.0, lab: lab)
+  expect calibration.flags_for(each(200.0, 500.0)) == [:no_quantifiable_range]
+  expect calibration.flags_for(each(64.0, 199.0)) == [:no_quantifiable_range, :below_lloq]
+  expect calibration.flags_for(501.0) == [:no_quantifiable_range, :above_uloq]
+}

@@ -9,11 +9,12 @@ pub proof fn excluded_readings_change_nothing(
   max_cv: MaxCv,
   excluded: [Well],
   weighting: Weighting,
+  lab: LabLimits,
 ) {
   require differ_only_in(one, other, excluded)
 
-  claim if analyze(plan, one, max_cv, excluded, weighting) returns first
-      and analyze(plan, other, max_cv, excluded, weighting) returns second {
+  claim if analyze(plan, one, max_cv, excluded, weighting, lab) returns first
+      and analyze(plan, other, max_cv, excluded, weighting, lab) returns second {
     identical(first.blank_mean, second.blank_mean)
       and identical(first.calibration, second.calibration)
       and have_same_groups(first.groups, second.groups)
@@ -23,8 +24,8 @@ pub proof fn excluded_readings_change_nothing(
   }
 
   same_inputs(plan, one, other, excluded)
-  if analyze(plan, one, max_cv, excluded, weighting) returns first
-      and analyze(plan, other, max_cv, excluded, weighting) returns second {
+  if analyze(plan, one, max_cv, excluded, weighting, lab) returns first
+      and analyze(plan, other, max_cv, excluded, weighting, lab) returns second {
     prove every at in 0..well_count { look_alike(first.wells[at], second.wells[at]) }
     prove every group in first.groups {
       every twin in second.groups {
@@ -33,7 +34,7 @@ pub proof fn excluded_readings_change_nothing(
     } by {
       if group.role == twin.role {
         same_summary(
-          plan, group, twin, first.wells, second.wells, excluded, first.calibration.range, max_cv,
+          plan, group, twin, first.wells, second.wells, excluded, first.calibration, max_cv,
         )
       }
     }
@@ -104,14 +105,14 @@ proof fn same_summary(
   wells: [WellResult],
   twins_wells: [WellResult],
   excluded: [Well],
-  range: Range?,
+  calibrated: Calibration,
   max_cv: F64,
 ) {
   require wells.size == well_count, twins_wells.size == well_count
   require every at in 0..well_count { look_alike(wells[at], twins_wells[at]) }
   require group.role == twin.role, has_its_wells(group, plan), has_its_wells(twin, plan)
-  require sums_up(group, wells, excluded, range, max_cv)
-  require sums_up(twin, twins_wells, excluded, range, max_cv)
+  require sums_up(group, wells, excluded, calibrated, max_cv)
+  require sums_up(twin, twins_wells, excluded, calibrated, max_cv)
 
   claim is_same_group(group, twin)
 

@@ -3,6 +3,7 @@
 import csv
 import random
 import ./analysis { Report }
+import ./calibration { LabLimit, LabLimits }
 import ./fitting { Weighting }
 import ./layout { Concentration, Dilution, Role, SampleName }
 import ./plate { Well }
@@ -126,11 +127,28 @@ pub fn Plate.choices(self, seed: u64) -> Choices {
   Choices { exclude, weighting: pick(edit rng, Weighting.all) }
 }
 
+// Either limit may be left out, or be on a standard, between two or beyond them all.
+pub fn Plate.lab_limits(self, seed: u64) -> LabLimits {
+  var rng = random.new(seed)
+  nominals = @roles.filter_map(role => role.nominal()).filter(nominal => nominal > 0.0)
+  low = pick(edit rng, nominals) * pick(edit rng, [0.1, 0.7, 1.0])
+  high = low * pick(edit rng, [1.5, 4.0, 16.0, 1000.0])
+  LabLimits {
+    lloq: if rng.below(4) > 0 { LabLimit(low) } else { none },
+    uloq: if rng.below(4) > 0 { LabLimit(high) } else { none },
+  }
+}
+
 // Returns none if the plate is rejected.
-pub fn Plate.report(self, excluded: [Well] = [], weighting: Weighting = :equal) -> Report? {
+pub fn Plate.report(
+  self,
+  excluded: [Well] = [],
+  weighting: Weighting = :equal,
+  lab: LabLimits = LabLimits {},
+) -> Report? {
   (plan, read) = (layout.parse(@layout_text()), readings.parse(@export_text()))
   expect plan.roles == @roles and read.wells == @cells
-  analysis.analyze(plan, read, @max_cv, excluded, weighting) catch _ { return none }
+  analysis.analyze(plan, read, @max_cv, excluded, weighting, lab) catch _ { return none }
 }
 
 // Otherwise, the tests that use these could pass without seeing much.

@@ -67,29 +67,31 @@ spec fn is_amount(found: Amount?, role: Role, measured: F64?) -> Bool {
     )
 }
 
-// The one flag, if any, that a well earns by itself, whatever its replicates read.
-spec fn own_flag(
+// Whether a well earns this flag by itself, whatever its replicates read.
+spec fn earns(
   well: WellResult,
   reading: Reading,
   is_excluded: Bool,
   calibrated: Calibration,
-) -> Flag? {
-  if well.role is :empty { return none }
-  if is_excluded { return :excluded }
-  if reading is :saturated { return :saturated }
-  if reading is :missing { return :no_reading }
-  if well.role is :blank { return none }
+  flag: Flag,
+) -> Bool {
+  if well.role is :empty { return false }
+  if is_excluded { return flag is :excluded }
+  if reading is :saturated { return flag is :saturated }
+  if reading is :missing { return flag is :no_reading }
+  if well.role is :blank { return false }
   if well.amount is some(amount) {
-    return calibration.limit_flag(calibrated.range, amount.measured)
+    return calibration.is_flag_for(calibrated, amount.measured, flag)
   }
 
-  calibration.why_unreadable(calibrated.fit.curve, try well.response)
+  well.response is some(response)
+    and flag == calibration.why_unreadable(calibrated.fit.curve, response)
 }
 
 spec fn is_about_replicates(flag: Flag) -> Bool { flag is :high_cv | :incomplete_replicates }
 
-// Apart from flags about its replicates, a well has the flag that it has earned and no other.
-spec fn has_own_flag(
+// Apart from flags about its replicates, a well has the flags that it has earned and no other.
+spec fn has_own_flags(
   well: WellResult,
   reading: Reading,
   is_excluded: Bool,
@@ -97,7 +99,7 @@ spec fn has_own_flag(
 ) -> Bool {
   every flag: Flag {
     if not is_about_replicates(flag) {
-      well.flags.has(flag) == (own_flag(well, reading, is_excluded, calibrated) == flag)
+      well.flags.has(flag) == earns(well, reading, is_excluded, calibrated, flag)
     }
   }
 }
@@ -119,7 +121,7 @@ spec fn sums_up(
   group: Group,
   wells: [WellResult],
   excluded: [Well],
-  range: Range?,
+  calibrated: Calibration,
   max_cv: F64,
 ) -> Bool {
   measured = measured_in(group, wells)
@@ -130,7 +132,7 @@ spec fn sums_up(
         :high_cv => replicates.is_spread(measured, max_cv)
         :incomplete_replicates => 0 < measured.size < group.wells.count(at => not excluded.has(at))
         else => (any at in group.wells { wells.get(at) is some(well) and well.flags.has(flag) })
-          or (group.mean is some(mean) and calibration.limit_flag(range, mean.measured) == flag)
+          or (group.mean is some(mean) and calibration.is_flag_for(calibrated, mean.measured, flag))
       }
     }
 }
