@@ -65,13 +65,14 @@ fn fit_revision(operator: Operator, key: RevisionKey) {
 }
 
 fn outcome_of(inputs: Inputs, choices: Choices) -> Outcome {
-  Inputs { layout, readings, max_cv, .. } = inputs
+  Inputs { layout, readings, max_cv, lab, .. } = inputs
   report = analysis.analyze(
     layout,
     readings,
     max_cv,
     choices.excluded_wells(),
     choices.weighting,
+    lab,
   ) catch why {
     return :rejected(why)
   }

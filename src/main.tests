@@ -108,7 +108,9 @@ type Placement = as_field | as_file | in_query
 test "whatever else an upload has, and wherever, it takes effect or is refused" with scenarios {
   with_server(() => {
     ann = sign_up("ann")
-    for name in ["name", "unit", "max_cv", "maxcv", "export", "layout"] {
+    for name in [
+      "name", "unit", "max_cv", "lab_lloq", "lab_uloq", "maxcv", "lloq", "export", "layout",
+    ] {
       for placement in Placement.all {
         var path = "/runs"
         var parts: List<multipart.Part> = [
@@ -123,7 +125,7 @@ test "whatever else an upload has, and wherever, it takes effect or is refused" 
         }
 
         reply = post_form(ann, parts, path)
-        if placement is :as_field and name is "name" | "unit" | "max_cv" {
+        if placement is :as_field and name is "name" | "unit" | "max_cv" | "lab_lloq" | "lab_uloq" {
           expect ann.get("/runs/{reply.text_at("id")}").json_at(name).trim_chars(`"`) == "5"
         } else {
           expect (name, placement, reply.status()) == (name, placement, 400)
@@ -131,7 +133,7 @@ test "whatever else an upload has, and wherever, it takes effect or is refused" 
       }
     }
 
-    expect ann.get("/runs").int_at("runs.size") == 3
+    expect ann.get("/runs").int_at("runs.size") == 5
   })
 }
 
@@ -167,9 +169,14 @@ test "the same upload gives the same run, and any difference gives another" with
       upload_files(ann, export_text(), layout_text, [("name", "15")]),
       upload_files(ann, export_text(), layout_text, [("unit", "15")]),
       upload_files(ann, export_text(), layout_text, [("max_cv", "15")]),
+      upload_files(ann, export_text(), layout_text, [("lab_lloq", "15")]),
+      upload_files(ann, export_text(), layout_text, [("lab_lloq", "16")]),
+      upload_files(ann, export_text(), layout_text, [("lab_uloq", "15")]),
+      upload_files(ann, export_text(), layout_text, [("lab_uloq", "16")]),
+      upload_files(ann, export_text(), layout_text, [("lab_lloq", "15"), ("lab_uloq", "16")]),
     ]
 
-    expect Set.of(others.map(reply => reply.text_at("id")) + ids).size == 7
+    expect Set.of(others.map(reply => reply.text_at("id")) + ids).size == 12
   })
 }
 
@@ -591,8 +598,12 @@ const example_export: Str = embed "../example/export.csv"
 const example_layout: Str = embed "../example/layout.csv"
 
 // Returns the run's path, once it has an outcome.
-fn example_run(client: TestClient, raw_export: Str = example_export) -> Text {
-  id = upload_files(client, raw_export, example_layout).text_at("id")
+fn example_run(
+  client: TestClient,
+  raw_export: Str = example_export,
+  fields: [(Text, Text)] = [],
+) -> Text {
+  id = upload_files(client, raw_export, example_layout, fields).text_at("id")
   wait_for_fits(client)
   "/runs/{id}"
 }
@@ -626,6 +637,7 @@ const qc_low = "groups.3"
 const mouse_1 = "groups.5"
 const row_d_standard = "groups.6"
 const mouse_3 = "groups.9"
+const mouse_5_in_100 = "groups.14"
 
 fn with_bubble_in_d1() -> Text { example_export.replace("D,0.731", "D,0.390") }
 
@@ -785,6 +797,139 @@ test "a run has at most 20 revisions, which only its owner sees, until it's dele
 
     expect ann.delete(run).status() == 204
     expect paths.all(path => ann.get(path).status() == 404)
+  })
+}
+
+// The next tests follow a lab that has limits of its own.
+fn limits(lloq: Str?, uloq: Str?) -> List<(Text, Text)> {
+  var fields = List<(Text, Text)>()
+  if lloq is some(text) { fields.push(("lab_lloq", text)) }
+  if uloq is some(text) { fields.push(("lab_uloq", text)) }
+  fields
+}
+
+fn lab_limits_in(reply: Reply) -> (Text, Text) {
+  (reply.json_at("lab_lloq"), reply.json_at("lab_uloq"))
+}
+
+test "a run is reported against its lab's limits" with scenarios {
+  with_server(() => {
+    ann = sign_up("ann")
+    path = example_run(ann, fields: limits("50", "500"))
+    run = ann.get(path)
+    expect lab_limits_in(run) == ("50", "500") and range_in(run) == ("50", "500")
+    expect row_in_sheet(ann, path, "A1").last_items(5) == ["50", "500", "1", "none", ""]
+    expect ann.get("{path}/curve.svg").body.contains("quantifiable from 50 to 500")
+
+    expect verdict(run, qc_low) == ("49.16", `["below_lloq"]`)
+    expect verdict(run, qc_high) == ("731.8", `["above_uloq"]`)
+    expect verdict(run, mouse_1) == ("1816", "[]")
+    expect result_in(run, "{mouse_1}.measured") == "181.6"
+    expect verdict(run, mouse_5_in_100) == ("65040", `["above_uloq"]`)
+    expect verdict(run, "wells.{at("B1")}") == ("506.4", `["above_uloq"]`)
+    expect verdict(run, "wells.{at("B2")}") == ("497", "[]")
+    expect run.int_at("results.levels.size") == 7 and result_in(run, "curve.c") == "399.4"
+    expect run.json_at("results.curve") == ann.get(example_run(ann)).json_at("results.curve")
+  })
+}
+
+test "where a lab gives one limit, the other is the plate's own" with scenarios {
+  with_server(() => {
+    ann = sign_up("ann")
+    lower = ann.get(example_run(ann, fields: limits("100", none)))
+    expect range_in(lower) == ("100", "1000") and not lower.body.contains("lab_uloq")
+    expect verdict(lower, "wells.{at("E3")}") == ("888", `["below_lloq","high_cv"]`)
+    expect verdict(lower, "wells.{at("E4")}").1 == `["high_cv"]`
+    expect verdict(lower, mouse_3) == ("1187", `["below_lloq","high_cv"]`)
+    expect verdict(lower, qc_high).1 == "[]"
+
+    upper = ann.get(example_run(ann, fields: limits(none, "200")))
+    expect range_in(upper) == ("15.625", "200") and not upper.body.contains("lab_lloq")
+    expect verdict(upper, qc_low).1 == "[]" and verdict(upper, mouse_1).1 == "[]"
+    expect verdict(upper, "wells.{at("C1")}") == ("256.2", `["above_uloq"]`)
+  })
+}
+
+test "a lab's limits hold for every revision, and after a restart" with scenarios {
+  with_server(() => {
+    ann = sign_up("ann")
+    run = example_run(ann, fields: limits("50", "500"))
+    path = revised(ann, run, excluding(["E4"], weighting: "1/y^2"))
+    second = ann.get(path)
+    expect second.int_at("revision") == 2
+    expect lab_limits_in(second) == ("50", "500") and range_in(second) == ("50", "500")
+    expect verdict(second, qc_low) == ("48.72", `["below_lloq"]`)
+    expect verdict(second, mouse_3) == ("882.8", `["excluded"]`)
+    expect ann.post("{run}/revisions", `{"lab_lloq": 20}`).status() == 400
+
+    before = [ann.get(run).body, second.body]
+    power_loss()
+    start([])
+    expect [ann.get(run).body, ann.get(path).body] == before
+    expect example_run(ann, fields: limits("50", "500")) == run
+    expect example_run(ann, fields: limits(" 50.0 ", "5e2")) == run
+
+    other = example_run(ann)
+    plain = ann.get(other)
+    expect other != run
+      and not plain.body.contains("lab_")
+      and range_in(plain) == ("15.625", "1000")
+    expect verdict(plain, qc_low).1 == "[]" and verdict(plain, qc_high).1 == "[]"
+  })
+}
+
+test "a bad limit is refused by name, and makes no run" with scenarios {
+  with_server(() => {
+    ann = sign_up("ann")
+    var refusals: List<(List<(Text, Text)>, Text)> = [
+      (limits("500", "50"), "lab_lloq"),
+      (limits("50", "50"), "lab_lloq"),
+      (limits("50", none) + limits("60", none), "lab_lloq"),
+    ]
+
+    for text in ["abc", "0", "-5", "", "1e19", "500 pg/mL", "1e-19", "nan", "inf"] {
+      refusals.push((limits(text, none), "lab_lloq"))
+      refusals.push((limits(none, text), "lab_uloq"))
+    }
+
+    for (fields, field) in refusals {
+      reply = upload_files(ann, example_export, example_layout, fields)
+      expect (fields, reply.status(), reply.text_at("field")) == (fields, 400, field)
+    }
+
+    expect ann.get("/runs").int_at("runs.size") == 0
+    expect upload_files(ann, example_export, example_layout, limits("1e-18", "1e18")).status()
+      == 202
+  })
+}
+
+test "a rejected run shows its lab's limits, and its revision is held to them" with scenarios {
+  with_server(() => {
+    ann = sign_up("ann")
+    raw_export = example_export.replace("A,2.361,2.343", "A,0.050,0.050")
+    run = example_run(ann, raw_export, limits("50", "400"))
+    expect ann.get(run).text_at("reason") == "not_monotone"
+    expect lab_limits_in(ann.get(run)) == ("50", "400")
+
+    second = ann.get(revised(ann, run, excluding(["A1", "A2"])))
+    expect second.text_at("status") == "fitted" and range_in(second) == ("50", "400")
+  })
+}
+
+test "a lab's limits don't take in a standard that failed, or reach past the last" with scenarios {
+  with_server(() => {
+    ann = sign_up("ann")
+    run = example_run(ann, with_bubble_in_d1(), limits("50", "500"))
+    expect lab_limits_in(ann.get(run)) == ("50", "500") and range_in(ann.get(run)) == ("250", "500")
+    expect verdict(ann.get(run), mouse_1) == ("1999", `["below_lloq"]`)
+    expect range_in(ann.get(revised(ann, run, excluding(["D1"])))) == ("50", "500")
+    expect range_in(ann.get(example_run(ann, fields: limits("10", "2000")))) == ("15.625", "1000")
+
+    apart = example_run(ann, with_bubble_in_d1(), limits("50", "220"))
+    expect row_in_sheet(ann, apart, "A1").last_items(5) == ["", "", "1", "none", ""]
+    expect ann.get("{apart}/curve.svg").body.contains("No quantifiable range")
+    expect verdict(ann.get(apart), mouse_1).1 == `["no_quantifiable_range"]`
+    expect verdict(ann.get(apart), qc_high).1 == `["no_quantifiable_range","above_uloq"]`
   })
 }
 

@@ -24,6 +24,8 @@ pub data RunView is Json {
   uploaded_at: Moment,
   unit: Text,
   max_cv: F64,
+  lab_lloq: F64?,
+  lab_uloq: F64?,
   export_sha256: Text,
   revision: Int,
   weighting: Text,
@@ -95,6 +97,7 @@ pub fn of(
 ) -> RunView {
   claim result.revision == number and result.weighting == choices.weighting.label
   claim shows_exclusions(result.exclude, choices)
+  claim result.lab_lloq == run.inputs.lab.lloq and result.lab_uloq == run.inputs.lab.uloq
   claim match outcome {
     some(:fitted(report)) => result.results is some(shown) and shows_report(shown, report, choices)
     else => result.results is none
@@ -106,6 +109,8 @@ pub fn of(
     uploaded_at: run.uploaded_at,
     unit: run.inputs.unit,
     max_cv: run.inputs.max_cv,
+    lab_lloq: run.inputs.lab.lloq,
+    lab_uloq: run.inputs.lab.uloq,
     export_sha256: run.raw_export.sha256,
     revision: number,
     weighting: choices.weighting.label,

@@ -1,5 +1,6 @@
 import server/attachments { fake_file }
 import server/saved_state
+import ./calibration { LabLimits }
 import ./layout
 import ./readings
 import ./sample_plate { export_text, layout_text }
@@ -13,6 +14,7 @@ test "a pending run or revision says so, and has no sheet or plot yet" {
     max_cv: 20.0,
     layout: layout.parse(layout_text),
     readings: readings.parse(export_text()),
+    lab: LabLimits { lloq: 2.0 },
   }
 
   run = Run { inputs, uploaded_at: Moment.epoch(), raw_export: fake_file(), fingerprint: "" }
@@ -23,6 +25,7 @@ test "a pending run or revision says so, and has no sheet or plot yet" {
   viewer = access.writer_for(saved_state.fake_tx("ann", Moment.epoch()))
   view = run_reply(state, viewer, "1", 1)
   expect view.status == :pending and view.results is none
+  expect view.lab_lloq == 2.0 and view.lab_uloq is none
   expect fitted_revision(state, viewer, "1", 1) fails error.Error { status: 409, .. }
   expect fitted_revision(state, viewer, "1", 2) fails error.Error { status: 404, .. }
 
@@ -35,7 +38,7 @@ test "a pending run or revision says so, and has no sheet or plot yet" {
   state.pending.insert(("ann", "1", 2), Pending {})
 
   second = run_reply(state, viewer, "1", 2)
-  expect second.status == :pending and second.results is none
+  expect second.status == :pending and second.results is none and second.lab_lloq == 2.0
   expect second.exclude == [run_view.ExclusionView { well: "A2", reason: "dry" }]
   expect second.revisions.map(listed => listed.status) == [:pending, :pending]
   expect fitted_revision(state, viewer, "1", 2) fails error.Error { status: 409, .. }

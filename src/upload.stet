@@ -3,6 +3,7 @@ import codec
 import error { Sentence }
 import multipart
 import sha256
+import ./calibration { LabLimit, LabLimits }
 import ./layout { Layout }
 import ./plate
 import ./readings { Readings }
@@ -21,6 +22,7 @@ pub data Inputs {
   max_cv: MaxCv,
   layout: Layout,
   readings: Readings,
+  lab: LabLimits = LabLimits {},
 }
 
 // Two uploads have the same `fingerprint` only if their files and settings are the same.
@@ -49,6 +51,7 @@ pub fn read(form: multipart.Form) -> Upload {
     readings: readings.parse(export_file.content) catch problem {
       fail invalid("export", problem.message())
     },
+    lab: read_lab_limits(form.fields),
   }
 
   Upload {
@@ -62,7 +65,9 @@ pub fn read(form: multipart.Form) -> Upload {
 fn refuse_unread_parts(form: multipart.Form) {
   for (field, _) in form.fields.all {
     if field is "export" | "layout" { fail invalid(field, "is needed, as a file") }
-    if field is not "name" | "unit" | "max_cv" { fail invalid(field, "isn't a field of a run") }
+    if field is not "name" | "unit" | "max_cv" | "lab_lloq" | "lab_uloq" {
+      fail invalid(field, "isn't a field of a run")
+    }
   }
 
   for file in form.files {
@@ -79,6 +84,10 @@ fn fingerprint(inputs: Inputs, raw_export: [u8], layout_text: Str) -> Text {
   // Hashing each part first keeps the boundaries between them.
   var whole = sha256.Sha256.new()
   for part in parts { whole.add(sha256.sha256(part)) }
+
+  // A limit that isn't given adds nothing, so runs from before there were any are still recognized.
+  if inputs.lab.lloq is some(lloq) { whole.add(sha256.sha256("lab_lloq {lloq}")) }
+  if inputs.lab.uloq is some(uloq) { whole.add(sha256.sha256("lab_uloq {uloq}")) }
   codec.hex(whole.digest())
 }
 
@@ -96,6 +105,25 @@ fn read_max_cv(text: Str) -> MaxCv {
   }
 
   fail invalid("max_cv", "must be a percentage above 0, such as 15")
+}
+
+fn read_lab_limits(fields: multipart.Fields) -> LabLimits {
+  (lloq, uloq) = (read_lab_limit(fields, "lab_lloq"), read_lab_limit(fields, "lab_uloq"))
+  if not calibration.are_in_order(lloq, uloq) {
+    fail invalid("lab_lloq", "lab_lloq must be less than lab_uloq")
+  }
+
+  LabLimits { lloq, uloq }
+}
+
+// Returns none only if the field wasn't sent.
+fn read_lab_limit(fields: multipart.Fields, field: Str) -> LabLimit? {
+  text = (try fields.get(field)).trim()
+  if plate.parse_number(text) is some(number) and LabLimit.of(number) is some(limit) {
+    return limit
+  }
+
+  fail invalid(field, "must be a number from 1e-18 to 1e18, with no unit")
 }
 
 pub fn invalid(field: Str, why: Sentence) -> error.Error {
