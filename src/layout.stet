@@ -112,8 +112,17 @@ pub fn Problem.message(self) -> Sentence {
 data Entry { wells: Block, role: Role }
 
 pub fn parse(text: Str) -> Layout {
-  entries = read_entries(text) catch csv.ParseError(failure) { fail Problem.not_csv(failure) }
+  (entries, _) = read_entries(text) catch csv.ParseError(failure) { fail Problem.not_csv(failure) }
   assemble(entries)
+}
+
+// Returns whether `number` would be refused as ambiguous if it and `others` were in this layout.
+pub fn is_ambiguous_in(text: Str, number: Str, others: [Str]) -> Bool {
+  if not may_be_thousands(number, '.') { return may_be_thousands(number, ',') }
+
+  (_, written) = read_entries(text) catch _ { panic("the layout has been parsed") }
+  numbers = written.map(each_one => copy each_one.text) + others.map(other => copy other)
+  may_group_by_points(numbers, csv.guess_separator(text))
 }
 
 fn assemble(entries: [Entry]) -> Layout {
@@ -191,7 +200,7 @@ spec fn has_standard(roles: [Role], level: F64) -> Bool {
 
 const columns: List<Text> = ["wells", "role", "sample", "concentration", "dilution"]
 
-fn read_entries(text: Str) -> List<Entry> {
+fn read_entries(text: Str) -> (List<Entry>, List<WrittenNumber>) {
   separator = csv.guess_separator(text)
   var reader = csv.named_reader(text, separator, max_cells: 100)
   reader.rename_columns(name => unicode.trim(name).lower_ascii())
@@ -215,25 +224,28 @@ fn read_entries(text: Str) -> List<Entry> {
   }
 
   check_points(numbers, separator)
-  entries
+  (entries, numbers)
 }
 
 data WrittenNumber { line: Int, text: Text }
 
-// A spreadsheet that writes decimal commas writes a thousand as 1.000. So such a number is taken as
-// a decimal only where the rest of the file shows that it wasn't saved by one.
 fn check_points(numbers: [WrittenNumber], separator: csv.Separator) {
   doubtful = numbers.first_where(number => may_be_thousands(number.text, '.')) else return
-  has_decimal_comma = numbers.any(number => number.text.contains(","))
-  has_decimal_point =
-    numbers.any(number => number.text.contains(".") and not may_be_thousands(number.text, '.'))
-
-  if has_decimal_comma or (separator != ',' and not has_decimal_point) {
+  if may_group_by_points(numbers.map(number => copy number.text), separator) {
     fail Problem.bad_line(
       doubtful.line,
       "a number such as 1.000 is ambiguous here, so write 1000, or add a 0 if it's a decimal",
     )
   }
+}
+
+// A spreadsheet that writes decimal commas writes a thousand as 1.000. So such a number is taken as
+// a decimal only where the rest of the file shows that it wasn't saved by one.
+fn may_group_by_points(numbers: [Text], separator: csv.Separator) -> Bool {
+  has_decimal_comma = numbers.any(number => number.contains(","))
+  has_decimal_point =
+    numbers.any(number => number.contains(".") and not may_be_thousands(number, '.'))
+  has_decimal_comma or (separator != ',' and not has_decimal_point)
 }
 
 data BadCell { why: Sentence }

@@ -903,6 +903,43 @@ test "a bad limit is refused by name, and makes no run" with scenarios {
   })
 }
 
+test "a limit that may be in thousands is refused, as it would be in the layout" with scenarios {
+  with_server(() => {
+    ann = sign_up("ann")
+    semicolons = layout_text.replace(",", ";")
+    (with_comma, with_point) =
+      (semicolons.replace(";64;", ";62,5;"), semicolons.replace(";64;", ";62.5;"))
+
+    // Each has a layout, the two limits, and what lab_uloq is read as, if it's accepted.
+    cases: List<(Str, Str?, Str, Str?)> = [
+      (layout_text, none, "1,000", none),
+      (with_comma, none, "1,000", none),
+      (with_comma, none, "1.000", none),
+      (semicolons, none, " 1.000 ", none),
+      (layout_text, "0,5", "1.000", none),
+      (layout_text, none, "15.625", "15.625"),
+      (with_point, none, "15.625", "15.625"),
+      (semicolons, "0.5", "15.625", "15.625"),
+      (with_comma, none, "15.6250", "15.625"),
+      (with_comma, none, "15,6250", "15.625"),
+      (layout_text, none, "62,5", "62.5"),
+    ]
+
+    for (plan, lloq, uloq, read_as) in cases {
+      reply = upload_files(ann, export_text(), plan, limits(lloq, uloq))
+      if read_as is some(number) {
+        expect ann.get("/runs/{reply.text_at("id")}").json_at("lab_uloq") == number
+      } else {
+        expect reply.status() == 400 and reply.text_at("field") == "lab_uloq"
+        expect reply.contains("ambiguous")
+      }
+    }
+
+    expect upload_files(ann, export_text(), layout_text, limits("1,000", none)).text_at("field")
+      == "lab_lloq"
+  })
+}
+
 test "a rejected run shows its lab's limits, and its revision is held to them" with scenarios {
   with_server(() => {
     ann = sign_up("ann")

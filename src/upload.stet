@@ -51,7 +51,7 @@ pub fn read(form: multipart.Form) -> Upload {
     readings: readings.parse(export_file.content) catch problem {
       fail invalid("export", problem.message())
     },
-    lab: read_lab_limits(form.fields),
+    lab: read_lab_limits(form.fields, layout_text),
   }
 
   Upload {
@@ -107,8 +107,10 @@ fn read_max_cv(text: Str) -> MaxCv {
   fail invalid("max_cv", "must be a percentage above 0, such as 15")
 }
 
-fn read_lab_limits(fields: multipart.Fields) -> LabLimits {
-  (lloq, uloq) = (read_lab_limit(fields, "lab_lloq"), read_lab_limit(fields, "lab_uloq"))
+// The layout has to have been parsed already.
+fn read_lab_limits(fields: multipart.Fields, layout_text: Str) -> LabLimits {
+  lloq = read_lab_limit(fields, "lab_lloq", layout_text)
+  uloq = read_lab_limit(fields, "lab_uloq", layout_text)
   if not calibration.are_in_order(lloq, uloq) {
     fail invalid("lab_lloq", "lab_lloq must be less than lab_uloq")
   }
@@ -117,8 +119,16 @@ fn read_lab_limits(fields: multipart.Fields) -> LabLimits {
 }
 
 // Returns none only if the field wasn't sent.
-fn read_lab_limit(fields: multipart.Fields, field: Str) -> LabLimit? {
+fn read_lab_limit(fields: multipart.Fields, field: Str, layout_text: Str) -> LabLimit? {
   text = (try fields.get(field)).trim()
+  both = fields.get_all("lab_lloq") + fields.get_all("lab_uloq")
+  if layout.is_ambiguous_in(layout_text, text, both.map(limit => limit.trim())) {
+    fail invalid(
+      field,
+      "a number such as 1,000 or 1.000 is ambiguous here, so write 1000, or add a 0 if it's a decimal",
+    )
+  }
+
   if plate.parse_number(text) is some(number) and LabLimit.of(number) is some(limit) {
     return limit
   }
