@@ -11,6 +11,7 @@ import server/scenarios {
   Reply, TestClient, anonymous, as_user, becomes_true, day, power_loss, start, wait,
 }
 import server/two_worlds
+import ./calibration { LabLimits }
 import ./numbers
 import ./random_plate
 import ./revision
@@ -277,8 +278,11 @@ test "plates that are uploaded at once each get their own results" (seeds: [u64;
   with_server(() => {
     people = [sign_up("ann"), sign_up("bo")]
     plates = seeds.map(seed => random_plate.from_seed(seed))
+    labs = [LabLimits {}, plates[1].lab_limits(seeds[1]), plates[2].lab_limits(seeds[2])]
     ids = tasks.map_index(3, i => {
-      fields: List<(Text, Text)> = [("unit", "unit {i}"), ("max_cv", "{plates[i].max_cv}")]
+      var fields: List<(Text, Text)> = [("unit", "unit {i}"), ("max_cv", "{plates[i].max_cv}")]
+      if labs[i].lloq is some(lloq) { fields.push(("lab_lloq", "{lloq}")) }
+      if labs[i].uloq is some(uloq) { fields.push(("lab_uloq", "{uloq}")) }
       upload_files(people[i % 2], plates[i].export_text(), plates[i].layout_text(), fields)
         .text_at("id")
     })
@@ -287,7 +291,7 @@ test "plates that are uploaded at once each get their own results" (seeds: [u64;
       owner = people[i % 2]
       wait_for_fits(owner)
       run = owner.get("/runs/{id}")
-      if plates[i].report() is some(report) {
+      if plates[i].report(lab: labs[i]) is some(report) {
         shown.expect_json_shows(run.body, report)
         shown.expect_sheet_shows(owner.get("/runs/{id}/results.csv").body, report, "unit {i}")
         expect owner.get("/runs/{id}/curve.svg").status() == 200

@@ -1,4 +1,5 @@
 import html
+import ./calibration { LabLimits }
 import ./layout
 import ./random_plate { well_name }
 import ./readings
@@ -44,6 +45,35 @@ test "the axis ends at the highest standard that was read" {
 test "the title is escaped, and the range is given" {
   svg = drawn(layout_text)
   expect svg.contains("IL-6 &lt;script&gt;") and svg.contains("quantifiable from 1 to 64 pg/mL")
+}
+
+// Returns the left and right edges of the shading, if there is any.
+fn band_in(svg: Str) -> (F64, F64)? {
+  html.tokens(svg)
+    .filter_map(token => {
+      :start(tag) = token else return none
+      from = try (try tag.get("x")).to_float()
+      (from, from + try (try tag.get("width")).to_float())
+    })
+    .first()
+}
+
+test "the shading and the caption show the limits that were applied" {
+  (plan, read) = (layout.parse(layout_text), readings.parse(export_text()))
+  report = analysis.analyze(plan, read, 20.0, lab: LabLimits { lloq: 4.0, uloq: 500.0 })
+  svg = of(report, "", "pg/mL", 1, Choices {}).text()
+  expect svg.contains("quantifiable from 4 to 64 pg/mL")
+  expect band_in(svg) is some((from, to))
+    and from == dots_in(svg)[2].0
+    and to.is_near(dots_in(svg)[6].0, 0.2)
+}
+
+test "whatever a lab's limits are, the shading is inside the frame" (seed: u64) {
+  made = random_plate.from_seed(seed)
+  report = made.report(lab: made.lab_limits(seed)) else return
+  band = band_in(of(report, "", "", 1, Choices {}).text())
+  expect (band is none) == (report.calibration.range is none)
+  if band is some((from, to)) { expect left <= from <= to <= right }
 }
 
 type Thousandths = Int where -100 <= it <= 4_000

@@ -174,3 +174,17 @@ test "most are still fitted with wells excluded, and some of those lose a whole 
 
   expect fitted >= 20 and with_lost_standard >= 3
 }
+
+test "some labs' limits narrow the range, some leave it alone and some leave none" {
+  var narrowed = 0, same = 0, lost = 0
+  for seed in 0..60 {
+    made = from_seed(u64(seed))
+    own = made.report()?.calibration.range else continue
+    match made.report(lab: made.lab_limits(u64(seed)))?.calibration.range {
+      some(range) => if range == own { same += 1 } else { narrowed += 1 }
+      none => lost += 1
+    }
+  }
+
+  expect narrowed >= 10 and same >= 3 and lost >= 3
+}
