@@ -1,5 +1,5 @@
 // Turns a plate's densities into concentrations.
-part report_rules, exclusion_rule
+part report_rules, exclusion_rule, lab_limits_rule
 
 import server/store
 import ./calibration { Calibration, LabLimits, is_between_asymptotes, is_quantifiable }
@@ -111,6 +111,11 @@ pub fn analyze(
   // Whatever those rules say, nothing doubtful is left without a flag.
   claim if succeeds {
     every well in result.wells { is_sound(well, result.calibration) }
+  }
+
+  claim if succeeds {
+    (every well in result.wells { heeds(lab, well.amount, well.flags) })
+      and (every group in result.groups { heeds(lab, group.mean, group.flags) })
   }
 
   claim if succeeds {
@@ -323,20 +328,11 @@ fn summarize(
       flags.has(flag) == any at in members[..done] { wells[at].flags.has(flag) }
     }
 
-    spec before = flags
-    for added, flag in wells[well].flags {
-      invariant every other: Flag {
-        flags.has(other) == (before.has(other) or wells[well].flags[..added].has(other))
-      }
-
-      flags.push_unique(flag)
-    }
+    add_flags(edit flags, wells[well].flags)
   }
 
   // Rounding can take a mean just past a limit that its wells are on.
-  if mean is some(amount) {
-    for flag in calibrated.flags_for(amount.measured) { flags.push_unique(flag) }
-  }
+  if mean is some(amount) { add_flags(edit flags, calibrated.flags_for(amount.measured)) }
 
   // Without this, a duplicate that's so far off as to have no concentration would leave its partner
   // looking fine.
@@ -346,6 +342,18 @@ fn summarize(
 
   if replicates.spread_exceeds(measured, max_cv) { flags.push(:high_cv) }
   Group { role, wells: members, mean, cv_percent: replicates.cv_percent(measured), flags }
+}
+
+fn add_flags(edit flags: List<Flag>, more: [Flag]) {
+  claim every flag: Flag { flags.has(flag) == ((old flags).has(flag) or more.has(flag)) }
+
+  for added, flag in more {
+    invariant every other: Flag {
+      flags.has(other) == ((old flags).has(other) or more[..added].has(other))
+    }
+
+    flags.push_unique(flag)
+  }
 }
 
 // Repeats each group's own flags on those of its wells that have a concentration.

@@ -12,7 +12,10 @@
 //   no flag. Only `analysis.analyze` can make a Report, and its claims refuse both.
 // - A result has the wrong numbers or flags for its well, or replicates that spread have no flag.
 //   `analyze` claims the rules in report_rules.stet.
-// - The quantifiable range takes in a standard that failed. See `calibration.calibrate`'s claims.
+// - The quantifiable range takes in a standard that failed, even if a lab's limits do. See
+//   `calibration.calibrate`'s claims.
+// - A concentration outside the lab's limits has no flag, or those limits change a result.
+//   `analyze` claims that it's flagged, and lab_limits_rule.stet proves that they can't.
 // - What an excluded well read changes another result. exclusion_rule.stet proves that it can't.
 // - A result is shown without its flags, or an excluded well without its reason. See the claims in
 //   revision.stet, run_view.stet and sheet.stet.

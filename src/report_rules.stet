@@ -171,3 +171,10 @@ spec fn is_sound_group(group: Group, calibrated: Calibration, max_cv: F64) -> Bo
     or group.flags.has(:no_quantifiable_range)
   (not is_unquantifiable or says_so) and (not is_spread or group.flags.has(:high_cv))
 }
+
+// A concentration that's outside the lab's limits, before dilution, has the flag that says which.
+spec fn heeds(lab: LabLimits, amount: Amount?, flags: [Flag]) -> Bool {
+  Amount { measured, .. } = amount else return true
+  (if lab.lloq is some(lloq) and measured < lloq { flags.has(:below_lloq) })
+    and (if lab.uloq is some(uloq) and measured > uloq { flags.has(:above_uloq) })
+}

@@ -1,0 +1,97 @@
+// Proves that a lab's limits change nothing in a report but its range and its flags. Nothing calls
+// this code.
+part of analysis
+
+pub proof fn lab_limits_change_no_number(
+  plan: Layout,
+  plate_readings: Readings,
+  max_cv: MaxCv,
+  excluded: [Well],
+  weighting: Weighting,
+  one: LabLimits,
+  other: LabLimits,
+) {
+  claim if analyze(plan, plate_readings, max_cv, excluded, weighting, one) returns first
+      and analyze(plan, plate_readings, max_cv, excluded, weighting, other) returns second {
+    identical(first.blank_mean, second.blank_mean)
+      and identical(first.calibration.fit, second.calibration.fit)
+      and identical(first.calibration.levels, second.calibration.levels)
+      and (every at, well in first.wells {
+        identical(well, WellResult { ..second.wells[at], flags: well.flags })
+      })
+      and every group in first.groups {
+        any twin in second.groups { has_same_numbers(group, twin) }
+      }
+  }
+
+  if analyze(plan, plate_readings, max_cv, excluded, weighting, one) returns first
+      and analyze(plan, plate_readings, max_cv, excluded, weighting, other) returns second {
+    prove identical(first.calibration.fit, second.calibration.fit)
+    prove identical(first.calibration.levels, second.calibration.levels)
+    prove every at, well in first.wells {
+      identical(well, WellResult { ..second.wells[at], flags: well.flags })
+    }
+
+    prove every at in 0..well_count { identical(first.wells[at].amount, second.wells[at].amount) }
+    prove every group in first.groups {
+      every twin in second.groups {
+        if group.role == twin.role { has_same_numbers(group, twin) }
+      }
+    } by {
+      if group.role == twin.role {
+        same_numbers(plan, group, twin, first, second, excluded, max_cv)
+      }
+    }
+
+    roles_have_groups(plan, first.groups, second.groups)
+  }
+}
+
+spec fn has_same_numbers(one: Group, other: Group) -> Bool {
+  one.role == other.role
+    and one.wells == other.wells
+    and identical(one.mean, other.mean)
+    and identical(one.cv_percent, other.cv_percent)
+}
+
+proof fn same_numbers(
+  plan: Layout,
+  group: Group,
+  twin: Group,
+  first: Report,
+  second: Report,
+  excluded: [Well],
+  max_cv: F64,
+) {
+  require first.wells.size == well_count, second.wells.size == well_count
+  require every at in 0..well_count { identical(first.wells[at].amount, second.wells[at].amount) }
+  require group.role == twin.role, has_its_wells(group, plan), has_its_wells(twin, plan)
+  require sums_up(group, first.wells, excluded, first.calibration, max_cv)
+  require sums_up(twin, second.wells, excluded, second.calibration, max_cv)
+
+  claim has_same_numbers(group, twin)
+
+  prove group.wells == twin.wells
+  prove identical(measured_in(group, first.wells), measured_in(twin, second.wells))
+}
+
+// A plate that's fitted with one lab's limits is never rejected with another's, or with none. The
+// call of `fit` is the one that `first` came from, and only tells the prover that it didn't panic.
+pub proof fn lab_limits_reject_no_plate(
+  plan: Layout,
+  plate_readings: Readings,
+  max_cv: MaxCv,
+  excluded: [Well],
+  weighting: Weighting,
+  one: LabLimits,
+  other: LabLimits,
+) {
+  claim if analyze(plan, plate_readings, max_cv, excluded, weighting, one) returns first
+      and fitting.fit(
+        standards_on(plan, plate_readings, excluded, first.blank_mean),
+        weighting,
+      ) returns _
+      and analyze(plan, plate_readings, max_cv, excluded, weighting, other) fails _ {
+    false
+  }
+}
