@@ -347,13 +347,7 @@ fn summarize(
 fn add_flags(edit flags: List<Flag>, more: [Flag]) {
   claim every flag: Flag { flags.has(flag) == ((old flags).has(flag) or more.has(flag)) }
 
-  for added, flag in more {
-    invariant every other: Flag {
-      flags.has(other) == ((old flags).has(other) or more[..added].has(other))
-    }
-
-    flags.push_unique(flag)
-  }
+  for flag in more { flags.push_unique(flag) }
 }
 
 // Repeats each group's own flags on those of its wells that have a concentration.

@@ -97,10 +97,6 @@ pub fn calibrate(
     }
   } by {
     if excluded.has(nominals[i - 1]) and excluded.has(nominals[i]) {
-      prove every level in levels {
-        level.concentration < nominals[i - 1] or nominals[i] < level.concentration
-      }
-
       range_stops_short(range, levels, nominals, i)
     }
   }

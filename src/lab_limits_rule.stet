@@ -26,13 +26,10 @@ pub proof fn lab_limits_change_no_number(
 
   if analyze(plan, plate_readings, max_cv, excluded, weighting, one) returns first
       and analyze(plan, plate_readings, max_cv, excluded, weighting, other) returns second {
-    prove identical(first.calibration.fit, second.calibration.fit)
-    prove identical(first.calibration.levels, second.calibration.levels)
     prove every at, well in first.wells {
       identical(well, WellResult { ..second.wells[at], flags: well.flags })
     }
 
-    prove every at in 0..well_count { identical(first.wells[at].amount, second.wells[at].amount) }
     prove every group in first.groups {
       every twin in second.groups {
         if group.role == twin.role { has_same_numbers(group, twin) }
