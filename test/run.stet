@@ -28,12 +28,19 @@ fn start() -> exec.Child {
   server
 }
 
-fn upload(api: web.Client, raw_export: [u8], plan: [u8] = example_layout) -> Text {
-  form = multipart.encode([
+fn upload(
+  api: web.Client,
+  raw_export: [u8],
+  plan: [u8] = example_layout,
+  fields: [multipart.Part] = [],
+) -> Text {
+  var parts: List<multipart.Part> = [
     :file("export", "export.csv", "text/csv", raw_export),
     :file("layout", "layout.csv", "text/csv", plan),
-  ])
+  ]
 
+  parts.extend(fields)
+  form = multipart.encode(parts)
   json.decode<Run>(api.post("/runs", :bytes(form.content_type, form.body)).text()).id
 }
 
@@ -76,6 +83,19 @@ fn revise_to_the_limit(api: web.Client) {
   }
 }
 
+// Limits that look like thousands are the slowest to read, since the layout is read again for each.
+fn upload_largest_layout(api: web.Client) {
+  plan = concat([example_layout, ",,,,\n".repeat(209_000)])
+  id = upload(api, example_export, plan, [
+    :field("lab_lloq", "31.250"),
+    :field("lab_uloq", "500.000"),
+  ])
+  wait_for_fit(api, id)
+  if not api.get("/runs/{id}/curve.svg").text().contains("quantifiable from 31.25 to 500") {
+    panic("the lab's limits weren't applied")
+  }
+}
+
 fn main() {
   url = settings.url("URL") else panic("URL isn't set")
   var api = web.Client { site: web.site(url) }, server = start()
@@ -100,6 +120,7 @@ fn main() {
   }
 
   revise_to_the_limit(api)
+  upload_largest_layout(api)
 
   // On Windows, :term is a kill.
   stopped = exec.stop(server, :term, 10s)
