@@ -112,7 +112,7 @@ fn read_lab_limits(fields: multipart.Fields, layout_text: Str) -> LabLimits {
   lloq = read_lab_limit(fields, "lab_lloq", layout_text)
   uloq = read_lab_limit(fields, "lab_uloq", layout_text)
   if not calibration.are_in_order(lloq, uloq) {
-    fail invalid("lab_lloq", "lab_lloq must be less than lab_uloq")
+    fail invalid("lab_lloq", "must be less than lab_uloq")
   }
 
   LabLimits { lloq, uloq }
