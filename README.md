@@ -7,7 +7,7 @@ An HTTP service that turns a 96-well plate's optical densities into concentratio
     stet build
     tmp/main
 
-It listens on 127.0.0.1:8080 and saves in data/. `HOST`, `PORT` and `DATA` change those. Data from before there were revisions is upgraded as it's opened, and going back then takes a backup. Sign up, and upload the example plate with the token that comes back:
+It listens on 127.0.0.1:8080 and saves in data/. `HOST`, `PORT` and `DATA` change those. Data from an earlier release is upgraded as it's opened, and going back then takes a backup. Sign up, and upload the example plate with the token that comes back:
 
     curl 127.0.0.1:8080/join --json '{"name": "ann", "password": "a long password"}'
     curl 127.0.0.1:8080/runs -H "Authorization: Bearer $TOKEN" -F export=@example/export.csv -F layout=@example/layout.csv -F unit=pg/mL
@@ -20,7 +20,7 @@ That returns the run's id. The fit takes a moment, and then:
 
 | Route | What it does |
 |-|-|
-| `POST /runs` | Takes a form with the files `export` and `layout`, and optionally the text fields `name`, `unit` and `max_cv` (a percentage, 20 by default). Any other part, or a query, is refused. Replies 202, or 400 with what's wrong. The same upload again gets the same id |
+| `POST /runs` | Takes a form with the files `export` and `layout`, and optionally the text fields `name`, `unit`, `max_cv` (a percentage, 20 by default), `lab_lloq` and `lab_uloq` (see below). Any other part, or a query, is refused. Replies 202, or 400 with what's wrong. The same upload again gets the same id |
 | `GET /runs` | Lists your runs, newest first, each with its `revision_count` and revision 1's `status`. Pass the reply's `next` as `?from=` for more |
 | `GET /runs/:id` | Its `status` is `pending`, `fitted` with `results`, or `rejected` with a `reason`: `no_blank_reading`, `too_few_standards`, `not_converged` or `not_monotone` |
 | `GET /runs/:id/curve.svg` | The curve and its residuals, or 409 unless it's fitted |
@@ -51,18 +51,28 @@ An upload or a request for a revision may be 1 MiB. Each scientist may keep 10,0
 
 The curve is y = d + (a − d) / (1 + (x / c)^b), and may rise or fall. A well's `response` is its density less the mean of the blanks, `measured` is the concentration in the well, and `concentration` is that times its dilution. A replicate group's CV is the sample standard deviation of its concentrations, over their mean.
 
-A standard is acceptable if its wells read back within 20% of its nominal concentration on average, with a CV within `max_cv`. The quantifiable range, `lloq` to `uloq`, is the longest unbroken stretch of two or more acceptable standards. A standard whose wells are all excluded doesn't break a stretch or add to it, but two neighboring ones break it. The range applies to `measured`.
+A standard is acceptable if its wells read back within 20% of its nominal concentration on average, with a CV within `max_cv`. The plate's own range is the longest unbroken stretch of two or more acceptable standards. A standard whose wells are all excluded doesn't break a stretch or add to it, but two neighboring ones break it. The quantifiable range, `lloq` to `uloq`, is the part of that within your lab's limits, or all of it if you gave none. It applies to `measured`.
 
 | Flag | Meaning |
 |-|-|
-| `below_lloq`, `above_uloq` | Outside the quantifiable range |
-| `no_quantifiable_range` | No two neighboring standards were acceptable |
+| `below_lloq`, `above_uloq` | Outside the quantifiable range, or your lab's limits |
+| `no_quantifiable_range` | No two neighboring standards were acceptable, or none of the plate's own range is within your lab's limits |
 | `high_cv` | Its replicates' CV is over `max_cv` |
 | `incomplete_replicates` | One of its replicates has no concentration, and wasn't excluded |
 | `beyond_zero_asymptote`, `beyond_infinite_asymptote` | No concentration, as the response is at or beyond a, or d |
 | `off_scale` | No concentration, as it would be under 1e-100 or over 1e100 |
 | `saturated`, `no_reading` | No concentration, as the export has no density |
 | `excluded` | No concentration, as this revision leaves the well out. On a group, it leaves out one or more of its wells |
+
+## Your lab's limits
+
+To report a plate against the limits that your assay was validated for, upload it with `lab_lloq`, `lab_uloq` or both. Each is a number from 1e-18 to 1e18, in the standards' unit, and needn't be one of the standards. `lab_lloq` has to be less than `lab_uloq`.
+
+    curl 127.0.0.1:8080/runs -H "Authorization: Bearer $TOKEN" -F export=@example/export.csv -F layout=@example/layout.csv -F lab_lloq=50 -F lab_uloq=500
+
+A well whose `measured` is below `lab_lloq` gets `below_lloq`, and one above `lab_uloq` gets `above_uloq`. One that equals a limit is inside it. Every standard is still fitted, and no curve, concentration or CV changes.
+
+**Your limits narrow the plate's own range, and never widen it.** The plate's limit applies where you give none, and where it's tighter than yours, as when a standard has failed. `lloq` and `uloq` in the reply and the sheet, and the plot's shading and caption, show the limits that were applied. Whatever its status, a reply also has the `lab_lloq` and `lab_uloq` that you gave. They apply to all of the run's revisions, which can't change them.
 
 ## Revisions
 
@@ -82,7 +92,7 @@ Whatever its status, a reply has its `revision`, `weighting` and `exclude`, in p
 *A request for a revision*
 - If it's accepted, the revision has just the wells that it names, each with its reason, and its weighting. None of those wells is `empty`. The other refusals, reading a well's name, and that a good request is accepted, are only tested.
 
-*The analysis of any plate, in any revision* (src/report_rules.stet, src/exclusion_rule.stet and src/calibration.stet)
+*The analysis of any plate, in any revision* (src/report_rules.stet, src/exclusion_rule.stet, src/lab_limits_rule.stet and src/calibration.stet)
 - The blanks' mean and the curve come from that plate's own blanks and standards, apart from those that are excluded. It's rejected only if none of the other blanks was read or the fit fails. That good standards get a fit is only tested.
 - Each well has its role in the layout. Its response is its density less the blanks' mean, `measured` is that read back by the curve's formula, and its concentration is `measured` times its dilution.
 - An excluded well keeps its density and response, has no residual or concentration, and has only the flag `excluded`, which its group carries too.
@@ -90,12 +100,14 @@ Whatever its status, a reply has its `revision`, `weighting` and `exclude`, in p
 - A response at or beyond either asymptote gets no concentration. Every well's concentration and every group's mean is, before dilution, within the quantifiable range, or is flagged.
 - Each well and each group has just the flags that apply to it, so one that's out of range or beyond an asymptote has the flag that says so.
 - Each standard, control and unknown is in exactly one group, with all of its replicates, whose names have to match exactly, and the group's mean and CV are those of its wells that have a concentration. If the CV is over the limit, the group and each of those wells has `high_cv`.
-- The quantifiable range is the longest stretch of acceptable standards, as described above, and never takes in a standard that failed. It never ends at a standard whose wells are all excluded, or takes in two neighboring ones.
+- The quantifiable range is the part of the longest stretch of acceptable standards that's within the lab's limits, as described above, and never takes in a standard that failed. It never ends at a standard whose wells are all excluded, unless the lab's limit is there, and never takes in two neighboring ones.
+- Every well's concentration and every group's mean that's outside the lab's limits, before dilution, has `below_lloq` or `above_uloq`, even if the plate has no range.
+- Whatever the lab's limits are, and whether or not there are any, a plate gets the same blanks' mean, curve and `levels`, and every well and group gets the same numbers. They never get a plate rejected.
 
 These say which formulas are used, and not how much their rounding matters. They start from the parsed layout and export, and don't cover outcomes that an earlier version saved.
 
 *What's shown*
-- The results that go into the JSON have every well and group, each with its own numbers and all of its flags, and the curve and the limits. Whatever its status, the reply has its revision's number and weighting, and every excluded well with its reason. The wells' names and roles, each nominal concentration and dilution, the list of `revisions`, and writing it all as JSON, are only tested.
+- The results that go into the JSON have every well and group, each with its own numbers and all of its flags, and the curve and the limits. Whatever its status, the reply has the lab's limits, its revision's number and weighting, and every excluded well with its reason. The wells' names and roles, each nominal concentration and dilution, the list of `revisions`, and writing it all as JSON, are only tested.
 - A well's row in the sheet has its concentration, its flags, any reason for excluding it, the limits, and its group's mean, CV and flags, each under its heading. The other columns, turning numbers and flags into text, and writing the rows are only tested.
 
 *Stored runs.* These trust sign-in and the store.
@@ -109,7 +121,7 @@ These say which formulas are used, and not how much their rounding matters. They
 
 **Only tested**
 - The fit itself, its weights, its test of convergence and the curve's value at a concentration, which gives the residuals. They're tested against R's fit of a published ELISA, and against generated plates whose true curves are known.
-- Reading exports and an upload's settings, refusing what's ambiguous in them, and drawing the plot.
+- Reading exports and an upload's settings, including the lab's limits, refusing what's ambiguous in them, and drawing the plot.
 - That each upload and revision gets the analysis of its own files, settings and choices, and that the JSON and the sheet that are sent show it, for every well and group of generated plates.
 - That the list of runs, uploading, revising and deleting reveal nothing of anyone else's runs.
 - That a repeated revision gets its number, even if both are sent at once, and that a 21st gets 409.
