@@ -86,34 +86,42 @@ Whatever its status, a reply has its `revision`, `weighting` and `exclude`, in p
 
 **Proved**
 
+Reading a request, analyzing a plate and showing the results are proved separately. That each is handed the right files, settings and exclusions is only tested. So it's proved that a reply names your lab's limits, and that an analysis keeps to the limits it's given, but only tested that they're the same limits.
+
 *The layout*
-- In an accepted layout, exactly one entry covers each well and gives it its role. There are at least five distinct standard concentrations, and none is left out. Reading entries from the CSV, and that a good layout is accepted, are only tested.
+- In an accepted layout, exactly one line covers each well and gives it its role, and there are at least five distinct standard concentrations. Reading those lines from the CSV, and that a good layout is accepted, are only tested.
 
 *A request for a revision*
-- If it's accepted, the revision has just the wells that it names, each with its reason, and its weighting. None of those wells is `empty`. The other refusals, reading a well's name, and that a good request is accepted, are only tested.
+- If it's accepted, the revision has the weighting that you asked for, and excludes just the wells that you named, each with its reason. None of them is `empty`. The other refusals, reading a well's name, and that a good request is accepted, are only tested.
 
 *The analysis of any plate, in any revision* (src/report_rules.stet, src/exclusion_rule.stet, src/lab_limits_rule.stet and src/calibration.stet)
-- The blanks' mean and the curve come from that plate's own blanks and standards, apart from those that are excluded. It's rejected only if none of the other blanks was read or the fit fails. That good standards get a fit is only tested.
-- Each well has its role in the layout. Its response is its density less the blanks' mean, `measured` is that read back by the curve's formula, and its concentration is `measured` times its dilution.
-- An excluded well keeps its density and response, has no residual or concentration, and has only the flag `excluded`, which its group carries too.
-- If two exports differ only in excluded wells, and both get a fit, they get the same blanks' mean, curve, range and groups, and every other well has the same numbers and flags. That both get a fit if either does is only tested.
-- A response at or beyond either asymptote gets no concentration. Every well's concentration and every group's mean is, before dilution, within the quantifiable range, or is flagged.
-- Each well and each group has just the flags that apply to it, so one that's out of range or beyond an asymptote has the flag that says so.
-- Each standard, control and unknown is in exactly one group, with all of its replicates, whose names have to match exactly, and the group's mean and CV are those of its wells that have a concentration. If the CV is over the limit, the group and each of those wells has `high_cv`.
-- The quantifiable range is the part of the longest stretch of acceptable standards that's within the lab's limits, as described above, and never takes in a standard that failed. It never ends at a standard whose wells are all excluded, unless the lab's limit is there, and never takes in two neighboring ones.
-- Every well's concentration and every group's mean that's outside the lab's limits, before dilution, has `below_lloq` or `above_uloq`, even if the plate has no range.
-- Whatever the lab's limits are, and whether or not there are any, a plate gets the same blanks' mean, curve and `levels`, and every well and group gets the same numbers. They never get a plate rejected.
+- The blanks' mean and the curve come from that plate's own blanks and standards, apart from those that are excluded.
+- A plate is rejected only if every blank is unread, saturated or excluded, or if the fit fails. That good standards get a fit is only tested.
+- Each well has its role in the layout. Its response is its density less the blanks' mean, `measured` is that response read back by the curve's formula, and its concentration is `measured` times its dilution.
+- A response at or beyond either asymptote gets no concentration.
+- Each well and each group has just the flags that apply to it. So a concentration or a group's mean that's outside the quantifiable range, before dilution, is flagged.
+- Each standard, control and unknown is in exactly one group, with all of its replicates. Their names have to match exactly. The group's mean and CV come from its wells that have a concentration, and if the CV is over `max_cv`, the group and each of those wells has `high_cv`.
+- The quantifiable range is the longest stretch of acceptable standards, cut down to the lab's limits. It never takes in a standard that failed.
+- The range never ends at a standard whose wells are all excluded, unless the lab's limit is there. Nor does it take in two such standards that are neighbors.
+- An excluded well keeps its density and response, and has no residual or concentration. Its only flag is `excluded`, which its group carries too.
+- What an excluded well read makes no difference to the blanks' mean, the curve, the range, any group or any other well. That it makes none to whether the plate gets a fit is only tested.
+- A concentration or a group's mean that's outside the lab's limits, before dilution, has `below_lloq` or `above_uloq`, even if the plate has no range.
+- A lab's limits never get a plate rejected, and never change the blanks' mean, the curve, `levels`, or any well's or group's numbers.
 
-These say which formulas are used, and not how much their rounding matters. They start from the parsed layout and export, and don't cover outcomes that an earlier version saved.
+These say which formulas are used, and not how much their rounding matters. They don't cover outcomes that an earlier version saved.
 
 *What's shown*
-- The results that go into the JSON have every well and group, each with its own numbers and all of its flags, and the curve and the limits. Whatever its status, the reply has the lab's limits, its revision's number and weighting, and every excluded well with its reason. The wells' names and roles, each nominal concentration and dilution, the list of `revisions`, and writing it all as JSON, are only tested.
-- A well's row in the sheet has its concentration, its flags, any reason for excluding it, the limits, and its group's mean, CV and flags, each under its heading. The other columns, turning numbers and flags into text, and writing the rows are only tested.
+- The JSON's results have the curve, the range, and every well and group, each with its own numbers and all of its flags.
+- Whatever its status, a reply has the lab's limits, its revision's number and weighting, and every excluded well with its reason.
+- A well's row in the sheet has its concentration, its flags, any reason for excluding it, the range, and its group's mean, CV and flags, each under its heading.
+
+In both, the labels that say whose result it is are only tested: the well, sample, role, nominal concentration, dilution and unit, and the wells that a group lists. So are the other fields and columns, such as `status`, and writing it all out as text.
 
 *Stored runs.* These trust sign-in and the store.
 - A run or a revision can be opened only for its owner, or by the background worker for fitting.
-- Other scientists' runs make no difference to what you get when you ask for a run or a revision, its plot or its sheet, or to which export you're sent. That includes refusals, but not timing. It trusts each handler to pass on who is asking.
-- No route or background job changes a run except on its owner's behalf, edits a run, a revision or an outcome, or deletes a revision without its run. Starting from an empty store, every revision is either pending or has its outcome, and none outlasts its run.
+- Other scientists' runs make no difference to what you get when you ask for a run or a revision, its plot or its sheet, or to which export you're sent. That includes refusals, but not timing. The proof trusts each route to pass on who is asking.
+- Runs are added, revised and deleted only on their owner's behalf. A saved run, revision or outcome is never edited, and a revision is deleted only with its run.
+- Starting from an empty store, every revision is either pending or has its outcome, and none outlasts its run.
 
 **Checked as it runs**
 - On every fit: it's reported only if it passes the tests of convergence and of being monotone over the standards that were read.
