@@ -1,8 +1,5 @@
 # Notes
 
-## Open questions about the spec
-- **May a lab's limit ever widen a plate's range?** The ticket on lab limits reports a run against them, but rule 4 flags whatever the plate's own standards don't vouch for. The two clash where a lab's limit is outside the plate's own range, and there the plate's limit is kept. If the 125 standard fails and leaves 250 to 1000, limits of 50 and 500 give 250 to 500. That's also so where the standards just run out, were excluded, or make a shorter acceptable stretch elsewhere, so a `lab_uloq` of 2000 over a top standard of 1000 gives 1000. Should the lab's limit win in any of those three, where it takes in no failed standard?
-
 ## Rules that must always hold
 1. Every well on my plate has exactly one role, and a layout with fewer than five distinct standard concentrations is refused.
 2. I'm never shown a curve that didn't converge, or that isn't monotone over my standards.
@@ -21,7 +18,7 @@
 ## Other rules that a user would notice
 
 *Fits and flags*
-- The quantifiable range is the part of the plate's own range that's within the lab's limits, if the upload gave any. Those apply to every revision, and make no difference to which standards are fitted or acceptable.
+- The quantifiable range is the part of the plate's own range that's within the lab's limits, if the upload gave any. They never widen it, whether the plate's standards failed, ran out or were excluded. They apply to every revision, and make no difference to which standards are fitted or acceptable.
 - If the plate has no range of its own, or none of it is within the lab's limits, there's no `lloq` or `uloq`, and every concentration has `no_quantifiable_range`. One that's outside the lab's limits has `below_lloq` or `above_uloq` as well. If the two only touch, the range is that one value.
 - The range applies before dilution, so an unflagged result can be above the upper limit once it's multiplied by its dilution.
 - The range doesn't reach across a standard whose wells were all saturated or unread. To bridge it, exclude them.
