@@ -974,6 +974,38 @@ test "a lab's limits don't take in a standard that failed, or reach past the las
   })
 }
 
+// The next tests send requests that may have been meant another way.
+test "a second grid is refused, whatever its heading, its width or its spacing" with scenarios {
+  with_server(() => {
+    ann = sign_up("ann")
+    grid = example_export.lines().last_items(9).join("\n")
+    changed = "Plate 2" + grid.replace("0.966,0.970", "0.500,0.505")
+    rows = grid.lines()[1..].join("\n")
+    others: List<Text> = [
+      `Plate "1"` + grid,
+      grid.replace(",12\n", `,12,Read "450"` + "\n"),
+      "\"Plate 1\n450 nm\"" + grid,
+      List.filled_by(12, i => ",{i + 1}.0").join("") + "\n" + rows,
+      rows,
+      grid.lines().map(line => line.split(',').list()[..5].join(",")).join("\n"),
+      grid.replace(",", "  "),
+    ]
+
+    for other in others {
+      for both in ["{other}\n\n{changed}\n", "{changed}\n\n{other}\n"] {
+        reply = upload_files(ann, both, example_layout)
+        expect (both, reply.status()) == (both, 400)
+        expect reply.text_at("field") == "export" and reply.contains("a second grid")
+      }
+    }
+
+    expect ann.get("/runs").int_at("runs.size") == 0
+
+    notes = "Operator \"JB\"\nA note on this plate\nB,2\n"
+    expect verdict(ann.get(example_run(ann, notes + example_export)), mouse_1) == ("1816", "[]")
+  })
+}
+
 // Creates one customer, which here is a single scientist. The next three tests find each route by
 // themselves, but can't make up an upload.
 fn set_up_customer(name: Str) -> Customer {
