@@ -53,7 +53,8 @@
 - A layout's number such as `1,000` is refused as ambiguous. Any other comma in a number is a decimal comma.
 - One such as `1.000` is refused too if another number has a decimal comma, or if the file isn't comma-separated and no number shows a decimal point, as `62.5` does. `15,6250` and `15.6250` are always decimals.
 - A lab's limit is read as if it were one of the layout's numbers. So `62,5` is a decimal, `1,000` is refused, and so is `1.000` or `15.625` where it would be in the layout. `50` and `50.0` are the same upload.
-- A layout's other columns are ignored. So are an export's rows of densities that have no column numbers above them.
+- A layout's other columns are ignored.
+- A line of a second grid has its letter, in either case, as a cell by itself. Where spaces separate the cells, the letter comes first or is followed by a reading. So a plate map lettered A to H is refused, but lines such as `A1,0.5` and `Row A was washed` are ignored.
 - A layout must be UTF-8. An export may also be Latin-1, or little-endian UTF-16 with a byte-order mark.
 - Densities are from -100 to 100, concentrations are 0 or from 1e-18 to 1e18, and dilutions are from 1 to 1e18.
 - A run's name, unit and file name may have 200 characters, and none below U+0020, such as a tab or a line break. A sample's name may have 100.

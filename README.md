@@ -35,7 +35,9 @@ An upload or a request for a revision may be 1 MiB. Each scientist may keep 10,0
 
 ## The files
 
-**The export** has one grid: a line with the column numbers 1 to 12, and then rows A to H, each after its letter. Cells are separated by commas, semicolons or tabs, and other lines are ignored. A second grid, below it or beside it, is refused. A cell is a density, is empty, or marks a saturated well, as `OVRFLW`, `OVER`, `#Sat`, `>4.0` and `****` do.
+**The export** has one grid: a line with the column numbers 1 to 12, and then rows A to H, each after its letter. Cells are separated by commas, semicolons or tabs, and other lines are ignored. A cell is a density, is empty, or marks a saturated well, as `OVRFLW`, `OVER`, `#Sat`, `>4.0` and `****` do.
+
+An export with a second grid, above, below or beside the first, is refused. Another run of the column numbers 1 to 12 counts as one. So do any other eight consecutive lines that are lettered A to H, as a grid's rows are, whatever heading they have or lack, however many columns they have, and even if they're lined up with spaces. Densities in any other form or encoding are ignored.
 
 **The layout** is a CSV file like [example/layout.csv](example/layout.csv), with the columns `wells`, `role`, `sample`, `concentration` and `dilution`. `wells` is one well or a block, such as `A1:B3`, and every well has to be listed once. It needs a blank, and five distinct standard concentrations.
 

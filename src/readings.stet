@@ -1,9 +1,10 @@
 // The optical densities in a plate reader's export.
 //
 // Readers put a grid of 8 rows and 12 columns among lines about the instrument and the protocol.
-// This finds the grid by its column numbers, and ignores the rest.
+// This finds the grid by its column numbers, and ignores the rest unless it has another grid.
 import csv
 import error { Sentence }
+import unicode
 import server/store
 import ./plate { Row, Well, column_count, row_count, well_count }
 
@@ -41,6 +42,7 @@ pub fn parse(bytes: [u8]) -> Readings {
     }
   }
 
+  if find_other_rows(lines, header, at + 1) is some(line) { fail Problem.second_grid(line + 1) }
   Readings { wells }
 }
 
@@ -99,6 +101,48 @@ fn Header.cells_of(self, row: Row, line: Str) -> List<Text>? {
   if cells.size < end or not cells[end..].all(cell => cell.is_empty()) { return none }
   if not cells[@letter_at].equals_no_case_ascii("{plate.row_letter(row)}") { return none }
   copy cells[first..end]
+}
+
+// Returns where another eight lines lettered A to H begin. They're a grid whatever their heading
+// is. The rows that were read begin at `own_at`, and another grid may be to the left of them.
+fn find_other_rows(lines: [Str], header: Header, own_at: Int) -> Int? {
+  for at in 0..=lines.size - row_count {
+    is_grid = every row in 0..row_count {
+      line = lines[at + row]
+      if at == own_at { is_lettered(header.margin_of(line), row) } else { is_lettered(line, row) }
+    }
+
+    if is_grid { return at }
+  }
+
+  none
+}
+
+// Returns the part of a row where another grid's letter could be, with a cell after it.
+fn Header.margin_of(self, line: Str) -> Text {
+  cells = split(line, @separator) else panic("the row has been read")
+  cells[..max(@letter_at - 1, 0)].join("\t")
+}
+
+// Whether the row's letter is a cell by itself. This doesn't need the line to be CSV. Among spaces,
+// the letter has to come first or be followed by a reading, or it may be a word in a sentence.
+fn is_lettered(line: Str, row: Row) -> Bool {
+  text = line.trim_prefix("\u{feff}")
+  if separators.any(separator => text.split(separator).any(cell => is_letter_of(row, cell))) {
+    return true
+  }
+
+  words = unicode
+    .split_where(text, char => char.is_space() and char != '\t')
+    .filter(word => not word.is_empty())
+  any at, word in words {
+    is_letter_of(row, word)
+      and (at == 0 or (words.get(at + 1) is some(next) and parse_reading(next) is not none))
+  }
+}
+
+fn is_letter_of(row: Row, cell: Str) -> Bool {
+  unicode.trim(cell).trim_chars(`"`).trim().equals_no_case_ascii(plate.row_letter(row).text())
 }
 
 // Returns none for a line that isn't CSV, as the instrument's own lines needn't be.
