@@ -1006,6 +1006,28 @@ test "a second grid is refused, whatever its heading, its width or its spacing" 
   })
 }
 
+test "trying to delete a revision is refused, and deletes nothing" with scenarios {
+  with_server(() => {
+    (ann, bo) = (sign_up("ann"), sign_up("bo"))
+    run = example_run(ann)
+    second = revised(ann, run, excluding(["E4"]))
+    expect ann.delete("{run}?revision=2").status() == 400
+    expect ann.call("DELETE", run, `{"revision": 2}`).status() == 400
+    expect bo.call("DELETE", run, `{"revision": 2}`).body
+      == bo.call("DELETE", "/runs/nothing", `{"revision": 2}`).body
+    expect ann.get("{run}/export").body == example_export
+
+    for part in ["", "/results.csv", "/curve.svg"] {
+      for path in ["{run}{part}", "{second}{part}"] {
+        expect ann.get(path).status() == 200 and ann.get("{path}?revision=2").status() == 400
+      }
+    }
+
+    expect ann.get("{run}/export?revision=2").status() == 400
+    expect ann.get("/runs?limit=1").status() == 200 and ann.delete(run).status() == 204
+  })
+}
+
 // Creates one customer, which here is a single scientist. The next three tests find each route by
 // themselves, but can't make up an upload.
 fn set_up_customer(name: Str) -> Customer {
