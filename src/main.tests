@@ -1028,6 +1028,31 @@ test "trying to delete a revision is refused, and deletes nothing" with scenario
   })
 }
 
+// This finds each route by itself, so it covers those that are added later.
+test "every route for one run, or that deletes, refuses any query and does nothing" with scenarios {
+  with_server(() => {
+    (ann, bo) = (sign_up("ann"), sign_up("bo"))
+    run = example_run(ann)
+    before = ann.get(revised(ann, run, excluding(["E4"]))).body
+    routes = scenarios.served_routes()
+      .filter(((method, pattern)) => method == "DELETE" or pattern.starts_with("/runs/"))
+    expect routes.size >= 10
+
+    for (method, pattern) in routes {
+      body = if method == "POST" { excluding(["D1"]) } else { "" }
+      for query in ["revision=2", "limit=1", "2", "revision=", "&"] {
+        target = "{pattern.replace(":n", "2")}?{query}"
+        (real, absent) = (target.replace("/runs/:id", run), target.replace(":id", "nothing"))
+        expect (method, target, ann.call(method, real, body).status()) == (method, target, 400)
+        expect bo.call(method, real, body).body == bo.call(method, absent, body).body
+      }
+    }
+
+    expect ann.get("{run}/revisions/2").body == before
+    expect ann.get("{run}/export").body == example_export
+  })
+}
+
 // Creates one customer, which here is a single scientist. The next three tests find each route by
 // themselves, but can't make up an upload.
 fn set_up_customer(name: Str) -> Customer {
