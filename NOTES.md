@@ -1,5 +1,8 @@
 # Notes
 
+## Open questions about the spec
+- **Should the other routes refuse what they don't read?** Rule 8 refuses a setting that wouldn't be used, but the routes that were named for it are those for one run or revision. `GET /runs` ignores any query but its paging, such as `?status=fitted`. Signing up, in and out ignore a query, and a `GET` ignores its body. None of those can lose a run.
+
 ## Rules that must always hold
 1. Every well on my plate has exactly one role, and a layout with fewer than five distinct standard concentrations is refused.
 2. I'm never shown a curve that didn't converge, or that isn't monotone over my standards.
@@ -8,7 +11,7 @@
 5. Replicates that spread by more than the allowed CV are flagged.
 6. An upload that was accepted gets its outcome, even after a crash. Its raw export and its outcome then never change while the run exists.
 7. Nobody else can see or change my runs.
-8. An upload with two grids, an ambiguous number or a setting that wouldn't be used is refused, and not guessed at.
+8. A request that I may have meant another way is refused, and changes nothing: two grids, an ambiguous number or a setting that wouldn't be used.
 9. What an excluded well read makes no difference to the curve, the range, any group or any other well.
 10. No well is left out silently: a revision's reply and sheet give every excluded well and its reason.
 11. Every rule that holds for a run holds for each revision, and making one never changes the raw export or an earlier outcome.
@@ -39,7 +42,7 @@
 *Revisions*
 - The upload's own analysis is revision 1. Every revision starts from the upload and inherits nothing. Any run can be revised, even a pending or rejected one.
 - Asking again for a revision's wells, reasons and weighting, in any order, gets its number and creates nothing, even at a limit. `d1` and `D01` are D1, but reasons are kept and compared exactly as they're sent.
-- A revision is refused if it has an unknown field or weighting, or a query; a well that doesn't exist, is `empty` or is listed twice; or a reason that's missing, is only spaces or invisible characters, or wouldn't do as a run's name.
+- A revision is refused if it has an unknown field or weighting; a well that doesn't exist, is `empty` or is listed twice; or a reason that's missing, is only spaces or invisible characters, or wouldn't do as a run's name.
 - It's also refused if it leaves the layout no blank, or fewer than five distinct standard concentrations. That goes by the layout alone, so if those that are left weren't read, it's accepted and its fit is rejected.
 - A run has at most 20 revisions, and each after the first counts toward its owner's 10,000 runs. They can't be edited, and are deleted only with their run or its account.
 - An excluded well keeps its role, density and response, and has no residual, measured value or concentration. Its only flag is `excluded`, even if it was saturated or unread.
@@ -60,5 +63,6 @@
 - A run's name, unit and file name may have 200 characters, and none below U+0020, such as a tab or a line break. A sample's name may have 100.
 - The sheet rounds to six significant digits. Flags are decided before rounding, and the JSON isn't rounded.
 - A saved outcome is never worked out again, and the same upload gets the old run. So an earlier release's run may have a range that reaches across an unread standard, come from one of two grids, or have a misread `1.000`, an ignored `max_cv` or replicates that were split by a space. Nothing marks such runs, and their revisions start from the files as they were read then. Delete one and upload it again.
+- A `?` with nothing after it isn't a query. A chunked request to delete a run has a body, even if that's empty.
 - Only the scientist who uploaded a run may see it. Someone who questions a result has to ask them for the raw export.
 - Anyone who can reach the server may sign up. Runs are kept in memory, where one account's 10,000 take about 0.2 GB, or 1.3 GB with the longest names and reasons, and nothing limits the total.

@@ -28,8 +28,10 @@ That returns the run's id. The fit takes a moment, and then:
 | `GET /runs/:id/export` | The raw export, byte for byte |
 | `POST /runs/:id/revisions` | Takes JSON with `exclude` and `weighting`, as below. Replies 202 with the `revision`'s number, 400 with what's wrong, or 409 at a limit |
 | `GET /runs/:id/revisions/:n` | Replies as `GET /runs/:id` does, for that revision, and has its own `/curve.svg` and `/results.csv`. The run's own routes show revision 1 |
-| `DELETE /runs/:id` | Deletes the run, its revisions and its export |
+| `DELETE /runs/:id` | Deletes the run, its revisions and its export. A body is refused |
 | `POST /join`, `POST /login`, `POST /logout`, `DELETE /me` | Accounts. Deleting one deletes its runs |
+
+Every route for one run or revision refuses any query with 400, and does nothing. So does `DELETE /me`.
 
 An upload or a request for a revision may be 1 MiB. Each scientist may keep 10,000 runs, counting each revision after a run's first, and 1 GiB of exports.
 

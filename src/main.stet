@@ -6,6 +6,8 @@
 // - A well has no role or two, or a layout has under five standards. See layout.stet's claims.
 // - An upload is misread without warning. readings.stet refuses a second grid, layout.stet an
 //   ambiguous number, and upload.stet a part that it wouldn't read. Their tests draw such cases.
+// - A request that was meant for one revision shows or deletes something else. Each route for one
+//   run calls `queries.refuse_any`, and main.tests tries that on every such route, even a new one.
 // - A curve is shown that didn't converge or isn't monotone. Only `fitting.fit` can make a Fit, and
 //   it checks both.
 // - A response at or beyond an asymptote gets a concentration, or one that isn't quantifiable has

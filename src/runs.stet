@@ -15,6 +15,7 @@ import ./access { Viewer }
 import ./analysis { Report }
 import ./fits
 import ./plot
+import ./queries
 import ./revision { Asked, Choices, RevisionNumber, max_revisions }
 import ./run_view { RevisionView, RunView, Status }
 import ./sheet
@@ -52,10 +53,7 @@ data Uploaded is Json { id: Text }
 // `attachments.create` ignores idempotency keys, so a retry is recognized by what it uploads, and
 // gets the run that's already there.
 fn create(caller: SignedIn<Text>, request: Request, form: multipart.Form) -> Accepted<Uploaded> {
-  if has_query(request) {
-    fail error.bad_request("an upload's settings go in its form, and not in the query")
-  }
-
+  queries.refuse_any(request, "an upload's settings go in its form, and not in the query")
   Upload { inputs, raw_export, fingerprint } = request.compute(() => upload.read(form))
 
   var at: Size = 0
@@ -85,18 +83,11 @@ fn create(caller: SignedIn<Text>, request: Request, form: multipart.Form) -> Acc
   Accepted(Uploaded { id: run_id })
 }
 
-fn has_query(request: Request) -> Bool {
-  request.target().cut('?').1 is some(query) and not query.is_empty()
-}
-
 data Revised is Json { revision: Int }
 
 // As with an upload, a retry is recognized by what it asks for.
 fn revise(caller: SignedIn<Text>, request: Request, id: Str, asked: Asked) -> Accepted<Revised> {
-  if has_query(request) {
-    fail error.bad_request("a revision's settings go in its body, and not in the query")
-  }
-
+  queries.refuse_any(request, "a revision's settings go in its body, and not in the query")
   number = database.change(rules.caller(caller), (state, tx) => {
     viewer = access.writer_for(tx)
     choices = revision.read(asked, access.run(state, viewer, id).inputs.layout)
@@ -161,6 +152,7 @@ fn show(caller: SignedIn<Text>, request: Request, id: Str) -> RunView {
 }
 
 fn show_revision(caller: SignedIn<Text>, request: Request, id: Str, n: RevisionNumber) -> RunView {
+  queries.refuse_any(request)
   database.read(request, state => run_reply(state, access.viewer_for(caller), id, n))
 }
 
@@ -191,6 +183,7 @@ fn show_revision_plot(
   id: Str,
   n: RevisionNumber,
 ) -> Response {
+  queries.refuse_any(request)
   database.read(request, state => plot_reply(state, access.viewer_for(caller), id, n))
 }
 
@@ -210,6 +203,7 @@ fn download_revision_sheet(
   id: Str,
   n: RevisionNumber,
 ) -> Response {
+  queries.refuse_any(request)
   database.read(request, state => sheet_reply(state, access.viewer_for(caller), id, n))
 }
 
@@ -235,6 +229,7 @@ fn fitted_revision(
 }
 
 fn download_export(caller: SignedIn<Text>, edit out: http.Stream, request: Request, id: Str) {
+  queries.refuse_any(request)
   run = database.read(request, state => access.run(state, access.viewer_for(caller), id))
   attachments.send(
     request,
@@ -247,6 +242,11 @@ fn download_export(caller: SignedIn<Text>, edit out: http.Stream, request: Reque
 }
 
 fn delete(caller: SignedIn<Text>, request: Request, id: Str) -> Response {
+  queries.refuse_any(request, "this deletes a whole run, and takes no query")
+  if request.has_body() {
+    fail error.bad_request("this deletes a whole run, and takes no body")
+  }
+
   database.write(request, caller, (state, tx) => {
     viewer = access.writer_for(tx)
     _ = access.run(state, viewer, id)  // This fails unless the viewer has such a run.
