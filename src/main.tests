@@ -1053,6 +1053,38 @@ test "every route for one run, or that deletes, refuses any query and does nothi
   })
 }
 
+// The example layout, with E3 as "mouse 3" and E4 as this unknown.
+fn with_e4_as(name: Str, dilution: Int = 10) -> Text {
+  example_layout.replace("E3:E4,", "E4,unknown,{name},,{dilution}\nE3,")
+}
+
+test "one name that's typed two ways is refused, with both" with scenarios {
+  with_server(() => {
+    ann = sign_up("ann")
+    slips: List<(Text, Int)> = [
+      ("Mouse 3", 10),
+      ("mouse  3", 10),
+      ("mouse\u{a0}3", 10),
+      ("Mouse 3", 100),
+    ]
+    for (name, dilution) in slips {
+      reply = upload_files(ann, example_export, with_e4_as(name, dilution))
+      expect (name, reply.status()) == (name, 400)
+      expect reply.text_at("error") == "bad_request" and reply.text_at("field") == "layout"
+      expect reply.text_at("message").contains(`"mouse 3" in E3 and "` + name + `" in E4`)
+    }
+
+    expect ann.get("/runs").int_at("runs.size") == 0
+
+    id = upload_files(ann, example_export, with_e4_as("mouse3")).text_at("id")
+    wait_for_fits(ann)
+    run = ann.get("/runs/{id}")
+    expect verdict(run, mouse_3) == ("888", "[]")
+    expect result_in(run, "groups.10.concentration", 5) == "1486.5"
+      and run.json_at("results.groups.10.flags") == "[]"
+  })
+}
+
 // Creates one customer, which here is a single scientist. The next three tests find each route by
 // themselves, but can't make up an upload.
 fn set_up_customer(name: Str) -> Customer {
