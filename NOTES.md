@@ -11,7 +11,7 @@
 5. Replicates that spread by more than the allowed CV are flagged.
 6. An upload that was accepted gets its outcome, even after a crash. Its raw export and its outcome then never change while the run exists.
 7. Nobody else can see or change my runs.
-8. A request that I may have meant another way is refused, and changes nothing: two grids, an ambiguous number or a setting that wouldn't be used.
+8. A request that I may have meant another way is refused, and changes nothing: two grids, an ambiguous number, a setting that wouldn't be used, or one name typed two ways.
 9. What an excluded well read makes no difference to the curve, the range, any group or any other well.
 10. No well is left out silently: a revision's reply and sheet give every excluded well and its reason.
 11. Every rule that holds for a run holds for each revision, and making one never changes the raw export or an earlier outcome.
@@ -37,7 +37,7 @@
 - Standards and controls are flagged as unknowns are, so the top standard is often `above_uloq` by a hair. Blanks get no concentration and no CV.
 - A group's mean and CV cover its wells that have a concentration, flagged or not. The group carries all of its wells' flags.
 - A control has no expected value, so neither it nor a blank is flagged for reading wrong.
-- `Mouse 1` and `mouse 1` aren't replicates. Only spaces around a name are ignored.
+- Spaces around a name are ignored. In a name, a space is any of Unicode's white space, such as a tab, a line break or a no-break space, but not a zero-width one.
 
 *Revisions*
 - The upload's own analysis is revision 1. Every revision starts from the upload and inherits nothing. Any run can be revised, even a pending or rejected one.
@@ -62,7 +62,7 @@
 - Densities are from -100 to 100, concentrations are 0 or from 1e-18 to 1e18, and dilutions are from 1 to 1e18.
 - A run's name, unit and file name may have 200 characters, and none below U+0020, such as a tab or a line break. A sample's name may have 100.
 - The sheet rounds to six significant digits. Flags are decided before rounding, and the JSON isn't rounded.
-- A saved outcome is never worked out again, and the same upload gets the old run. So an earlier release's run may have a range that reaches across an unread standard, come from one of two grids, or have a misread `1.000`, an ignored `max_cv` or replicates that were split by a space. Nothing marks such runs, and their revisions start from the files as they were read then. Delete one and upload it again.
+- A saved outcome is never worked out again, and the same upload gets the old run, unless its files would now be refused. So an earlier release's run may have a range that reaches across an unread standard, come from one of two grids, or have a misread `1.000`, an ignored `max_cv` or replicates that were split by a space or a capital. Nothing marks such runs, and their revisions start from the files as they were read then. Delete one and upload it again.
 - A `?` with nothing after it isn't a query. A chunked request to delete a run has a body, even if that's empty.
 - Only the scientist who uploaded a run may see it. Someone who questions a result has to ask them for the raw export.
 - Anyone who can reach the server may sign up. Runs are kept in memory, where one account's 10,000 take about 0.2 GB, or 1.3 GB with the longest names and reasons, and nothing limits the total.

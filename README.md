@@ -51,6 +51,8 @@ An export with a second grid, above, below or beside the first, is refused. Anot
 | `unknown` | `sample`, and `dilution`, which is 10 for 1 in 10 | sample and dilution |
 | `empty` | | |
 
+A layout is refused, with both names, if two names of controls or unknowns differ only in the case of the letters A to Z, or in the kind or number of spaces between their words, whatever their dilutions. Any other difference makes them separate samples, as with `mouse 3` and `mouse3`.
+
 ## The results
 
 The curve is y = d + (a − d) / (1 + (x / c)^b), and may rise or fall. A well's `response` is its density less the mean of the blanks, `measured` is the concentration in the well, and `concentration` is that times its dilution. A replicate group's CV is the sample standard deviation of its concentrations, over their mean.

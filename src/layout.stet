@@ -96,6 +96,10 @@ pub type Problem =
   | two_roles(Well)
   | too_few_levels(Int)
   | no_blank
+  | two_spellings(Spelling, Spelling)
+
+// A sample's name, as it's typed for this well.
+pub data Spelling { well: Well, name: SampleName }
 
 pub fn Problem.message(self) -> Sentence {
   match self {
@@ -105,6 +109,7 @@ pub fn Problem.message(self) -> Sentence {
     :two_roles(well) => "well {plate.name(well)} is listed more than once"
     :too_few_levels(count) => "needs {min_levels} distinct standard concentrations, and has {count}"
     :no_blank => "needs at least one blank"
+    :two_spellings(_, _) => "two names differ only in case or spacing"
   }
 }
 
@@ -144,7 +149,20 @@ fn assemble(entries: [Entry]) -> Layout {
   levels = distinct_levels(roles)
   if levels.size < min_levels { fail Problem.too_few_levels(levels.size) }
   if not roles.has(:blank) { fail Problem.no_blank }
+  check_spellings(roles)
   Layout { roles, levels }
+}
+
+// Names that differ only in case or spacing may or may not be replicates. This isn't one of
+// Layout's claims, because a run that was saved with such names still has to open.
+fn check_spellings(roles: [Role]) {
+  var seen = Map<Text, Spelling>()
+  for well, role in roles {
+    :control(name) | :unknown(name, _) = role else continue
+    spelling = Spelling { well: Well(well), name }
+    first = seen.get_or_insert(unicode.words(name).join(" ").lower_ascii(), spelling)
+    if first.name != name { fail Problem.two_spellings(first, spelling) }
+  }
 }
 
 fn role_of(well: Well, entries: [Entry]) -> Role {

@@ -30,7 +30,7 @@ const max_revision_bytes = 1 << 20
 
 pub fn add_routes(edit router: http.Router<Text>) {
   router.with(http.Options { max_body: max_upload_bytes }, group => {
-    group.write("POST /runs", create)
+    group.with_errors(upload.refusal_reply, uploads => uploads.write("POST /runs", create))
   })
 
   router.with(http.Options { max_body: max_revision_bytes }, group => {

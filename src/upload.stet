@@ -1,8 +1,10 @@
 // Reads and checks the form that starts a run, before anything is saved.
 import codec
 import error { Sentence }
+import json
 import multipart
 import sha256
+import server/http { Request, Response }
 import ./calibration { LabLimit, LabLimits }
 import ./layout { Layout }
 import ./plate
@@ -47,7 +49,7 @@ pub fn read(form: multipart.Form) -> Upload {
     } else {
       default_max_cv
     },
-    layout: layout.parse(layout_text) catch problem { fail invalid("layout", problem.message()) },
+    layout: layout.parse(layout_text) catch problem { fail bad_layout(problem) },
     readings: readings.parse(export_file.content) catch problem {
       fail invalid("export", problem.message())
     },
@@ -138,4 +140,21 @@ fn read_lab_limit(fields: multipart.Fields, field: Str, layout_text: Str) -> Lab
 
 pub fn invalid(field: Str, why: Sentence) -> error.Error {
   error.with_field(error.bad_request(why), field)
+}
+
+// An error's message is logged, so samples' names travel beside it, and `refusal_reply` adds them.
+fn bad_layout(problem: layout.Problem) -> error.Error {
+  refusal = invalid("layout", problem.message())
+  :two_spellings(one, other) = problem else return refusal
+  names = [one, other].map(typed => "\"{typed.name}\" in {plate.name(typed.well)}").join(" and ")
+  error.with_sentence(refusal, `{names}`, [("names", names)])
+}
+
+pub fn refusal_reply(request: Request, failure: error.Error) -> Response {
+  some((_, [("names", names)])) = failure.sentence() else return http.coded_errors(request, failure)
+  body = json.object()
+    .put("error", http.error_code(request, failure))
+    .put("message", "{failure.public_message()}: {names}")
+    .put("field", error.field_of(failure))
+  http.json(failure.status, body.finish())
 }
