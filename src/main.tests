@@ -1085,6 +1085,65 @@ test "one name that's typed two ways is refused, with both" with scenarios {
   })
 }
 
+// The next tests have standards that are hard to fit. This uploads the example with these densities
+// in A1, A2, B1 and so on to G2.
+fn run_with_standards(client: TestClient, densities: Str) -> Text {
+  cells = densities.words().list()
+  var lines = example_export.lines().map(line => copy line)
+  for row in 0..7 {
+    was = lines[4 + row].split(',').list()
+    lines[4 + row] = "{was[0]},{cells[2 * row]},{cells[2 * row + 1]},{was[3..].join(",")}"
+  }
+
+  example_run(client, lines.join("\n"))
+}
+
+fn weighted_revision(client: TestClient, run: Str) -> Reply {
+  reply = client.get(revised(client, run, `{"weighting": "1/y^2"}`))
+  expect reply.text_at("status") == "fitted"
+  reply
+}
+
+test "1/y^2 fits standards that are nearly straight on a log axis" with scenarios {
+  with_server(() => {
+    ann = sign_up("ann")
+    run = run_with_standards(
+      ann,
+      "1.963 1.931 1.624 1.643 1.347 1.334 1.045 1.045 0.752 0.742 0.457 0.457 0.152 0.151",
+    )
+
+    expect verdict(ann.get(run), mouse_1) == ("1048", "[]")
+    weighted = weighted_revision(ann, run)
+    expect range_in(weighted) == ("15.625", "1000")
+    expect verdict(weighted, mouse_1) == ("1035", "[]")
+    expect verdict(weighted, qc_low) == ("23.37", "[]")
+  })
+}
+
+test "1/y^2 fits a clean, steep curve" with scenarios {
+  (densities, b, c, mouse) = each(
+    (
+      "1.925 1.876 1.705 1.689 1.101 1.080 0.423 0.422 0.138 0.137 0.068 0.068 0.051 0.053",
+      "2.272",
+      "234.8",
+      "2248",
+    ),
+    (
+      "1.886 1.902 1.715 1.685 1.060 1.047 0.322 0.324 0.096 0.097 0.055 0.056 0.049 0.049",
+      "2.705",
+      "239.4",
+      "2353",
+    ),
+  )
+
+  with_server(() => {
+    ann = sign_up("ann")
+    weighted = weighted_revision(ann, run_with_standards(ann, densities))
+    expect result_in(weighted, "curve.b") == b and result_in(weighted, "curve.c") == c
+    expect range_in(weighted) == ("15.625", "1000") and verdict(weighted, mouse_1) == (mouse, "[]")
+  })
+}
+
 // Creates one customer, which here is a single scientist. The next three tests find each route by
 // themselves, but can't make up an upload.
 fn set_up_customer(name: Str) -> Customer {
