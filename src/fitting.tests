@@ -118,6 +118,62 @@ test "standards that never level off still get a curve through them" {
   expect straight.all(point => found.response_at(point.concentration).is_near(point.response, 0.02))
 }
 
+// Duplicates of seven 2-fold steps, as a reader gives them: with noise, and to three places.
+fn read_standards(edit rng: random.Rng, noise: F64, response: fn(F64) -> F64) -> List<Point> {
+  var points = List<Point>()
+  for well in 0..14 {
+    x = 15.625 * 2.0.powi(well / 2)
+    density = (0.05 + response(x)) * (1.0 + noise * 3.0.sqrt() * (2.0 * rng.float() - 1.0))
+    points.push(Point { concentration: x, response: (1000.0 * density).round() / 1000.0 - 0.05 })
+  }
+
+  points
+}
+
+// A curve that stands for a straight line on a log axis, through these responses at either end.
+fn nearly_straight(first: F64, last: F64) -> Curve {
+  b = 0.001
+  half_span = 2.0 * (last - first) / (b * 64.0.ln())
+  Curve { a: (first + last) / 2.0 - half_span, b, c: 125.0, d: (first + last) / 2.0 + half_span }
+}
+
+type Shape = straight | steep
+
+fn hard_assay(shape: Shape, is_rising: Bool, seed: u64) -> Assay {
+  var rng = random.new(seed)
+  (low, high) = (rng.float() * if shape is :steep { 0.02 } else { 0.3 }, 1.0 + 2.0 * rng.float())
+  (a, d) = if is_rising { (low, high) } else { (high, low) }
+  truth = match shape {
+    :straight => nearly_straight(a, d)
+    :steep => Curve { a, b: 2.0 + rng.float(), c: 40.0 * 10.0.pow(rng.float()), d }
+  }
+
+  noise = 0.01 + 0.04 * rng.float()
+  Assay { truth, points: read_standards(edit rng, noise, x => textbook(truth, x)) }
+}
+
+// A straight plate takes about a thousand times as many steps as a steep one.
+test "straight and steep standards get a fit that's as close as the true curve, however weighted" {
+  set_time_limit(120s)
+  (shape, count) = each((Shape.straight, 40), (Shape.steep, 3000))
+  (weighting, is_rising) = (each(Weighting.all), each(true, false))
+  missed = List.filled_by(count, seed => u64(seed)).filter(seed => {
+    Assay { truth, points } = hard_assay(shape, is_rising, seed)
+    found = fit(points, weighting) catch _ { return true }
+    plain_sum_of_squares(points, found.curve, weighting)
+      > plain_sum_of_squares(points, truth, weighting)
+  })
+
+  expect missed == []
+}
+
+// About 1 plate in 40,000 leads damped steps alone to converge on a curve that never levels off.
+test "a weighted fit doesn't settle for a curve that misses the upper standards" {
+  (is_rising, seed) = each((true, 13_350), (false, 20_238))
+  Assay { truth, points } = hard_assay(:steep, is_rising, u64(seed))
+  expect (fit(points, :inverse_square).curve.c / truth.c).is_near(1.0, 0.1)
+}
+
 test "the gradient agrees with finite differences" {
   (at, h) = (Curve { a: 0.1, b: 1.3, c: 2.0, d: 2.0 }, 1e-8)
   nudged = [
