@@ -30,8 +30,8 @@
 - A standard at concentration 0 is fitted, and counts as one of the five. It's never a limit of quantitation.
 - Every standard well has the same weight in an upload's own fit. No outlier is dropped automatically. To drop one, exclude it in a revision.
 - A saturated or unread well is left out of the blanks' mean and the fit, and a standard is judged by its other wells. So one well with no CV can set a limit.
-- A fit has converged when no parameter can reduce the residuals any further. Stalling, or running out of its 20,000 steps, isn't convergence. With a gross outlier, a very different curve may fit a little better.
-- Standards that never level off nearly always get a curve. Its `c` and one asymptote are then huge and mean nothing by themselves, but concentrations in the quantifiable range hold. About 1 in 1,000 plates that are nearly straight on a log axis is rejected as `not_converged`.
+- A fit has converged when no parameter can reduce the residuals any further. Stalling, or running out of steps, isn't convergence. With a gross outlier, a very different curve may fit better.
+- Standards that never level off nearly always get a curve. Its `c` and one asymptote are then huge and mean nothing by themselves, but concentrations in the quantifiable range hold. At most about 1 in 1,000 plates that are nearly straight on a log axis, or clean and steep, is rejected. That's so with either weighting, for rising and falling curves.
 - If two stretches of acceptable standards are equally long, the lower one is the plate's own range, whatever the lab's limits are.
 - A concentration that equals a limit is quantifiable, and a CV that equals `max_cv` isn't flagged.
 - Standards and controls are flagged as unknowns are, so the top standard is often `above_uloq` by a hair. Blanks get no concentration and no CV.

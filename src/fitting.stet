@@ -25,8 +25,8 @@ pub Fit is store.Row
 
 pub type Failure = too_few_standards | not_converged | not_monotone
 
-// Most plates take a few dozen steps. Standards that never level off take about 5,000, as the far
-// asymptote has to recede until it makes no difference.
+// This limits each descent. Most plates take a few dozen steps. Standards that never level off take
+// thousands, as the far asymptote has to recede until it makes no difference.
 const usual_max_iterations = 20_000
 
 pub fn fit(
@@ -42,7 +42,7 @@ pub fn fit(
   if levels.size < min_levels { fail Failure.too_few_standards }
 
   weighted = weigh(points, weighting)
-  (best, iterations) = descend(weighted, first_guess(points, levels), max_iterations)
+  (best, iterations) = search(weighted, levels, first_guess(points, levels), max_iterations)
   if not has_converged(weighted, best) { fail Failure.not_converged }
   if not best.is_monotone_over(levels) { fail Failure.not_monotone }
   Fit { curve: best, iterations, sum_of_squares: sum_of_squares(weighted, best) }
@@ -91,15 +91,46 @@ fn mean_response(points: [Point], level: F64) -> F64 {
   replicates.sum(point => point.response) / F64(replicates.size)
 }
 
+// Returns the best curve that it found, and how many steps led to it. It may not have converged.
+fn search(
+  points: [WeightedPoint],
+  levels: [F64],
+  guess: Curve,
+  max_iterations: Int,
+) -> (Curve, Int) {
+  // Damped steps get the closest to standards that never level off, but they may never settle.
+  (rough, rough_steps) = descend(points, guess, :damped, max_iterations)
+  (settled, settling_steps) = descend(points, rough, :exact, max_iterations)
+
+  // Uneven weights can also lead them to a curve that misses the upper standards altogether. One
+  // that's only a little closer isn't preferred, so that a gross outlier's step is still rejected.
+  (other, other_steps) = descend(points, guess, :exact, max_iterations)
+  if sum_of_squares(points, other) < sum_of_squares(points, settled) / 2.0
+      and has_converged(points, other)
+      and other.is_monotone_over(levels) {
+    return (other, other_steps)
+  }
+
+  (settled, rough_steps + settling_steps)
+}
+
 const min_damping = 1e-15
 const max_damping = 1e15
 
+// Whether a step moves a and d as it does the others, or to the best values for its new b and c.
+type Asymptotes = damped | exact
+
 // Returns the best curve that it reached, and how many steps it tried. It may not have converged.
-fn descend(points: [WeightedPoint], start: Curve, max_iterations: Int) -> (Curve, Int) {
+fn descend(
+  points: [WeightedPoint],
+  start: Curve,
+  asymptotes: Asymptotes,
+  max_iterations: Int,
+) -> (Curve, Int) {
   var best = start, damping = 1e-3, iterations = 0
   while iterations < max_iterations and damping < max_damping and not has_converged(points, best) {
     iterations += 1
-    if step_from(points, best, damping) is some(next)
+    if step_from(points, best, damping, asymptotes) is some(next)
         and sum_of_squares(points, next) < sum_of_squares(points, best) {
       best = next
       damping = max(damping / 3.0, min_damping)
@@ -151,7 +182,7 @@ fn linearize(points: [WeightedPoint], at: Curve) -> Linearized {
 }
 
 // Takes one damped step. Returns none if it has no solution, or goes too far.
-fn step_from(points: [WeightedPoint], from: Curve, damping: F64) -> Curve? {
+fn step_from(points: [WeightedPoint], from: Curve, damping: F64, asymptotes: Asymptotes) -> Curve? {
   Linearized { normal, gradient } = linearize(points, from)
   var damped = copy normal
   for i in 0..4 {
@@ -165,11 +196,25 @@ fn step_from(points: [WeightedPoint], from: Curve, damping: F64) -> Curve? {
   // has none, and never comes back.
   if ln_b.abs() > 1.0 or ln_c.abs() > 5.0 { return none }
 
-  Curve {
+  next = Curve {
     a: try Finite.of(from.a + a),
     b: try Positive.of(from.b * ln_b.exp()),
     c: try Positive.of(from.c * ln_c.exp()),
     d: try Finite.of(from.d + d),
+  }
+
+  if asymptotes is :exact { with_best_asymptotes(points, next) } else { next }
+}
+
+// The curve is linear in a and d, so one undamped step in those two finds their best values.
+fn with_best_asymptotes(points: [WeightedPoint], from: Curve) -> Curve? {
+  Linearized { normal, gradient } = linearize(points, from)
+  (aa, ad, dd) = (normal[0][0], normal[0][3], normal[3][3])
+  determinant = aa * dd - ad * ad
+  Curve {
+    ..from,
+    a: try Finite.of(from.a + (dd * gradient[0] - ad * gradient[3]) / determinant),
+    d: try Finite.of(from.d + (aa * gradient[3] - ad * gradient[0]) / determinant),
   }
 }
 
