@@ -1144,6 +1144,33 @@ test "1/y^2 fits a clean, steep curve" with scenarios {
   })
 }
 
+test "a shallow competitive plate gets its concentrations" with scenarios {
+  with_server(() => {
+    ann = sign_up("ann")
+    run = run_with_standards(
+      ann,
+      "0.146 0.150 0.512 0.516 0.907 0.930 1.293 1.257 1.393 1.540 1.926 1.851 2.286 2.323",
+    )
+
+    first = ann.get(run)
+    expect not first.body.contains("off_scale") and range_in(first) == ("125", "1000")
+    expect verdict(first, mouse_1) == ("2047", "[]") and verdict(first, qc_low) == ("733.1", "[]")
+
+    // The line's ends lie among the dots of the lowest and the highest standard.
+    svg = ann.get("{run}/curve.svg").body
+    line = (svg.cut_text(`<polyline points="`).1 else "").cut('"').0.words().list()
+    for (end, well) in [(line[0], "G1"), (line[100], "A1")] {
+      dot = svg.cut_text("<title>{well}</title>").0.split_text("cy='").last() else ""
+      expect end.cut(',').1?.to_float() is some(y)
+        and dot.cut('\'').0.to_float() is some(dot_y)
+        and y.is_near(dot_y, 10.0)
+    }
+
+    weighted = weighted_revision(ann, run)
+    expect range_in(weighted) == ("125", "1000") and verdict(weighted, mouse_1).0 == "2120"
+  })
+}
+
 // Creates one customer, which here is a single scientist. The next three tests find each route by
 // themselves, but can't make up an upload.
 fn set_up_customer(name: Str) -> Customer {
