@@ -135,6 +135,26 @@ test "a number that overflows isn't a concentration" {
   expect back_calculate(Curve { ..truth, b: 0.001 }, each(0.1, 1.9)) == :refused(:off_scale)
 }
 
+// Powers of ten, for any c that a float can hold and for concentrations on and off the scale.
+type MidpointPower = Int where -323 <= it <= 308
+type HeldPower = Int where -130 <= it <= 130
+
+// `steepness` is how far along the curve the concentration is, as the size of b × ln(x / c).
+test "whatever c is, a response reads back as its concentration, unless that's really off scale" (
+  midpoint: MidpointPower,
+  held: HeldPower,
+) {
+  (c, x) = (F64.from_decimal(1, each(midpoint, -318, 308)), F64.from_decimal(3, held))
+  (steepness, (a, d)) = (each(0.1, 1.0, 8.0), each((0.0, 2.0), (1350.0, -440.0)))
+  fitted = Curve { a, b: steepness / (x.ln() - c.ln()).abs(), c, d }
+  found = back_calculate(fitted, fitted.response_at(x))
+  if 1e-100 <= x <= 1e100 {
+    expect found is :measured(measured) and (measured / x).is_near(1.0, 1e-8)
+  } else {
+    expect found == :refused(:off_scale)
+  }
+}
+
 test "a lab's limits narrow the range, and never widen it" {
   own = Range { lloq: 10.0, uloq: 100.0 }
   expect narrowed(own, LabLimits {}) == own
