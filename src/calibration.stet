@@ -322,7 +322,7 @@ pub fn back_calculate(fitted: Curve, response: F64) -> BackCalculation {
 // The curve's formula solved for the concentration, where that has an answer that's on scale.
 pub spec fn read_back(fitted: Curve, response: F64) -> F64? {
   Curve { a, b, c, d } = fitted
-  solved = c * ((response - a) / (d - response)).pow(1.0 / b)
+  solved = (c.ln() + ((response - a).abs().ln() - (d - response).abs().ln()) / b).exp()
   if is_between_asymptotes(fitted, response) and 1e-100 <= solved <= 1e100 { solved } else { none }
 }
 

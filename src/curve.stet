@@ -43,7 +43,10 @@ pub fn Curve.invert(self, response: F64) -> Inverse {
 
   if not is_past_a { return :beyond_zero_asymptote }
   if not is_short_of_d { return :beyond_infinite_asymptote }
-  :concentration(@c * ((response - @a) / (@d - response)).pow(1.0 / @b))
+
+  // This works in logarithms, since x / c can overflow on a shallow curve even where x is ordinary.
+  ln_power = (response - @a).abs().ln() - (@d - response).abs().ln()
+  :concentration((@c.ln() + ln_power / @b).exp())
 }
 
 // Returns whether the response only rises, or only falls, through `levels`, which are in order. The
