@@ -1,4 +1,5 @@
 import random
+import ./numbers
 
 fn textbook(truth: Curve, x: F64) -> F64 {
   truth.d + (truth.a - truth.d) / (1.0 + (x / truth.c).pow(truth.b))
@@ -172,6 +173,20 @@ test "a weighted fit doesn't settle for a curve that misses the upper standards"
   (is_rising, seed) = each((true, 13_350), (false, 20_238))
   Assay { truth, points } = hard_assay(:steep, is_rising, u64(seed))
   expect (fit(points, :inverse_square).curve.c / truth.c).is_near(1.0, 0.1)
+}
+
+// These standards drive c as far as it can go. Under about 2e-308 a float loses digits, so the c
+// that's shown could be 1% off the one that was used, and over 1.797e308 it rounds to infinity.
+test "c stays where it can be shown, in any unit" {
+  densities = [
+    2.323, 2.286, 1.851, 1.926, 1.54, 1.393, 1.257, 1.293, 0.93, 0.907, 0.516, 0.512, 0.15, 0.146,
+  ]
+  (unit, factor) = (each(1e-15, 15.625, 1e15), each(2.0, 0.5))
+  points =
+    points_of(List.filled_by(14, well => (unit * factor.powi(well / 2), densities[well] - 0.048)))
+  c = fit(points).curve.c
+  expect c > 2.3e-308
+  expect numbers.rounded(c, 4).to_float() is some(shown) and (shown / c).is_near(1.0, 1e-3)
 }
 
 test "the gradient agrees with finite differences" {
