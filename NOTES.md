@@ -6,7 +6,7 @@
 ## Rules that must always hold
 1. Every well on my plate has exactly one role, and a layout with fewer than five distinct standard concentrations is refused.
 2. I'm never shown a curve that didn't converge, or that isn't monotone over my standards.
-3. A response at or beyond either asymptote is never turned into a concentration. It's flagged instead.
+3. A response at or beyond either asymptote is never turned into a concentration. It's flagged instead. One between them gets the concentration that the reported curve gives it, unless that's really off scale.
 4. Every concentration that I'm given is within the quantifiable range, or carries a flag that says why it isn't. That range never takes in a standard that failed.
 5. Replicates that spread by more than the allowed CV are flagged.
 6. An upload that was accepted gets its outcome, even after a crash. Its raw export and its outcome then never change while the run exists.
@@ -31,7 +31,7 @@
 - Every standard well has the same weight in an upload's own fit. No outlier is dropped automatically. To drop one, exclude it in a revision.
 - A saturated or unread well is left out of the blanks' mean and the fit, and a standard is judged by its other wells. So one well with no CV can set a limit.
 - A fit has converged when no parameter can reduce the residuals any further. Stalling, or running out of steps, isn't convergence. With a gross outlier, a very different curve may fit better.
-- Standards that never level off nearly always get a curve. Its `c` and one asymptote are then huge and mean nothing by themselves, but concentrations in the quantifiable range hold. At most about 1 in 1,000 plates that are nearly straight on a log axis, or clean and steep, is rejected. That's so with either weighting, for rising and falling curves.
+- Standards that never level off nearly always get a curve. Its `c` may then be anywhere from 1e-300 to 1e300, and its asymptotes huge. They mean nothing by themselves, but concentrations in the quantifiable range hold. At most about 1 in 1,000 plates that are nearly straight on a log axis, or clean and steep, is rejected. That's so with either weighting, for rising and falling curves.
 - If two stretches of acceptable standards are equally long, the lower one is the plate's own range, whatever the lab's limits are.
 - A concentration that equals a limit is quantifiable, and a CV that equals `max_cv` isn't flagged.
 - Standards and controls are flagged as unknowns are, so the top standard is often `above_uloq` by a hair. Blanks get no concentration and no CV.
@@ -62,7 +62,7 @@
 - Densities are from -100 to 100, concentrations are 0 or from 1e-18 to 1e18, and dilutions are from 1 to 1e18.
 - A run's name, unit and file name may have 200 characters, and none below U+0020, such as a tab or a line break. A sample's name may have 100.
 - The sheet rounds to six significant digits. Flags are decided before rounding, and the JSON isn't rounded.
-- A saved outcome is never worked out again, and the same upload gets the old run, unless its files would now be refused. So an earlier release's run may have a range that reaches across an unread standard, come from one of two grids, or have a misread `1.000`, an ignored `max_cv` or replicates that were split by a space or a capital. Nothing marks such runs, and their revisions start from the files as they were read then. Delete one and upload it again.
+- A saved outcome is never worked out again, and the same upload gets the old run, unless its files would now be refused. So an earlier release's run may have a range that reaches across an unread standard, come from one of two grids, or have a misread `1.000`, an ignored `max_cv` or replicates that were split by a space or a capital. It may also be rejected, or `off_scale`, where it would now have results. Nothing marks such runs, and their revisions start from the files as they were read then. Delete one and upload it again.
 - A `?` with nothing after it isn't a query. A chunked request to delete a run has a body, even if that's empty.
 - Only the scientist who uploaded a run may see it. Someone who questions a result has to ask them for the raw export.
 - Anyone who can reach the server may sign up. Runs are kept in memory, where one account's 10,000 take about 0.2 GB, or 1.3 GB with the longest names and reasons, and nothing limits the total.

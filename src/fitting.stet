@@ -203,6 +203,9 @@ fn step_from(points: [WeightedPoint], from: Curve, damping: F64, asymptotes: Asy
     d: try Finite.of(from.d + d),
   }
 
+  // Standards that never level off can drive c to where a float loses digits, or overflows.
+  if not (1e-300 <= next.c <= 1e300) { return none }
+
   if asymptotes is :exact { with_best_asymptotes(points, next) } else { next }
 }
 

@@ -13,6 +13,8 @@
 //   it checks both.
 // - A response at or beyond an asymptote gets a concentration, or one that isn't quantifiable has
 //   no flag. Only `analysis.analyze` can make a Report, and its claims refuse both.
+// - A good plate's results are withheld. fitting.tests draws straight and steep standards, and
+//   calibration.tests reads known concentrations back off curves with any c.
 // - A result has the wrong numbers or flags for its well, or replicates that spread have no flag.
 //   `analyze` claims the rules in report_rules.stet.
 // - The quantifiable range takes in a standard that failed, even if a lab's limits do. See
