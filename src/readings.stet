@@ -127,6 +127,10 @@ fn Header.margin_of(self, line: Str) -> Text {
 // Whether the row's letter is a cell by itself. This doesn't need the line to be CSV. Among spaces,
 // the letter has to come first or be followed by a reading, or it may be a word in a sentence.
 fn is_lettered(line: Str, row: Row) -> Bool {
+  // Most lines needn't be split at all.
+  letter = plate.row_letter(row).text()[0]
+  if not line.has(letter) and not line.has(letter.lower_ascii()) { return false }
+
   text = line.trim_prefix("\u{feff}")
   if separators.any(separator => text.split(separator).any(cell => is_letter_of(row, cell))) {
     return true
