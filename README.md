@@ -134,8 +134,10 @@ In both, the labels that say whose result it is are only tested: the well, sampl
 - On every change to the data: the rules on changing runs again, and the limit of 10,000 runs.
 
 **Only tested**
-- The fit itself, its weights, its test of convergence and the curve's value at a concentration, which gives the residuals. They're tested against R's fit of a published ELISA, and against generated plates whose true curves are known.
+- The fit itself, its weights, its test of convergence and the curve's value at a concentration, which gives the residuals. They're tested against R's fit of a published ELISA, and against generated plates whose true curves are known, including steep ones and ones that are nearly straight on a log axis.
+- That the formula for reading a response back doesn't overflow, so that `off_scale` is only given to what's really off scale.
 - Reading exports and an upload's settings, including the lab's limits, refusing what's ambiguous in them, and drawing the plot.
+- Refusing a second grid, a name that's typed two ways, a query on a route for one run, and a body when deleting one.
 - That each upload and revision gets the analysis of its own files, settings and choices, and that the JSON and the sheet that are sent show it, for every well and group of generated plates.
 - That the list of runs, uploading, revising and deleting reveal nothing of anyone else's runs.
 - That a repeated revision gets its number, even if both are sent at once, and that a 21st gets 409.
