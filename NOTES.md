@@ -62,7 +62,7 @@
 - Densities are from -100 to 100, concentrations are 0 or from 1e-18 to 1e18, and dilutions are from 1 to 1e18.
 - A run's name, unit and file name may have 200 characters, and none below U+0020, such as a tab or a line break. A sample's name may have 100.
 - The sheet rounds to six significant digits. Flags are decided before rounding, and the JSON isn't rounded.
-- A saved outcome is never worked out again, and the same upload gets the old run, unless its files would now be refused. So an earlier release's run may have a range that reaches across an unread standard, come from one of two grids, or have a misread `1.000`, an ignored `max_cv` or replicates that were split by a space or a capital. It may also be rejected, or `off_scale`, where it would now have results. Nothing marks such runs, and their revisions start from the files as they were read then. Delete one and upload it again.
+- A saved outcome is never worked out again, and the same upload gets the old run, unless its files would now be refused. So an earlier release's run may have a range that reaches across an unread standard, come from one of two grids, or have a misread `1.000`, an ignored `max_cv` or replicates that were split by a space or a capital. It may also be rejected or `off_scale` where it would now have results, or, rarely, have a `1/y^2` curve that misses its upper standards. Nothing marks such runs, and their revisions start from the files as they were read then. Delete one and upload it again.
 - A `?` with nothing after it isn't a query. A chunked request to delete a run has a body, even if that's empty.
 - Only the scientist who uploaded a run may see it. Someone who questions a result has to ask them for the raw export.
 - Anyone who can reach the server may sign up. Runs are kept in memory, where one account's 10,000 take about 0.2 GB, or 1.3 GB with the longest names and reasons, and nothing limits the total.

@@ -102,8 +102,8 @@ fn search(
   (rough, rough_steps) = descend(points, guess, :damped, max_iterations)
   (settled, settling_steps) = descend(points, rough, :exact, max_iterations)
 
-  // Uneven weights can also lead them to a curve that misses the upper standards altogether. One
-  // that's only a little closer isn't preferred, so that a gross outlier's step is still rejected.
+  // Uneven weights can also lead them to a curve that misses the upper standards altogether. So a
+  // second descent wins if it's far closer, but not by a little, as either may be with an outlier.
   (other, other_steps) = descend(points, guess, :exact, max_iterations)
   if sum_of_squares(points, other) < sum_of_squares(points, settled) / 2.0
       and has_converged(points, other)
