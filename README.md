@@ -41,7 +41,7 @@ An upload or a request for a revision may be 1 MiB. Each scientist may keep 10,0
 
 An export with a second grid, above, below or beside the first, is refused. Another run of the column numbers 1 to 12 counts as one. So do any other eight consecutive lines that are lettered A to H, as a grid's rows are, whatever heading they have or lack, however many columns they have, and even if they're lined up with spaces. Densities in any other form or encoding are ignored.
 
-**The layout** is a CSV file like [example/layout.csv](example/layout.csv), with the columns `wells`, `role`, `sample`, `concentration` and `dilution`. `wells` is one well or a block, such as `A1:B3`, and every well has to be listed once. It needs a blank, and five distinct standard concentrations.
+**The layout** is a CSV file like [example/layout.csv](example/layout.csv), with the columns `wells`, `role`, `sample`, `concentration` and `dilution`. `wells` is one well or a block, such as `A1:B3`, and every well has to be listed once, with the role `empty` if it isn't used. It needs a blank, and five distinct standard concentrations.
 
 | Role | Needs | Its replicates have the same |
 |-|-|-|
@@ -57,7 +57,7 @@ A layout is refused, with both names, if two names of controls or unknowns diffe
 
 The curve is y = d + (a − d) / (1 + (x / c)^b), and may rise or fall. A well's `response` is its density less the mean of the blanks, `measured` is the concentration in the well, and `concentration` is that times its dilution. A replicate group's CV is the sample standard deviation of its concentrations, over their mean.
 
-A standard is acceptable if its wells read back within 20% of its nominal concentration on average, with a CV within `max_cv`. The plate's own range is the longest unbroken stretch of two or more acceptable standards. A standard whose wells are all excluded doesn't break a stretch or add to it, but two neighboring ones break it. The quantifiable range, `lloq` to `uloq`, is the part of that within your lab's limits, or all of it if you gave none. It applies to `measured`.
+A standard is acceptable if its wells read back within 20% of its nominal concentration on average, with a CV within `max_cv`. The plate's own range is the longest unbroken stretch of two or more acceptable standards. A standard whose wells are all excluded doesn't break a stretch or add to it, but two neighboring ones break it. The quantifiable range, `lloq` to `uloq`, is the part of that within your lab's limits, or all of it if you gave none. It applies to `measured`, so a result with no flag can be above `uloq` once it's multiplied by its dilution.
 
 | Flag | Meaning |
 |-|-|
@@ -76,15 +76,17 @@ To report a plate against the limits that your assay was validated for, upload i
 
     curl 127.0.0.1:8080/runs -H "Authorization: Bearer $TOKEN" -F export=@example/export.csv -F layout=@example/layout.csv -F lab_lloq=50 -F lab_uloq=500
 
-A well whose `measured` is below `lab_lloq` gets `below_lloq`, and one above `lab_uloq` gets `above_uloq`. One that equals a limit is inside it. Every standard is still fitted, and no curve, concentration or CV changes.
+A well whose `measured` is below `lab_lloq` gets `below_lloq`, and one above `lab_uloq` gets `above_uloq`. One that equals a limit is inside it. Every standard is still fitted and judged, and no curve, concentration or CV changes.
 
 **Your limits narrow the plate's own range, and never widen it.** The plate's limit applies where you give none, and where it's tighter than yours, as when a standard has failed. `lloq` and `uloq` in the reply and the sheet, and the plot's shading and caption, show the limits that were applied. Whatever its status, a reply also has the `lab_lloq` and `lab_uloq` that you gave. They apply to all of the run's revisions, which can't change them.
 
 ## Revisions
 
-A revision analyzes the upload again, without the wells that you exclude, and with a `weighting` of `none` or `1/y^2`. The defaults are no wells and `none`, which is revision 1, the upload's own analysis. [NOTES.md](NOTES.md) has the rules.
+A revision analyzes the upload again, without the wells that you exclude, and with a `weighting` of `none` or `1/y^2`. The defaults are no wells and `none`, which is revision 1, the upload's own analysis. [NOTES.md](NOTES.md) says which revisions are refused.
 
     curl 127.0.0.1:8080/runs/$ID/revisions -H "Authorization: Bearer $TOKEN" --json '{"exclude": [{"well": "D1", "reason": "bubble"}], "weighting": "1/y^2"}'
+
+An excluded well keeps its role, density and response, and has no residual or concentration. Its only flag is `excluded`, even if it was saturated or unread. It stays in its group, but is left out of the group's mean and CV, the blanks' mean and the fit.
 
 Whatever its status, a reply has its `revision`, `weighting` and `exclude`, in plate order. Its `revisions` lists all of the run's, oldest first, each with those three, its `created_at` and its `status`. An excluded well has its `exclusion_reason`. Every sheet ends with the columns `revision`, `weighting` and `exclusion_reason`. The plot names its revision and weighting, lists the excluded wells, and marks the standards among them with crosses.
 
