@@ -1,11 +1,7 @@
 import random
 import ./random_plate { Plate }
 import ./revision
-import ./sample_plate { at, density, export_text, layout_text }
-
-fn analyzed(changes: [(Text, Text)] = []) -> Report {
-  analyze(layout.parse(layout_text), readings.parse(export_text(changes)), 20.0)
-}
+import ./sample_plate { analyzed, at, density, inputs, layout_text }
 
 fn is_about(found: F64?, wanted: F64) -> Bool {
   found is some(value) and (value / wanted).is_near(1.0, 1e-4)
@@ -48,9 +44,9 @@ test "a well that can't be read off the curve has a flag and no concentration" {
 }
 
 test "a competitive assay is read the other way up" {
-  var plan = layout.parse(layout_text), changes = List<(Text, Text)>()
-  for well, reading in readings.parse(export_text()).wells {
-    if plan.roles[well] is not :blank and reading is :density(value) {
+  var changes = List<(Text, Text)>()
+  for well, reading in inputs.readings.wells {
+    if inputs.layout.roles[well] is not :blank and reading is :density(value) {
       changes.push(("{plate.name(well)}", "{2.2 - value}"))
     }
   }
@@ -80,9 +76,8 @@ test "the range doesn't reach across a standard that has no reading" {
 }
 
 test "the range does reach across a standard that was dropped from the layout" {
-  plan = layout.parse(layout_text.replace("A3:B3,standard,,4,", "A3:B3,empty,,,"))
-  expect analyze(plan, readings.parse(export_text()), 20.0).calibration.range
-    == calibration.Range { lloq: 1.0, uloq: 64.0 }
+  plan = layout_text.replace("A3:B3,standard,,4,", "A3:B3,empty,,,")
+  expect analyzed(plan: plan).calibration.range == calibration.Range { lloq: 1.0, uloq: 64.0 }
 }
 
 test "an empty well is ignored, whatever it reads" {
@@ -123,7 +118,7 @@ test "replicates that spread too far are all flagged, and no other well is" {
 test "a space that can't be seen after a sample's name doesn't hide its spread" {
   space = each(" ", "\u{a0}", "\u{3000}")
   plan = layout_text.replace("A9:B9,control,QC,,", "A9,control,QC,,\nB9,control,QC{space},,")
-  report = analyze(layout.parse(plan), readings.parse(export_text([("B9", density(10.0))])), 20.0)
+  report = analyzed([("B9", density(10.0))], plan: plan)
   expect group_at(report, "A9").wells == [at("A9"), at("B9")]
   expect report.wells[at("A9")].flags == [:high_cv]
 }
@@ -163,15 +158,10 @@ test "a result is unflagged just when it's in range and agrees with its replicat
   }
 }
 
-fn without(names: [Str], changes: [(Text, Text)] = []) -> Report {
-  excluded = names.map(name => at(name))
-  analyze(layout.parse(layout_text), readings.parse(export_text(changes)), 20.0, excluded)
-}
-
 test "an excluded well keeps its reading, and has no result and no other flag" {
   name = each("A3", "A8", "A9", "A10")
   (cell, read) = each(("3.5", some(3.5)), ("0.5", some(0.5)), ("OVRFLW", none), ("", none))
-  report = without([name], [(copy name, copy cell)])
+  report = analyzed([(copy name, copy cell)], excluded: [name])
   expect report.wells[at(name)] == WellResult {
     role: analyzed().wells[at(name)].role,
     density: read,
@@ -181,12 +171,12 @@ test "an excluded well keeps its reading, and has no result and no other flag" {
 }
 
 test "an excluded blank is left out of the mean" {
-  expect without(["A8"]).blank_mean == 0.06
-  expect without(["A8"], [("B8", "")]) fails :no_blank_reading
+  expect analyzed(excluded: ["A8"]).blank_mean == 0.06
+  expect analyzed([("B8", "")], excluded: ["A8"]) fails :no_blank_reading
 }
 
 test "an excluded well stays in its group, and its replicates aren't flagged for it" {
-  report = without(["C10"], [("C10", each(density(60.0), "OVRFLW"))])
+  report = analyzed([("C10", each(density(60.0), "OVRFLW"))], excluded: ["C10"])
   serum = group_at(report, "C10")
   expect serum.wells == [at("A10"), at("B10"), at("C10")] and serum.flags == [:excluded]
   expect is_about(serum.mean?.concentration, 300.0) and serum.cv_percent == 0.0
@@ -194,16 +184,16 @@ test "an excluded well stays in its group, and its replicates aren't flagged for
 }
 
 test "a replicate with no concentration still counts beside an excluded one" {
-  report = without(["C10"], [("B10", "OVRFLW")])
+  report = analyzed([("B10", "OVRFLW")], excluded: ["C10"])
   expect report.wells[at("A10")].flags == [:incomplete_replicates]
   expect report.wells[at("C10")].flags == [:excluded]
 }
 
 test "an unread standard is bridged only if all of its wells are excluded" {
   unread: List<(Text, Text)> = [("A3", ""), ("B3", "")]
-  expect without(["A3"], unread).calibration.range?.lloq == 8.0
-  expect without(["A3", "B3"], unread).calibration.range?.lloq == 1.0
-  expect without(["A3", "B3", "A4", "B4"], unread).calibration.range?.lloq == 16.0
+  expect analyzed(unread, excluded: ["A3"]).calibration.range?.lloq == 8.0
+  expect analyzed(unread, excluded: ["A3", "B3"]).calibration.range?.lloq == 1.0
+  expect analyzed(unread, excluded: ["A3", "B3", "A4", "B4"]).calibration.range?.lloq == 16.0
 }
 
 test "what an excluded well read makes no difference to anything else" (seed: u64) {

@@ -1,18 +1,14 @@
 import html
 import ./calibration { LabLimits }
-import ./layout
 import ./random_plate { well_name }
-import ./readings
-import ./sample_plate { at, export_text, layout_text }
+import ./sample_plate { analyzed, at, layout_text }
 
 fn drawn(plan: Str, changes: [(Text, Text)] = [], excluded: [Str] = []) -> Text {
   choices = Choices {
     exclude: excluded.map(name => revision.Exclusion { well: at(name), reason: "dry" }),
   }
 
-  read = readings.parse(export_text(changes))
-  report = analysis.analyze(layout.parse(plan), read, 20.0, choices.excluded_wells())
-  of(report, "IL-6 <script>", "pg/mL", 1, choices).text()
+  of(analyzed(changes, excluded, plan), "IL-6 <script>", "pg/mL", 1, choices).text()
 }
 
 // Returns each dot's center. The standards come first in the order of their wells, and then their
@@ -59,8 +55,7 @@ fn band_in(svg: Str) -> (F64, F64)? {
 }
 
 test "the shading and the caption show the limits that were applied" {
-  (plan, read) = (layout.parse(layout_text), readings.parse(export_text()))
-  report = analysis.analyze(plan, read, 20.0, lab: LabLimits { lloq: 4.0, uloq: 500.0 })
+  report = analyzed(lab: LabLimits { lloq: 4.0, uloq: 500.0 })
   svg = of(report, "", "pg/mL", 1, Choices {}).text()
   expect svg.contains("quantifiable from 4 to 64 pg/mL")
   expect band_in(svg) is some((from, to))

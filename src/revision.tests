@@ -1,5 +1,5 @@
 import ./random_plate { well_name }
-import ./sample_plate { at, layout_text }
+import ./sample_plate { at, inputs, layout_text }
 
 fn excluding(entries: [(Str, Str)], plan: Str = layout_text) -> Choices {
   exclude = entries.map(((well, reason)) => AskedExclusion { well, reason })
@@ -26,7 +26,7 @@ test "exclusions come out in plate order, however their wells were written" {
 }
 
 test "the weighting is none unless it's 1/y^2" {
-  plan = layout.parse(layout_text)
+  plan = inputs.layout
   expect read(Asked {}, plan) == Choices {}
   expect read(Asked { weighting: "1/y^2" }, plan).weighting == :inverse_square
   expect read(Asked { weighting: each("1/x", "", "None", "equal") }, plan) fails error.Error {

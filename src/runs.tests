@@ -1,22 +1,11 @@
 import server/attachments { fake_file }
 import server/saved_state
 import ./calibration { LabLimits }
-import ./layout
-import ./readings
-import ./sample_plate { export_text, layout_text }
+import ./sample_plate
 
 // A fit is too quick for a scene to catch a run that's still waiting.
 test "a pending run or revision says so, and has no sheet or plot yet" {
-  inputs = upload.Inputs {
-    name: "IL-6",
-    file_name: "plate.csv",
-    unit: "",
-    max_cv: 20.0,
-    layout: layout.parse(layout_text),
-    readings: readings.parse(export_text()),
-    lab: LabLimits { lloq: 2.0 },
-  }
-
+  inputs = upload.Inputs { ..sample_plate.inputs, lab: LabLimits { lloq: 2.0 } }
   run = Run { inputs, uploaded_at: Moment.epoch(), raw_export: fake_file(), fingerprint: "" }
   var state = State {}
   state.runs.insert(("ann", "1"), Private("ann", run))

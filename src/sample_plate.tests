@@ -1,5 +1,10 @@
 // A plate whose true concentrations are known, for the tests to share.
+import ./analysis { Report }
+import ./calibration { LabLimits }
+import ./layout
 import ./plate
+import ./readings
+import ./upload { Inputs }
 
 // Rows A and B have duplicate standards in columns 1 to 7, and blanks in column 8.
 pub const layout_text = """
@@ -46,3 +51,29 @@ pub fn export_text(changes: [(Text, Text)] = []) -> Text {
 }
 
 pub fn at(name: Str) -> plate.Well { plate.parse_well(name) else panic("that's a well") }
+
+// What an upload of these files would give, with no settings.
+pub fn inputs_of(raw_export: Str, plan: Str) -> Inputs {
+  Inputs {
+    name: "export.csv",
+    file_name: "export.csv",
+    unit: "",
+    max_cv: 20.0,
+    layout: layout.parse(plan),
+    readings: readings.parse(raw_export),
+  }
+}
+
+pub const inputs = inputs_of(export_text(), layout_text)
+
+// Analyzes the plate with some cells changed, and without the wells that `excluded` names.
+pub fn analyzed(
+  changes: [(Text, Text)] = [],
+  excluded: [Str] = [],
+  plan: Str = layout_text,
+  lab: LabLimits = LabLimits {},
+) -> Report {
+  given = inputs_of(export_text(changes), plan)
+  wells = excluded.map(name => at(name))
+  analysis.analyze(given.layout, given.readings, given.max_cv, wells, lab: lab)
+}

@@ -1,29 +1,15 @@
-import ./layout
 import ./random_plate
-import ./readings
-import ./sample_plate { at, density, export_text, layout_text }
+import ./sample_plate { analyzed, at, density }
 import ./shown
 
 // Returns one well's cells, by heading.
-fn row_for(
-  name: Str,
-  changes: [(Text, Text)] = [],
-  choices: Choices = Choices {},
-) -> Map<Text, Text> {
-  report = analysis.analyze(
-    layout.parse(layout_text),
-    readings.parse(export_text(changes)),
-    20.0,
-    choices.excluded_wells(),
-  )
+fn row_for(name: Str, report: Report, choices: Choices = Choices {}) -> Map<Text, Text> {
   var sheet = of(report, "pg/mL", 1, choices)
-  rows = csv.rows(sheet.take_text(), ',')
-  expect rows.size == 97 and rows.all(row => row.size == rows[0].size)
-  Map.of_pairs(List.filled_by(rows[0].size, i => (rows[0][i], rows[1 + at(name)][i])))
+  shown.sheet_rows(sheet.take_text())[at(name)]
 }
 
 test "an unknown's row has its result and its group's" {
-  row = row_for("A10", [("A10", density(27.0)), ("C10", density(33.0))])
+  row = row_for("A10", analyzed([("A10", density(27.0)), ("C10", density(33.0))]))
   expect headings.map(heading => row[heading]) == [
     "A10", "unknown", "serum", "", "10", "1.19894", "1.14894", "", "27", "270", "pg/mL", "", "300",
     "10", "", "1", "64", "1", "none", "",
@@ -31,29 +17,31 @@ test "an unknown's row has its result and its group's" {
 }
 
 test "a standard's row has its nominal concentration and its residual" {
-  row = row_for("A5", [("A5", "1.0")])
+  row = row_for("A5", analyzed([("A5", "1.0")]))
   expect row["nominal"] == "16" and row["residual"].starts_with("0.0")
 }
 
 test "flags are beside the numbers that they're about" {
-  changes: List<(Text, Text)> = [("A9", density(1.1)), ("B9", density(0.5))]
-  expect row_for("B9", changes)["flags"] == "below_lloq high_cv"
-  row = row_for("A9", changes)
+  report = analyzed([("A9", density(1.1)), ("B9", density(0.5))])
+  expect row_for("B9", report)["flags"] == "below_lloq high_cv"
+  row = row_for("A9", report)
   expect row["flags"] == "high_cv"
     and row["group_mean"] == "0.8"
     and row["group_flags"] == "below_lloq high_cv"
 }
 
 test "a well beyond an asymptote has an empty concentration" {
-  row = row_for("A12", [("A12", "2.5")])
+  row = row_for("A12", analyzed([("A12", "2.5")]))
   expect row["concentration"] == "" and row["flags"] == "beyond_infinite_asymptote"
 }
 
-test "a sample's name can't run as a formula" { expect row_for("A12")["sample"] == "'=plasma" }
+test "a sample's name can't run as a formula" {
+  expect row_for("A12", analyzed())["sample"] == "'=plasma"
+}
 
 test "nor can a reason" {
   choices = Choices { exclude: [revision.Exclusion { well: at("A12"), reason: "=1+1" }] }
-  expect row_for("A12", choices: choices)["exclusion_reason"] == "'=1+1"
+  expect row_for("A12", analyzed(excluded: ["A12"]), choices)["exclusion_reason"] == "'=1+1"
 }
 
 test "the sheet shows every well and group of any plate" (seed: u64) {

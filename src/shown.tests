@@ -72,6 +72,13 @@ fn role_in(object: Node) -> (Text, Text?, F64?, F64?) {
   )
 }
 
+// Returns each well's cells, by heading.
+pub fn sheet_rows(body: Str) -> List<Map<Text, Text>> {
+  rows = csv.rows(body.trim_prefix("\u{feff}"), ',')
+  expect rows.size == 97 and rows.all(row => row.size == rows[0].size)
+  rows[1..].map(row => Map.of_pairs(List.filled_by(row.size, i => (rows[0][i], row[i]))))
+}
+
 pub fn expect_sheet_shows(
   body: Str,
   report: Report,
@@ -79,11 +86,9 @@ pub fn expect_sheet_shows(
   revision_number: Int = 1,
   choices: Choices = Choices {},
 ) {
-  rows = csv.rows(body.trim_prefix("\u{feff}"), ',')
-  expect rows.size == 97 and rows.all(row => row.size == rows[0].size)
-
+  rows = sheet_rows(body)
   for at, well in report.wells {
-    row = Map.of_pairs(List.filled_by(rows[0].size, i => (rows[0][i], rows[1 + at][i])))
+    row = rows[at]
     group = report.groups.first_where(candidate => candidate.role == well.role)
     (word, sample, nominal, dilution) = described(well.role)
     expect row["well"] == well_name(at) and row["role"] == word and row["unit"] == unit

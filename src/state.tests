@@ -1,9 +1,7 @@
 // These tests break each rule in `State.rules` on purpose. The routes never do, so nothing else
 // would notice if a rule were weakened or removed.
 import server/attachments { fake_file }
-import ./layout
-import ./readings
-import ./sample_plate
+import ./sample_plate { inputs }
 
 // Returns whether the rules let `user_id` make this edit, starting from a State in which Ann has
 // a pending run "0" and a finished run "1", whose revision 2 is finished and 3 is pending.
@@ -17,15 +15,6 @@ fn is_allowed(user_id: Str, make_edit: fn(edit State)) -> Bool {
   make_edit(edit after)
   saved_state.run_rules(before, after, edit tx)
   tx.broken_rule is none
-}
-
-const inputs = Inputs {
-  name: "IL-6",
-  file_name: "plate.csv",
-  unit: "pg/mL",
-  max_cv: 20.0,
-  layout: layout.parse(sample_plate.layout_text),
-  readings: readings.parse(sample_plate.export_text()),
 }
 
 fn run_of(raw_export: Str) -> Run {
