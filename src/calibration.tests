@@ -55,29 +55,6 @@ test "a level with a point beyond an asymptote has no recovery" {
     == Level { concentration: 20.0, recovery_percent: none, is_acceptable: false }
 }
 
-test "the range is the longest run of acceptable levels" (acceptable: [Bool; 7]) {
-  levels = List.filled_by(7, at => Level {
-    concentration: F64(at),
-    recovery_percent: none,
-    is_acceptable: acceptable[at],
-  })
-
-  series = levels.map(level => Concentration(level.concentration))
-
-  // This tries every span, longest and lowest first.
-  for width in reverse 1..7 {
-    for low in 0..7 - width {
-      if acceptable[low..low + width + 1].all(is_good => is_good) {
-        expect quantifiable_range(levels, series)
-          == Range { lloq: F64(low), uloq: F64(low + width) }
-        return
-      }
-    }
-  }
-
-  expect quantifiable_range(levels, series) is none
-}
-
 type Verdict = acceptable | failed | excluded
 
 // This tries every span of standards, lowest first, and keeps the one with the most acceptable.
@@ -101,7 +78,8 @@ fn plain_range(verdicts: [Verdict]) -> Range? {
   best
 }
 
-test "a run reaches across one excluded standard at a time, which adds nothing to its length" {
+// This tries every pattern of eight standards. One that's excluded adds nothing to the length.
+test "the range is the longest stretch, which reaches across one excluded standard at a time" {
   series = List.filled_by(8, at => Concentration(F64(at)))
   for pattern in 0..3.pow(8) {
     verdicts = List.filled_by(8, at => Verdict.all[pattern / 3.pow(at) % 3])
