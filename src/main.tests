@@ -2,7 +2,6 @@
 import codec
 import csv
 import json
-import multipart
 import sha256
 import tasks
 import server/access_test { Customer }
@@ -12,46 +11,20 @@ import server/scenarios {
 }
 import server/two_worlds
 import ./calibration { LabLimits }
+import ./example_plate {
+  bubble_in_d1, example_export, example_layout, top_standard_missed, with_standards,
+}
 import ./numbers
 import ./random_plate
 import ./revision
 import ./sample_plate { at, density, export_text, layout_text }
+import ./scenes/requests {
+  excluding, file_parts, finished_run, limits, log_in, post_form, revise, revised, sign_up, upload,
+  upload_files, wait_for_fits,
+}
 import ./shown
 
-fn with_server(scenario: fn()) { scenarios.run(main, scenario) }
-
-fn sign_up(name: Str) -> TestClient {
-  as_user(name).with_login(anonymous().post("/join", "name={name}&password={name}+password", :form))
-}
-
-fn log_in(name: Str) -> TestClient {
-  as_user(name)
-    .with_login(anonymous().post("/login", "name={name}&password={name}+password", :form))
-}
-
-fn post_form(client: TestClient, parts: [multipart.Part], path: Str = "/runs") -> Reply {
-  form = multipart.encode(parts)
-  client.with_header("content-type", form.content_type).call_with_bytes("POST", path, form.body)
-}
-
-fn upload_files(
-  client: TestClient,
-  raw_export: [u8],
-  plan: [u8],
-  fields: [(Text, Text)] = [],
-) -> Reply {
-  var parts: List<multipart.Part> = [
-    :file("export", "plate 7.txt", "text/plain", raw_export),
-    :file("layout", "layout.csv", "text/csv", plan),
-  ]
-
-  for (name, value) in fields { parts.push(:field(name, value)) }
-  post_form(client, parts)
-}
-
-fn upload(client: TestClient, name: Str) -> Reply {
-  upload_files(client, "Plate: {name}\n{export_text()}", layout_text, [("name", copy name)])
-}
+pub fn with_server(scenario: fn()) { scenarios.run(main, scenario) }
 
 test "an upload needs a signed-in scientist, an export and a layout" with scenarios {
   with_server(() => {
@@ -94,12 +67,9 @@ test "a bad upload is refused with the reason, and nothing is saved" with scenar
 // Some clients send every part as a file, as Python's requests does with `files=`.
 test "a max_cv that's sent as a file is refused" with scenarios {
   with_server(() => {
-    refused = post_form(sign_up("ann"), [
-      :file("export", "plate 7.txt", "text/plain", export_text()),
-      :file("layout", "layout.csv", "text/csv", layout_text),
-      :file("max_cv", "max_cv", "text/plain", "5"),
-    ])
-
+    var parts = file_parts(export_text(), layout_text)
+    parts.push(:file("max_cv", "max_cv", "text/plain", "5"))
+    refused = post_form(sign_up("ann"), parts)
     expect refused.status() == 400 and refused.text_at("field") == "max_cv"
   })
 }
@@ -113,12 +83,7 @@ test "whatever else an upload has, and wherever, it takes effect or is refused" 
       "name", "unit", "max_cv", "lab_lloq", "lab_uloq", "maxcv", "lloq", "export", "layout",
     ] {
       for placement in Placement.all {
-        var path = "/runs"
-        var parts: List<multipart.Part> = [
-          :file("export", "plate 7.txt", "text/plain", export_text()),
-          :file("layout", "layout.csv", "text/csv", layout_text),
-        ]
-
+        var path = "/runs", parts = file_parts(export_text(), layout_text)
         match placement {
           :as_field => parts.push(:field(name, "5"))
           :as_file => parts.push(:file(name, name, "text/plain", "5"))
@@ -208,10 +173,6 @@ test "whatever fails, an accepted run is kept and fitted, and a retry doesn't sa
   })
 }
 
-fn wait_for_fits(client: TestClient) {
-  expect becomes_true(2s, () => not client.get("/runs").contains("pending"))
-}
-
 test "several scientists' uploads are all fitted, without waiting for a sweep" with scenarios {
   with_server(() => {
     people = [sign_up("ann"), sign_up("bo")]
@@ -228,17 +189,6 @@ test "several scientists' uploads are all fitted, without waiting for a sweep" w
   })
 }
 
-// Uploads the sample plate with some cells changed, and returns its path once it has an outcome.
-fn finished_run(
-  client: TestClient,
-  changes: [(Text, Text)] = [],
-  fields: [(Text, Text)] = [],
-) -> Text {
-  id = upload_files(client, export_text(changes), layout_text, fields).text_at("id")
-  wait_for_fits(client)
-  "/runs/{id}"
-}
-
 fn is_about(number: Str, wanted: F64) -> Bool {
   number.to_float() is some(value) and (value / wanted).is_near(1.0, 1e-4)
 }
@@ -247,7 +197,7 @@ test "a fitted run shows its curve, its limits and each well's result" with scen
   with_server(() => {
     ann = sign_up("ann")
     changes: List<(Text, Text)> = [("A11", density(0.5)), ("A12", "2.5")]
-    run = ann.get(finished_run(ann, changes, [("unit", "pg/mL")]))
+    run = ann.get(finished_run(ann, export_text(changes), layout_text, [("unit", "pg/mL")]))
     expect run.text_at("status") == "fitted" and run.text_at("unit") == "pg/mL"
     expect run.text_at("name") == "plate 7.txt" and run.json_at("max_cv") == "20"
     expect run.text_at("export_sha256") == codec.hex(sha256.sha256(export_text(changes)))
@@ -305,7 +255,8 @@ test "plates that are uploaded at once each get their own results" (seeds: [u64;
 test "the curve is served as a picture" with scenarios {
   with_server(() => {
     ann = sign_up("ann")
-    picture = ann.get("{finished_run(ann, fields: [("name", "IL-6 plate")])}/curve.svg")
+    picture =
+      ann.get("{finished_run(ann, export_text(), layout_text, [("name", "IL-6 plate")])}/curve.svg")
     expect picture.header("content-type").starts_with("image/svg+xml")
     expect picture.body.starts_with("<svg") and picture.body.contains("IL-6 plate")
   })
@@ -314,7 +265,8 @@ test "the curve is served as a picture" with scenarios {
 test "the results sheet is a CSV download" with scenarios {
   with_server(() => {
     ann = sign_up("ann")
-    download = ann.get("{finished_run(ann, fields: [("unit", "pg/mL")])}/results.csv")
+    download =
+      ann.get("{finished_run(ann, export_text(), layout_text, [("unit", "pg/mL")])}/results.csv")
     expect download.header("content-type") == "text/csv; charset=utf-8"
     expect download.header("content-disposition").starts_with("attachment")
     expect download.body.contains("A10,unknown,serum,,10,1.25,1.2,,30,300,pg/mL,,300,0,,1,64")
@@ -326,8 +278,10 @@ test "a run's own max_cv decides which replicates are flagged" with scenarios {
     ann = sign_up("ann")
     changes: List<(Text, Text)> = [("A10", density(27.0)), ("C10", density(33.0))]
     flags = "results.groups.8.flags"
-    expect ann.get(finished_run(ann, changes)).json_at(flags) == "[]"
-    expect ann.get(finished_run(ann, changes, [("max_cv", "9.5")])).json_at(flags) == `["high_cv"]`
+    expect ann.get(finished_run(ann, export_text(changes), layout_text)).json_at(flags) == "[]"
+    expect ann.get(finished_run(ann, export_text(changes), layout_text, [("max_cv", "9.5")]))
+        .json_at(flags)
+      == `["high_cv"]`
   })
 }
 
@@ -338,7 +292,7 @@ fn flat_standards() -> List<(Text, Text)> {
 test "a rejected run says why and has no results, but keeps its raw export" with scenarios {
   with_server(() => {
     ann = sign_up("ann")
-    path = finished_run(ann, flat_standards())
+    path = finished_run(ann, export_text(flat_standards()), layout_text)
     run = ann.get(path)
     expect run.text_at("status") == "rejected" and run.text_at("reason") == "not_monotone"
     expect not run.body.contains("results")
@@ -351,7 +305,7 @@ test "a rejected run says why and has no results, but keeps its raw export" with
 test "a run's results are the same after a power failure" with scenarios {
   with_server(() => {
     ann = sign_up("ann")
-    path = finished_run(ann)
+    path = finished_run(ann, export_text(), layout_text)
     before = ann.get(path).body
     power_loss()
     start([])
@@ -410,29 +364,10 @@ test "when two requests delete the same run, only one succeeds" with scenarios {
   })
 }
 
-fn excluding(wells: [Str], reason: Str = "bubble", weighting: Text = "none") -> Text {
-  exclude = wells.map(well => revision.AskedExclusion { well, reason })
-  json.encode(revision.Asked { exclude, weighting })
-}
-
-// Returns the revision's number.
-fn revise(client: TestClient, run: Str, body: Str) -> Int {
-  reply = client.post("{run}/revisions", body)
-  expect reply.status() == 202
-  reply.int_at("revision")
-}
-
-// Returns the revision's path, once it and the rest of the run's have their outcomes.
-fn revised(client: TestClient, run: Str, body: Str) -> Text {
-  number = revise(client, run, body)
-  expect becomes_true(2s, () => not client.get(run).contains("pending"))
-  "{run}/revisions/{number}"
-}
-
 test "a revision shows its own choices and outcome, and lists the run's others" with scenarios {
   with_server(() => {
     ann = sign_up("ann")
-    run = finished_run(ann, [("B8", "")])
+    run = finished_run(ann, export_text([("B8", "")]), layout_text)
     wait(1m)
     rejected = ann.get(revised(ann, run, excluding(["B1", "a8"], weighting: "1/y^2")))
     wells = `[{"well":"A8","reason":"bubble"},{"well":"B1","reason":"bubble"}]`
@@ -486,7 +421,7 @@ test "revisions that are fitted at once each get their own results" (seeds: [u64
       }))
     })
 
-    expect becomes_true(2s, () => not ann.get(run).contains("pending"))
+    wait_for_fits(ann, run)
     for i, choices in chosen {
       path = "{run}/revisions/{numbers[i]}"
       if made.report(choices.excluded_wells(), choices.weighting) is some(report) {
@@ -510,7 +445,7 @@ test "revisions that are fitted at once each get their own results" (seeds: [u64
 test "the same choices give the same revision, and any difference gives another" with scenarios {
   with_server(() => {
     ann = sign_up("ann")
-    run = finished_run(ann)
+    run = finished_run(ann, export_text(), layout_text)
     bodies = [
       excluding(["A1", "B2"]),
       excluding(["b2", "A01"]),
@@ -528,7 +463,7 @@ test "the same choices give the same revision, and any difference gives another"
 test "a revision with a setting that wouldn't be used is refused" with scenarios {
   with_server(() => {
     ann = sign_up("ann")
-    run = finished_run(ann)
+    run = finished_run(ann, export_text(), layout_text)
     expect ann.post("{run}/revisions?weighting=1/y%5E2", `{}`).status() == 400
     for body in [
       `{"max_cv":5}`,
@@ -547,7 +482,7 @@ test "a revision with a setting that wouldn't be used is refused" with scenarios
 test "revisions that are asked for at once get one number for each set of choices" with scenarios {
   with_server(() => {
     ann = sign_up("ann")
-    run = finished_run(ann)
+    run = finished_run(ann, export_text(), layout_text)
     wells = ["A1", "A2", "A1"]
     numbers =
       simulate(only: [], () => tasks.map_index(3, i => revise(ann, run, excluding([wells[i]]))))
@@ -563,7 +498,7 @@ test "whatever fails, an accepted revision is kept and fitted, and the run is as
   set_time_limit(120s)
   with_server(() => {
     ann = sign_up("ann")
-    run = finished_run(ann)
+    run = finished_run(ann, export_text(), layout_text)
     before = ann.get(run).json_at("results")
     reply = simulate(() => {
       sent = ann.post("{run}/revisions", excluding(["A1"]))
@@ -584,7 +519,7 @@ test "whatever fails, an accepted revision is kept and fitted, and the run is as
 test "a run that's deleted while it's being revised leaves no revision" with scenarios {
   with_server(() => {
     ann = sign_up("ann")
-    run = finished_run(ann)
+    run = finished_run(ann, export_text(), layout_text)
     statuses = simulate(only: [], () => tasks.map_index(2, i => if i == 0 {
       ann.post("{run}/revisions", excluding(["A1"])).status()
     } else {
@@ -595,21 +530,6 @@ test "a run that's deleted while it's being revised leaves no revision" with sce
     expect statuses[0] is 202 | 404 and statuses[1] == 204
     expect ann.get("{run}/revisions/2").status() == 404
   })
-}
-
-// The next tests follow a scientist who revises the example plate.
-const example_export: Str = embed "../example/export.csv"
-const example_layout: Str = embed "../example/layout.csv"
-
-// Returns the run's path, once it has an outcome.
-fn example_run(
-  client: TestClient,
-  raw_export: Str = example_export,
-  fields: [(Text, Text)] = [],
-) -> Text {
-  id = upload_files(client, raw_export, example_layout, fields).text_at("id")
-  wait_for_fits(client)
-  "/runs/{id}"
 }
 
 // Returns one of a reply's results to this many digits, or "" if it's left out.
@@ -643,13 +563,11 @@ const row_d_standard = "groups.6"
 const mouse_3 = "groups.9"
 const mouse_5_in_100 = "groups.14"
 
-fn with_bubble_in_d1() -> Text { example_export.replace("D,0.731", "D,0.390") }
-
 test "excluding a bad standard well restores the range, and leaves the run as it was"
     with scenarios {
   with_server(() => {
     ann = sign_up("ann")
-    run = example_run(ann, with_bubble_in_d1())
+    run = finished_run(ann, bubble_in_d1)
     expect range_in(ann.get(run)) == ("250", "1000")
     expect verdict(ann.get(run), mouse_1) == ("1999", `["below_lloq"]`)
 
@@ -673,7 +591,7 @@ test "excluding a bad standard well restores the range, and leaves the run as it
 test "a repeat gets its number, and revisions are the same after a restart" with scenarios {
   with_server(() => {
     ann = sign_up("ann")
-    run = example_run(ann, with_bubble_in_d1())
+    run = finished_run(ann, bubble_in_d1)
     expect [excluding(["D1"]), excluding(["D1"]), `{}`].map(body => revise(ann, run, body))
       == [2, 2, 1]
 
@@ -695,7 +613,7 @@ test "excluding a sample's well leaves the curve alone, and the next revision do
     with scenarios {
   with_server(() => {
     ann = sign_up("ann")
-    run = example_run(ann)
+    run = finished_run(ann)
     first = ann.get(run)
     expect verdict(first, mouse_3) == ("1187", `["high_cv"]`)
 
@@ -714,7 +632,7 @@ test "excluding a sample's well leaves the curve alone, and the next revision do
 test "the range reaches across an excluded standard, but not two neighboring ones" with scenarios {
   with_server(() => {
     ann = sign_up("ann")
-    run = example_run(ann)
+    run = finished_run(ann)
     one = ann.get(revised(ann, run, excluding(["D1", "D2"])))
     expect one.int_at("results.levels.size") == 6 and range_in(one) == ("15.625", "1000")
     expect one.json_at("results.{row_d_standard}")
@@ -732,7 +650,7 @@ test "the range reaches across an excluded standard, but not two neighboring one
 test "a rejected run can be revised into a fitted one" with scenarios {
   with_server(() => {
     ann = sign_up("ann")
-    run = example_run(ann, example_export.replace("A,2.361,2.343", "A,0.050,0.050"))
+    run = finished_run(ann, top_standard_missed)
     expect ann.get(run).text_at("reason") == "not_monotone"
 
     path = revised(ann, run, excluding(["A1", "A2"]))
@@ -747,7 +665,7 @@ test "a rejected run can be revised into a fitted one" with scenarios {
 test "weighting alone gives another curve" with scenarios {
   with_server(() => {
     ann = sign_up("ann")
-    run = example_run(ann)
+    run = finished_run(ann)
     weighted = ann.get(revised(ann, run, `{"weighting": "1/y^2"}`))
     expect result_in(weighted, "curve.a", 2) == "-0.0038"
       and result_in(weighted, "curve.b", 5) == "1.0865"
@@ -760,7 +678,7 @@ test "weighting alone gives another curve" with scenarios {
 test "a bad revision is refused with the reason, and uses up no number" with scenarios {
   with_server(() => {
     ann = sign_up("ann")
-    run = example_run(ann)
+    run = finished_run(ann)
     refusals: List<(Text, Text)> = [
       (excluding(["H1", "H2"]), "leave no blank"),
       (excluding(["A1", "A2", "B1", "B2", "C1", "C2"]), "leave 4 distinct standard concentrations"),
@@ -786,7 +704,7 @@ test "a run has at most 20 revisions, which only its owner sees, until it's dele
     with scenarios {
   with_server(() => {
     (ann, bo) = (sign_up("ann"), sign_up("bo"))
-    run = example_run(ann)
+    run = finished_run(ann)
     var paths = List<Text>()
     for n in 1..=20 {
       if n > 1 { _ = revised(ann, run, excluding(["D1"], "reason {n}")) }
@@ -804,14 +722,6 @@ test "a run has at most 20 revisions, which only its owner sees, until it's dele
   })
 }
 
-// The next tests follow a lab that has limits of its own.
-fn limits(lloq: Str?, uloq: Str?) -> List<(Text, Text)> {
-  var fields = List<(Text, Text)>()
-  if lloq is some(text) { fields.push(("lab_lloq", text)) }
-  if uloq is some(text) { fields.push(("lab_uloq", text)) }
-  fields
-}
-
 fn lab_limits_in(reply: Reply) -> (Text, Text) {
   (reply.json_at("lab_lloq"), reply.json_at("lab_uloq"))
 }
@@ -819,7 +729,7 @@ fn lab_limits_in(reply: Reply) -> (Text, Text) {
 test "a run is reported against its lab's limits" with scenarios {
   with_server(() => {
     ann = sign_up("ann")
-    path = example_run(ann, fields: limits("50", "500"))
+    path = finished_run(ann, fields: limits("50", "500"))
     run = ann.get(path)
     expect lab_limits_in(run) == ("50", "500") and range_in(run) == ("50", "500")
     expect row_in_sheet(ann, path, "A1").last_items(5) == ["50", "500", "1", "none", ""]
@@ -833,21 +743,21 @@ test "a run is reported against its lab's limits" with scenarios {
     expect verdict(run, "wells.{at("B1")}") == ("506.4", `["above_uloq"]`)
     expect verdict(run, "wells.{at("B2")}") == ("497", "[]")
     expect run.int_at("results.levels.size") == 7 and result_in(run, "curve.c") == "399.4"
-    expect run.json_at("results.curve") == ann.get(example_run(ann)).json_at("results.curve")
+    expect run.json_at("results.curve") == ann.get(finished_run(ann)).json_at("results.curve")
   })
 }
 
 test "where a lab gives one limit, the other is the plate's own" with scenarios {
   with_server(() => {
     ann = sign_up("ann")
-    lower = ann.get(example_run(ann, fields: limits("100", none)))
+    lower = ann.get(finished_run(ann, fields: limits("100", none)))
     expect range_in(lower) == ("100", "1000") and not lower.body.contains("lab_uloq")
     expect verdict(lower, "wells.{at("E3")}") == ("888", `["below_lloq","high_cv"]`)
     expect verdict(lower, "wells.{at("E4")}").1 == `["high_cv"]`
     expect verdict(lower, mouse_3) == ("1187", `["below_lloq","high_cv"]`)
     expect verdict(lower, qc_high).1 == "[]"
 
-    upper = ann.get(example_run(ann, fields: limits(none, "200")))
+    upper = ann.get(finished_run(ann, fields: limits(none, "200")))
     expect range_in(upper) == ("15.625", "200") and not upper.body.contains("lab_lloq")
     expect verdict(upper, qc_low).1 == "[]" and verdict(upper, mouse_1).1 == "[]"
     expect verdict(upper, "wells.{at("C1")}") == ("256.2", `["above_uloq"]`)
@@ -857,7 +767,7 @@ test "where a lab gives one limit, the other is the plate's own" with scenarios 
 test "a lab's limits hold for every revision, and after a restart" with scenarios {
   with_server(() => {
     ann = sign_up("ann")
-    run = example_run(ann, fields: limits("50", "500"))
+    run = finished_run(ann, fields: limits("50", "500"))
     path = revised(ann, run, excluding(["E4"], weighting: "1/y^2"))
     second = ann.get(path)
     expect second.int_at("revision") == 2
@@ -870,10 +780,10 @@ test "a lab's limits hold for every revision, and after a restart" with scenario
     power_loss()
     start([])
     expect [ann.get(run).body, ann.get(path).body] == before
-    expect example_run(ann, fields: limits("50", "500")) == run
-    expect example_run(ann, fields: limits(" 50.0 ", "5e2")) == run
+    expect finished_run(ann, fields: limits("50", "500")) == run
+    expect finished_run(ann, fields: limits(" 50.0 ", "5e2")) == run
 
-    other = example_run(ann)
+    other = finished_run(ann)
     plain = ann.get(other)
     expect other != run
       and not plain.body.contains("lab_")
@@ -947,8 +857,7 @@ test "a limit that may be in thousands is refused, as it would be in the layout"
 test "a rejected run shows its lab's limits, and its revision is held to them" with scenarios {
   with_server(() => {
     ann = sign_up("ann")
-    raw_export = example_export.replace("A,2.361,2.343", "A,0.050,0.050")
-    run = example_run(ann, raw_export, limits("50", "400"))
+    run = finished_run(ann, top_standard_missed, fields: limits("50", "400"))
     expect ann.get(run).text_at("reason") == "not_monotone"
     expect lab_limits_in(ann.get(run)) == ("50", "400")
 
@@ -960,13 +869,13 @@ test "a rejected run shows its lab's limits, and its revision is held to them" w
 test "a lab's limits don't take in a standard that failed, or reach past the last" with scenarios {
   with_server(() => {
     ann = sign_up("ann")
-    run = example_run(ann, with_bubble_in_d1(), limits("50", "500"))
+    run = finished_run(ann, bubble_in_d1, fields: limits("50", "500"))
     expect lab_limits_in(ann.get(run)) == ("50", "500") and range_in(ann.get(run)) == ("250", "500")
     expect verdict(ann.get(run), mouse_1) == ("1999", `["below_lloq"]`)
     expect range_in(ann.get(revised(ann, run, excluding(["D1"])))) == ("50", "500")
-    expect range_in(ann.get(example_run(ann, fields: limits("10", "2000")))) == ("15.625", "1000")
+    expect range_in(ann.get(finished_run(ann, fields: limits("10", "2000")))) == ("15.625", "1000")
 
-    apart = example_run(ann, with_bubble_in_d1(), limits("50", "220"))
+    apart = finished_run(ann, bubble_in_d1, fields: limits("50", "220"))
     expect row_in_sheet(ann, apart, "A1").last_items(5) == ["", "", "1", "none", ""]
     expect ann.get("{apart}/curve.svg").body.contains("No quantifiable range")
     expect verdict(ann.get(apart), mouse_1).1 == `["no_quantifiable_range"]`
@@ -1002,14 +911,14 @@ test "a second grid is refused, whatever its heading, its width or its spacing" 
     expect ann.get("/runs").int_at("runs.size") == 0
 
     notes = "Operator \"JB\"\nA note on this plate\nB,2\n"
-    expect verdict(ann.get(example_run(ann, notes + example_export)), mouse_1) == ("1816", "[]")
+    expect verdict(ann.get(finished_run(ann, notes + example_export)), mouse_1) == ("1816", "[]")
   })
 }
 
 test "trying to delete a revision is refused, and deletes nothing" with scenarios {
   with_server(() => {
     (ann, bo) = (sign_up("ann"), sign_up("bo"))
-    run = example_run(ann)
+    run = finished_run(ann)
     second = revised(ann, run, excluding(["E4"]))
     expect ann.delete("{run}?revision=2").status() == 400
     expect ann.call("DELETE", run, `{"revision": 2}`).status() == 400
@@ -1032,7 +941,7 @@ test "trying to delete a revision is refused, and deletes nothing" with scenario
 test "every route for one run, or that deletes, refuses any query and does nothing" with scenarios {
   with_server(() => {
     (ann, bo) = (sign_up("ann"), sign_up("bo"))
-    run = example_run(ann)
+    run = finished_run(ann)
     before = ann.get(revised(ann, run, excluding(["E4"]))).body
     routes = scenarios.served_routes()
       .filter(((method, pattern)) => method == "DELETE" or pattern.starts_with("/runs/"))
@@ -1076,26 +985,11 @@ test "one name that's typed two ways is refused, with both" with scenarios {
 
     expect ann.get("/runs").int_at("runs.size") == 0
 
-    id = upload_files(ann, example_export, with_e4_as("mouse3")).text_at("id")
-    wait_for_fits(ann)
-    run = ann.get("/runs/{id}")
+    run = ann.get(finished_run(ann, plan: with_e4_as("mouse3")))
     expect verdict(run, mouse_3) == ("888", "[]")
     expect result_in(run, "groups.10.concentration", 5) == "1486.5"
       and run.json_at("results.groups.10.flags") == "[]"
   })
-}
-
-// The next tests have standards that are hard to fit. This uploads the example with these densities
-// in A1, A2, B1 and so on to G2.
-fn run_with_standards(client: TestClient, densities: Str) -> Text {
-  cells = densities.words().list()
-  var lines = example_export.lines().map(line => copy line)
-  for row in 0..7 {
-    was = lines[4 + row].split(',').list()
-    lines[4 + row] = "{was[0]},{cells[2 * row]},{cells[2 * row + 1]},{was[3..].join(",")}"
-  }
-
-  example_run(client, lines.join("\n"))
 }
 
 fn weighted_revision(client: TestClient, run: Str) -> Reply {
@@ -1107,9 +1001,11 @@ fn weighted_revision(client: TestClient, run: Str) -> Reply {
 test "1/y^2 fits standards that are nearly straight on a log axis" with scenarios {
   with_server(() => {
     ann = sign_up("ann")
-    run = run_with_standards(
+    run = finished_run(
       ann,
-      "1.963 1.931 1.624 1.643 1.347 1.334 1.045 1.045 0.752 0.742 0.457 0.457 0.152 0.151",
+      with_standards(
+        "1.963 1.931 1.624 1.643 1.347 1.334 1.045 1.045 0.752 0.742 0.457 0.457 0.152 0.151"
+      ),
     )
 
     expect verdict(ann.get(run), mouse_1) == ("1048", "[]")
@@ -1138,7 +1034,7 @@ test "1/y^2 fits a clean, steep curve" with scenarios {
 
   with_server(() => {
     ann = sign_up("ann")
-    weighted = weighted_revision(ann, run_with_standards(ann, densities))
+    weighted = weighted_revision(ann, finished_run(ann, with_standards(densities)))
     expect result_in(weighted, "curve.b") == b and result_in(weighted, "curve.c") == c
     expect range_in(weighted) == ("15.625", "1000") and verdict(weighted, mouse_1) == (mouse, "[]")
   })
@@ -1147,9 +1043,11 @@ test "1/y^2 fits a clean, steep curve" with scenarios {
 test "a shallow competitive plate gets its concentrations" with scenarios {
   with_server(() => {
     ann = sign_up("ann")
-    run = run_with_standards(
+    run = finished_run(
       ann,
-      "0.146 0.150 0.512 0.516 0.907 0.930 1.293 1.257 1.393 1.540 1.926 1.851 2.286 2.323",
+      with_standards(
+        "0.146 0.150 0.512 0.516 0.907 0.930 1.293 1.257 1.393 1.540 1.926 1.851 2.286 2.323"
+      ),
     )
 
     first = ann.get(run)

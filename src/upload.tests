@@ -1,7 +1,5 @@
+import ./example_plate { example_export, example_layout }
 import ./sample_plate
-
-const example_export: Str = embed "../example/export.csv"
-const example_layout: Str = embed "../example/layout.csv"
 
 // Saved runs are found by this, so the same upload would otherwise stop getting its run.
 test "an upload with no lab limits has the fingerprint that it had before there were any" {
