@@ -1,6 +1,5 @@
 // These tests run the real server on a simulated network, disk and clock.
 import codec
-import csv
 import json
 import sha256
 import tasks
@@ -14,10 +13,13 @@ import ./calibration { LabLimits }
 import ./example_plate {
   bubble_in_d1, example_export, example_layout, top_standard_missed, with_standards,
 }
-import ./numbers
 import ./random_plate
 import ./revision
 import ./sample_plate { at, density, export_text, layout_text }
+import ./scenes/replies {
+  field_of, lab_limits_in, number_of, path_of, range_in, range_in_row, result_in, revision_in_row,
+  sheet_row, verdict,
+}
 import ./scenes/requests {
   excluding, file_parts, finished_run, limits, log_in, post_form, revise, revised, sign_up, upload,
   upload_files, wait_for_fits,
@@ -207,18 +209,30 @@ test "a fitted run shows its curve, its limits and each well's result" with scen
       and is_about(run.json_at("results.blank_mean"), 0.05)
     expect run.json_at("results.lloq") == "1" and run.json_at("results.uloq") == "64"
 
-    serum = "results.wells.{at("A10")}"
+    serum = path_of(run, :well("A10"))
     expect run.text_at("{serum}.well") == "A10" and run.text_at("{serum}.sample") == "serum"
     expect is_about(run.json_at("{serum}.measured"), 30.0)
       and is_about(run.json_at("{serum}.concentration"), 300.0)
     expect run.json_at("{serum}.flags") == "[]"
-    expect run.json_at("results.wells.{at("A11")}.flags") == `["below_lloq"]`
-    expect run.json_at("results.wells.{at("A12")}.flags") == `["beyond_infinite_asymptote"]`
-    expect not run.json_at("results.wells.{at("A12")}").contains("concentration")
+    expect field_of(run, :well("A11"), "flags") == `["below_lloq"]`
+    expect field_of(run, :well("A12"), "flags") == `["beyond_infinite_asymptote"]`
+    expect not run.json_at(path_of(run, :well("A12"))).contains("concentration")
 
-    expect run.json_at("results.groups.8.wells") == `["A10","B10","C10"]`
-    expect is_about(run.json_at("results.groups.8.concentration"), 300.0)
-    expect run.json_at("results.groups.9.flags") == `["below_lloq"]`
+    expect field_of(run, :diluted("serum", 10.0), "wells") == `["A10","B10","C10"]`
+    expect is_about(field_of(run, :diluted("serum", 10.0), "concentration"), 300.0)
+    expect field_of(run, :diluted("serum", 100.0), "flags") == `["below_lloq"]`
+  })
+}
+
+test "groups are listed in the order of their first wells" with scenarios {
+  with_server(() => {
+    ann = sign_up("ann")
+    run = ann.get(finished_run(ann))
+    firsts = List.filled_by(
+      run.int_at("results.groups.size"),
+      i => run.text_at("results.groups.{i}.wells.0"),
+    )
+    expect firsts.join(" ") == "A1 A3 B1 B3 C1 C3 D1 D3 E1 E3 F1 F3 G1 G3 H3"
   })
 }
 
@@ -269,6 +283,7 @@ test "the results sheet is a CSV download" with scenarios {
       ann.get("{finished_run(ann, export_text(), layout_text, [("unit", "pg/mL")])}/results.csv")
     expect download.header("content-type") == "text/csv; charset=utf-8"
     expect download.header("content-disposition").starts_with("attachment")
+    expect download.body.lines()[0].ends_with(",lloq,uloq,revision,weighting,exclusion_reason")
     expect download.body.contains("A10,unknown,serum,,10,1.25,1.2,,30,300,pg/mL,,300,0,,1,64")
   })
 }
@@ -277,11 +292,10 @@ test "a run's own max_cv decides which replicates are flagged" with scenarios {
   with_server(() => {
     ann = sign_up("ann")
     changes: List<(Text, Text)> = [("A10", density(27.0)), ("C10", density(33.0))]
-    flags = "results.groups.8.flags"
-    expect ann.get(finished_run(ann, export_text(changes), layout_text)).json_at(flags) == "[]"
-    expect ann.get(finished_run(ann, export_text(changes), layout_text, [("max_cv", "9.5")]))
-        .json_at(flags)
-      == `["high_cv"]`
+    usual = ann.get(finished_run(ann, export_text(changes), layout_text))
+    strict = ann.get(finished_run(ann, export_text(changes), layout_text, [("max_cv", "9.5")]))
+    expect field_of(usual, :diluted("serum", 10.0), "flags") == "[]"
+    expect field_of(strict, :diluted("serum", 10.0), "flags") == `["high_cv"]`
   })
 }
 
@@ -532,59 +546,30 @@ test "a run that's deleted while it's being revised leaves no revision" with sce
   })
 }
 
-// Returns one of a reply's results to this many digits, or "" if it's left out.
-fn result_in(reply: Reply, path: Str, digits: Int = 4) -> Text {
-  parsed = json.parse(reply.body)
-  var node = parsed.at("results")
-  for step in path.split('.') {
-    node = if step.to_int() is some(index) { node.item(index) } else { node.at(step) }
-  }
-
-  numbers.rounded(node.opt_float() else return "", digits)
-}
-
-// Returns the concentration and the flags of a well or a group.
-fn verdict(reply: Reply, path: Str) -> (Text, Text) {
-  (result_in(reply, "{path}.concentration"), reply.json_at("results.{path}.flags"))
-}
-
-fn range_in(reply: Reply) -> (Text, Text) {
-  (reply.json_at("results.lloq"), reply.json_at("results.uloq"))
-}
-
-fn row_in_sheet(client: TestClient, path: Str, well: Str) -> List<Text> {
-  csv.rows(client.get("{path}/results.csv").body, ',')[1 + at(well)]
-}
-
-const qc_high = "groups.1"
-const qc_low = "groups.3"
-const mouse_1 = "groups.5"
-const row_d_standard = "groups.6"
-const mouse_3 = "groups.9"
-const mouse_5_in_100 = "groups.14"
-
 test "excluding a bad standard well restores the range, and leaves the run as it was"
     with scenarios {
   with_server(() => {
     ann = sign_up("ann")
     run = finished_run(ann, bubble_in_d1)
     expect range_in(ann.get(run)) == ("250", "1000")
-    expect verdict(ann.get(run), mouse_1) == ("1999", `["below_lloq"]`)
+    expect verdict(ann.get(run), :sample("mouse 1")) == ("1999", `["below_lloq"]`)
 
     path = revised(ann, run, `{"exclude": [{"well": "D1", "reason": "bubble"}]}`)
-    (second, d1, d2) = (ann.get(path), "wells.{at("D1")}", "wells.{at("D2")}")
+    second = ann.get(path)
     expect second.int_at("revision") == 2 and range_in(second) == ("15.625", "1000")
-    expect verdict(second, mouse_1) == ("1822", "[]")
-    expect result_in(second, "{d1}.density") == "0.39"
-      and result_in(second, "{d1}.response") == "0.342"
-    expect second.text_at("results.{d1}.exclusion_reason") == "bubble"
-    expect verdict(second, d1) == ("", `["excluded"]`) and verdict(second, d2) == ("124.2", "[]")
-    expect verdict(second, row_d_standard) == ("124.2", `["excluded"]`)
-    expect result_in(second, "{row_d_standard}.cv_percent") == ""
-    expect row_in_sheet(ann, path, "D1").last_items(3) == ["2", "none", "bubble"]
+    expect verdict(second, :sample("mouse 1")) == ("1822", "[]")
+    expect number_of(second, :well("D1"), "density") == "0.39"
+      and number_of(second, :well("D1"), "response") == "0.342"
+    expect field_of(second, :well("D1"), "exclusion_reason") == `"bubble"`
+    expect verdict(second, :well("D1")) == ("", `["excluded"]`)
+    expect verdict(second, :well("D2")) == ("124.2", "[]")
+    expect verdict(second, :standard(125.0)) == ("124.2", `["excluded"]`)
+    expect number_of(second, :standard(125.0), "cv_percent") == ""
+    expect revision_in_row(sheet_row(ann, path, "D1")) == ("2", "none", "bubble")
 
     expect range_in(ann.get(run)) == ("250", "1000") and ann.get(run).int_at("revision") == 1
-    expect row_in_sheet(ann, run, "D1").last_items(5) == ["250", "1000", "1", "none", ""]
+    row = sheet_row(ann, run, "D1")
+    expect range_in_row(row) == ("250", "1000") and revision_in_row(row) == ("1", "none", "")
   })
 }
 
@@ -596,7 +581,8 @@ test "a repeat gets its number, and revisions are the same after a restart" with
       == [2, 2, 1]
 
     third = ann.get(revised(ann, run, excluding(["D1"], weighting: "1/y^2")))
-    expect third.int_at("revision") == 3 and verdict(third, mouse_1).0 == "1826"
+    expect third.int_at("revision") == 3
+    expect verdict(third, :sample("mouse 1")).0 == "1826"
     expect result_in(third, "curve.b") == "1.083" and result_in(third, "curve.c") == "426.3"
 
     before = [1, 2, 3].map(n => ann.get("{run}/revisions/{n}").body)
@@ -615,17 +601,17 @@ test "excluding a sample's well leaves the curve alone, and the next revision do
     ann = sign_up("ann")
     run = finished_run(ann)
     first = ann.get(run)
-    expect verdict(first, mouse_3) == ("1187", `["high_cv"]`)
+    expect verdict(first, :sample("mouse 3")) == ("1187", `["high_cv"]`)
 
     second = ann.get(revised(ann, run, excluding(["E4"])))
     expect second.json_at("results.curve") == first.json_at("results.curve")
-    expect verdict(second, "wells.{at("E3")}") == ("888", "[]")
-    expect verdict(second, mouse_3) == ("888", `["excluded"]`)
-    expect result_in(second, "{mouse_3}.cv_percent") == ""
+    expect verdict(second, :well("E3")) == ("888", "[]")
+    expect verdict(second, :sample("mouse 3")) == ("888", `["excluded"]`)
+    expect number_of(second, :sample("mouse 3"), "cv_percent") == ""
 
     third = ann.get(revised(ann, run, excluding(["H2"])))
     expect result_in(first, "blank_mean") == "0.048" and result_in(third, "blank_mean") == "0.047"
-    expect verdict(third, mouse_3) == ("1187", `["high_cv"]`)
+    expect verdict(third, :sample("mouse 3")) == ("1187", `["high_cv"]`)
   })
 }
 
@@ -635,7 +621,7 @@ test "the range reaches across an excluded standard, but not two neighboring one
     run = finished_run(ann)
     one = ann.get(revised(ann, run, excluding(["D1", "D2"])))
     expect one.int_at("results.levels.size") == 6 and range_in(one) == ("15.625", "1000")
-    expect one.json_at("results.{row_d_standard}")
+    expect one.json_at(path_of(one, :standard(125.0)))
       == `{"role":"standard","nominal":125,"wells":["D1","D2"],"flags":["excluded"]}`
 
     apart = ann.get(revised(ann, run, excluding(["B1", "B2", "D1", "D2"])))
@@ -643,7 +629,7 @@ test "the range reaches across an excluded standard, but not two neighboring one
 
     neighbors = ann.get(revised(ann, run, excluding(["C1", "C2", "D1", "D2"])))
     expect range_in(neighbors) == ("15.625", "62.5")
-    expect verdict(neighbors, mouse_1) == ("1807", `["above_uloq"]`)
+    expect verdict(neighbors, :sample("mouse 1")) == ("1807", `["above_uloq"]`)
   })
 }
 
@@ -656,7 +642,7 @@ test "a rejected run can be revised into a fitted one" with scenarios {
     path = revised(ann, run, excluding(["A1", "A2"]))
     second = ann.get(path)
     expect second.text_at("status") == "fitted" and range_in(second) == ("15.625", "500")
-    expect verdict(second, qc_high) == ("719.9", `["above_uloq"]`)
+    expect verdict(second, :sample("QC high")) == ("719.9", `["above_uloq"]`)
     expect ann.get("{run}/results.csv").status() == 409
     expect ann.get("{path}/results.csv").status() == 200
   })
@@ -671,7 +657,8 @@ test "weighting alone gives another curve" with scenarios {
       and result_in(weighted, "curve.b", 5) == "1.0865"
     expect result_in(weighted, "curve.c") == "420.6" and result_in(weighted, "curve.d") == "3.215"
     expect result_in(weighted, "curve.sum_of_squares") == "0.002238"
-    expect verdict(weighted, qc_low).0 == "48.72" and verdict(ann.get(run), qc_low).0 == "49.16"
+    expect verdict(weighted, :sample("QC low")).0 == "48.72"
+    expect verdict(ann.get(run), :sample("QC low")).0 == "49.16"
   })
 }
 
@@ -722,26 +709,23 @@ test "a run has at most 20 revisions, which only its owner sees, until it's dele
   })
 }
 
-fn lab_limits_in(reply: Reply) -> (Text, Text) {
-  (reply.json_at("lab_lloq"), reply.json_at("lab_uloq"))
-}
-
 test "a run is reported against its lab's limits" with scenarios {
   with_server(() => {
     ann = sign_up("ann")
     path = finished_run(ann, fields: limits("50", "500"))
     run = ann.get(path)
     expect lab_limits_in(run) == ("50", "500") and range_in(run) == ("50", "500")
-    expect row_in_sheet(ann, path, "A1").last_items(5) == ["50", "500", "1", "none", ""]
+    row = sheet_row(ann, path, "A1")
+    expect range_in_row(row) == ("50", "500") and revision_in_row(row) == ("1", "none", "")
     expect ann.get("{path}/curve.svg").body.contains("quantifiable from 50 to 500")
 
-    expect verdict(run, qc_low) == ("49.16", `["below_lloq"]`)
-    expect verdict(run, qc_high) == ("731.8", `["above_uloq"]`)
-    expect verdict(run, mouse_1) == ("1816", "[]")
-    expect result_in(run, "{mouse_1}.measured") == "181.6"
-    expect verdict(run, mouse_5_in_100) == ("65040", `["above_uloq"]`)
-    expect verdict(run, "wells.{at("B1")}") == ("506.4", `["above_uloq"]`)
-    expect verdict(run, "wells.{at("B2")}") == ("497", "[]")
+    expect verdict(run, :sample("QC low")) == ("49.16", `["below_lloq"]`)
+    expect verdict(run, :sample("QC high")) == ("731.8", `["above_uloq"]`)
+    expect verdict(run, :sample("mouse 1")) == ("1816", "[]")
+    expect number_of(run, :sample("mouse 1"), "measured") == "181.6"
+    expect verdict(run, :diluted("mouse 5", 100.0)) == ("65040", `["above_uloq"]`)
+    expect verdict(run, :well("B1")) == ("506.4", `["above_uloq"]`)
+    expect verdict(run, :well("B2")) == ("497", "[]")
     expect run.int_at("results.levels.size") == 7 and result_in(run, "curve.c") == "399.4"
     expect run.json_at("results.curve") == ann.get(finished_run(ann)).json_at("results.curve")
   })
@@ -752,15 +736,16 @@ test "where a lab gives one limit, the other is the plate's own" with scenarios 
     ann = sign_up("ann")
     lower = ann.get(finished_run(ann, fields: limits("100", none)))
     expect range_in(lower) == ("100", "1000") and not lower.body.contains("lab_uloq")
-    expect verdict(lower, "wells.{at("E3")}") == ("888", `["below_lloq","high_cv"]`)
-    expect verdict(lower, "wells.{at("E4")}").1 == `["high_cv"]`
-    expect verdict(lower, mouse_3) == ("1187", `["below_lloq","high_cv"]`)
-    expect verdict(lower, qc_high).1 == "[]"
+    expect verdict(lower, :well("E3")) == ("888", `["below_lloq","high_cv"]`)
+    expect verdict(lower, :well("E4")).1 == `["high_cv"]`
+    expect verdict(lower, :sample("mouse 3")) == ("1187", `["below_lloq","high_cv"]`)
+    expect verdict(lower, :sample("QC high")).1 == "[]"
 
     upper = ann.get(finished_run(ann, fields: limits(none, "200")))
     expect range_in(upper) == ("15.625", "200") and not upper.body.contains("lab_lloq")
-    expect verdict(upper, qc_low).1 == "[]" and verdict(upper, mouse_1).1 == "[]"
-    expect verdict(upper, "wells.{at("C1")}") == ("256.2", `["above_uloq"]`)
+    expect verdict(upper, :sample("QC low")).1 == "[]"
+    expect verdict(upper, :sample("mouse 1")).1 == "[]"
+    expect verdict(upper, :well("C1")) == ("256.2", `["above_uloq"]`)
   })
 }
 
@@ -772,8 +757,8 @@ test "a lab's limits hold for every revision, and after a restart" with scenario
     second = ann.get(path)
     expect second.int_at("revision") == 2
     expect lab_limits_in(second) == ("50", "500") and range_in(second) == ("50", "500")
-    expect verdict(second, qc_low) == ("48.72", `["below_lloq"]`)
-    expect verdict(second, mouse_3) == ("882.8", `["excluded"]`)
+    expect verdict(second, :sample("QC low")) == ("48.72", `["below_lloq"]`)
+    expect verdict(second, :sample("mouse 3")) == ("882.8", `["excluded"]`)
     expect ann.post("{run}/revisions", `{"lab_lloq": 20}`).status() == 400
 
     before = [ann.get(run).body, second.body]
@@ -788,7 +773,8 @@ test "a lab's limits hold for every revision, and after a restart" with scenario
     expect other != run
       and not plain.body.contains("lab_")
       and range_in(plain) == ("15.625", "1000")
-    expect verdict(plain, qc_low).1 == "[]" and verdict(plain, qc_high).1 == "[]"
+    expect verdict(plain, :sample("QC low")).1 == "[]"
+    expect verdict(plain, :sample("QC high")).1 == "[]"
   })
 }
 
@@ -871,15 +857,16 @@ test "a lab's limits don't take in a standard that failed, or reach past the las
     ann = sign_up("ann")
     run = finished_run(ann, bubble_in_d1, fields: limits("50", "500"))
     expect lab_limits_in(ann.get(run)) == ("50", "500") and range_in(ann.get(run)) == ("250", "500")
-    expect verdict(ann.get(run), mouse_1) == ("1999", `["below_lloq"]`)
+    expect verdict(ann.get(run), :sample("mouse 1")) == ("1999", `["below_lloq"]`)
     expect range_in(ann.get(revised(ann, run, excluding(["D1"])))) == ("50", "500")
     expect range_in(ann.get(finished_run(ann, fields: limits("10", "2000")))) == ("15.625", "1000")
 
     apart = finished_run(ann, bubble_in_d1, fields: limits("50", "220"))
-    expect row_in_sheet(ann, apart, "A1").last_items(5) == ["", "", "1", "none", ""]
+    row = sheet_row(ann, apart, "A1")
+    expect range_in_row(row) == ("", "") and revision_in_row(row) == ("1", "none", "")
     expect ann.get("{apart}/curve.svg").body.contains("No quantifiable range")
-    expect verdict(ann.get(apart), mouse_1).1 == `["no_quantifiable_range"]`
-    expect verdict(ann.get(apart), qc_high).1 == `["no_quantifiable_range","above_uloq"]`
+    expect verdict(ann.get(apart), :sample("mouse 1")).1 == `["no_quantifiable_range"]`
+    expect verdict(ann.get(apart), :sample("QC high")).1 == `["no_quantifiable_range","above_uloq"]`
   })
 }
 
@@ -911,7 +898,8 @@ test "a second grid is refused, whatever its heading, its width or its spacing" 
     expect ann.get("/runs").int_at("runs.size") == 0
 
     notes = "Operator \"JB\"\nA note on this plate\nB,2\n"
-    expect verdict(ann.get(finished_run(ann, notes + example_export)), mouse_1) == ("1816", "[]")
+    expect verdict(ann.get(finished_run(ann, notes + example_export)), :sample("mouse 1"))
+      == ("1816", "[]")
   })
 }
 
@@ -986,9 +974,9 @@ test "one name that's typed two ways is refused, with both" with scenarios {
     expect ann.get("/runs").int_at("runs.size") == 0
 
     run = ann.get(finished_run(ann, plan: with_e4_as("mouse3")))
-    expect verdict(run, mouse_3) == ("888", "[]")
-    expect result_in(run, "groups.10.concentration", 5) == "1486.5"
-      and run.json_at("results.groups.10.flags") == "[]"
+    expect verdict(run, :sample("mouse 3")) == ("888", "[]")
+    expect number_of(run, :sample("mouse3"), "concentration", 5) == "1486.5"
+    expect field_of(run, :sample("mouse3"), "flags") == "[]"
   })
 }
 
@@ -1008,11 +996,11 @@ test "1/y^2 fits standards that are nearly straight on a log axis" with scenario
       ),
     )
 
-    expect verdict(ann.get(run), mouse_1) == ("1048", "[]")
+    expect verdict(ann.get(run), :sample("mouse 1")) == ("1048", "[]")
     weighted = weighted_revision(ann, run)
     expect range_in(weighted) == ("15.625", "1000")
-    expect verdict(weighted, mouse_1) == ("1035", "[]")
-    expect verdict(weighted, qc_low) == ("23.37", "[]")
+    expect verdict(weighted, :sample("mouse 1")) == ("1035", "[]")
+    expect verdict(weighted, :sample("QC low")) == ("23.37", "[]")
   })
 }
 
@@ -1036,7 +1024,8 @@ test "1/y^2 fits a clean, steep curve" with scenarios {
     ann = sign_up("ann")
     weighted = weighted_revision(ann, finished_run(ann, with_standards(densities)))
     expect result_in(weighted, "curve.b") == b and result_in(weighted, "curve.c") == c
-    expect range_in(weighted) == ("15.625", "1000") and verdict(weighted, mouse_1) == (mouse, "[]")
+    expect range_in(weighted) == ("15.625", "1000")
+    expect verdict(weighted, :sample("mouse 1")) == (mouse, "[]")
   })
 }
 
@@ -1052,7 +1041,8 @@ test "a shallow competitive plate gets its concentrations" with scenarios {
 
     first = ann.get(run)
     expect not first.body.contains("off_scale") and range_in(first) == ("125", "1000")
-    expect verdict(first, mouse_1) == ("2047", "[]") and verdict(first, qc_low) == ("733.1", "[]")
+    expect verdict(first, :sample("mouse 1")) == ("2047", "[]")
+    expect verdict(first, :sample("QC low")) == ("733.1", "[]")
 
     // The line's ends lie among the dots of the lowest and the highest standard.
     svg = ann.get("{run}/curve.svg").body
@@ -1065,7 +1055,8 @@ test "a shallow competitive plate gets its concentrations" with scenarios {
     }
 
     weighted = weighted_revision(ann, run)
-    expect range_in(weighted) == ("125", "1000") and verdict(weighted, mouse_1).0 == "2120"
+    expect range_in(weighted) == ("125", "1000")
+    expect verdict(weighted, :sample("mouse 1")).0 == "2120"
   })
 }
 
