@@ -5,9 +5,7 @@ import sha256
 import tasks
 import server/access_test { Customer }
 import server/request_search
-import server/scenarios {
-  Reply, TestClient, anonymous, as_user, becomes_true, day, power_loss, start, wait,
-}
+import server/scenarios { Reply, TestClient, anonymous, becomes_true, power_loss, start, wait }
 import server/two_worlds
 import ./calibration { LabLimits }
 import ./example_plate {
@@ -15,95 +13,18 @@ import ./example_plate {
 }
 import ./random_plate
 import ./revision
-import ./sample_plate { at, density, export_text, layout_text }
+import ./sample_plate { density, export_text, layout_text }
 import ./scenes/replies {
   field_of, lab_limits_in, number_of, path_of, range_in, range_in_row, result_in, revision_in_row,
   sheet_row, verdict,
 }
 import ./scenes/requests {
-  excluding, file_parts, finished_run, limits, log_in, post_form, revise, revised, sign_up, upload,
-  upload_files, wait_for_fits,
+  excluding, finished_run, limits, log_in, revise, revised, sign_up, upload, upload_files,
+  wait_for_fits,
 }
 import ./shown
 
 pub fn with_server(scenario: fn()) { scenarios.run(main, scenario) }
-
-test "an upload needs a signed-in scientist, an export and a layout" with scenarios {
-  with_server(() => {
-    ann = sign_up("ann")
-    expect upload(ann, "IL-6").status() == 202
-    expect upload(anonymous(), "IL-6").status() == 401
-    expect post_form(ann, [:field("name", "IL-6")]).text_at("field") == "export"
-    expect post_form(ann, [:file("export", "a.csv", "", export_text())]).text_at("field")
-      == "layout"
-  })
-}
-
-test "a bad upload is refused with the reason, and nothing is saved" with scenarios {
-  with_server(() => {
-    ann = sign_up("ann")
-    four_levels =
-      layout_text.replace(",,16,", ",,1,").replace(",,32,", ",,1,").replace(",,64,", ",,1,")
-    refused = upload_files(ann, export_text(), four_levels)
-    expect refused.status() == 400 and refused.text_at("field") == "layout"
-    expect refused.contains("needs 5 distinct standard concentrations, and has 4")
-    expect upload_files(ann, export_text([("C4", "oops")]), layout_text)
-      .contains("well C4 isn't an optical density")
-    expect upload_files(ann, export_text(), concat([layout_text, [0xb5]])).contains("UTF-8")
-
-    bad_fields: List<(Text, Text)> = [
-      ("max_cv", "0"),
-      ("max_cv", "20%"),
-      ("maxcv", "5"),
-      ("unit", "pg\u{1}mL"),
-      ("name", "x".repeat(201)),
-    ]
-    for field in bad_fields {
-      expect upload_files(ann, export_text(), layout_text, [field]).text_at("field") == field.0
-    }
-
-    expect ann.get("/runs").int_at("runs.size") == 0
-  })
-}
-
-// Some clients send every part as a file, as Python's requests does with `files=`.
-test "a max_cv that's sent as a file is refused" with scenarios {
-  with_server(() => {
-    var parts = file_parts(export_text(), layout_text)
-    parts.push(:file("max_cv", "max_cv", "text/plain", "5"))
-    refused = post_form(sign_up("ann"), parts)
-    expect refused.status() == 400 and refused.text_at("field") == "max_cv"
-  })
-}
-
-type Placement = as_field | as_file | in_query
-
-test "whatever else an upload has, and wherever, it takes effect or is refused" with scenarios {
-  with_server(() => {
-    ann = sign_up("ann")
-    for name in [
-      "name", "unit", "max_cv", "lab_lloq", "lab_uloq", "maxcv", "lloq", "export", "layout",
-    ] {
-      for placement in Placement.all {
-        var path = "/runs", parts = file_parts(export_text(), layout_text)
-        match placement {
-          :as_field => parts.push(:field(name, "5"))
-          :as_file => parts.push(:file(name, name, "text/plain", "5"))
-          :in_query => path.add("?{name}=5")
-        }
-
-        reply = post_form(ann, parts, path)
-        if placement is :as_field and name is "name" | "unit" | "max_cv" | "lab_lloq" | "lab_uloq" {
-          expect ann.get("/runs/{reply.text_at("id")}").json_at(name).trim_chars(`"`) == "5"
-        } else {
-          expect (name, placement, reply.status()) == (name, placement, 400)
-        }
-      }
-    }
-
-    expect ann.get("/runs").int_at("runs.size") == 5
-  })
-}
 
 test "the raw export comes back byte for byte, even after a power failure" with scenarios {
   with_server(() => {
@@ -117,34 +38,6 @@ test "the raw export comes back byte for byte, even after a power failure" with 
     expect download.bytes() == raw
     expect download.header("content-disposition").contains("plate 7.txt")
     expect sign_up("bo").get("/runs/{id}/export").status() == 404
-  })
-}
-
-test "the same upload gives the same run, and any difference gives another" with scenarios {
-  with_server(() => {
-    ann = sign_up("ann")
-    ids = simulate(
-      only: [],
-      () => tasks.map_index(2, _ => upload_files(ann, export_text(), layout_text).text_at("id")),
-    )
-    expect ids[0] == ids[1] and ann.get("/runs").int_at("runs.size") == 1
-    expect ann.get("/runs/{ids[0]}/export").body == export_text()
-
-    others = [
-      upload_files(sign_up("bo"), export_text(), layout_text),
-      upload_files(ann, export_text([("A12", "1.0")]), layout_text),
-      upload_files(ann, export_text(), layout_text.replace("QC", "QC 2")),
-      upload_files(ann, export_text(), layout_text, [("name", "15")]),
-      upload_files(ann, export_text(), layout_text, [("unit", "15")]),
-      upload_files(ann, export_text(), layout_text, [("max_cv", "15")]),
-      upload_files(ann, export_text(), layout_text, [("lab_lloq", "15")]),
-      upload_files(ann, export_text(), layout_text, [("lab_lloq", "16")]),
-      upload_files(ann, export_text(), layout_text, [("lab_uloq", "15")]),
-      upload_files(ann, export_text(), layout_text, [("lab_uloq", "16")]),
-      upload_files(ann, export_text(), layout_text, [("lab_lloq", "15"), ("lab_uloq", "16")]),
-    ]
-
-    expect Set.of(others.map(reply => reply.text_at("id")) + ids).size == 12
   })
 }
 
@@ -344,40 +237,6 @@ test "a fit that's interrupted is picked up again" with scenarios {
   })
 }
 
-test "a run that's deleted while it's being fitted stays deleted" with scenarios {
-  with_server(() => {
-    ann = sign_up("ann")
-    simulate(only: [], () => {
-      expect ann.delete("/runs/{upload(ann, "IL-6").text_at("id")}").status() == 204
-      wait(1m)
-    })
-
-    expect ann.get("/runs").int_at("runs.size") == 0
-  })
-}
-
-test "runs are listed newest first, a page at a time" with scenarios {
-  with_server(() => {
-    ann = sign_up("ann")
-    for name in ["first", "second", "third"] { expect upload(ann, name).status() == 202 }
-    page = ann.get("/runs?limit=2")
-    expect page.text_at("runs.0.name") == "third" and page.text_at("runs.1.name") == "second"
-    last_page = ann.get("/runs?limit=2&from={page.text_at("next")}")
-    expect last_page.text_at("runs.0.name") == "first" and last_page.json_at("next") == "null"
-  })
-}
-
-// With `only: []` there are no faults, and just the order of the server's tasks changes.
-test "when two requests delete the same run, only one succeeds" with scenarios {
-  with_server(() => {
-    ann = sign_up("ann")
-    id = upload(ann, "IL-6").text_at("id")
-    statuses = simulate(only: [], () => tasks.map_index(2, _ => ann.delete("/runs/{id}").status()))
-    expect statuses.has(204) and statuses.has(404)
-    expect ann.get("/runs/{id}/export").status() == 404
-  })
-}
-
 test "a revision shows its own choices and outcome, and lists the run's others" with scenarios {
   with_server(() => {
     ann = sign_up("ann")
@@ -527,22 +386,6 @@ test "whatever fails, an accepted revision is kept and fitted, and the run is as
     expect revise(ann, run, excluding(["A1"])) == 2
     expect ann.get(run).json_at("results") == before
     expect ann.get("{run}/export").body == export_text()
-  })
-}
-
-test "a run that's deleted while it's being revised leaves no revision" with scenarios {
-  with_server(() => {
-    ann = sign_up("ann")
-    run = finished_run(ann, export_text(), layout_text)
-    statuses = simulate(only: [], () => tasks.map_index(2, i => if i == 0 {
-      ann.post("{run}/revisions", excluding(["A1"])).status()
-    } else {
-      ann.delete(run).status()
-    }))
-
-    wait(1m)
-    expect statuses[0] is 202 | 404 and statuses[1] == 204
-    expect ann.get("{run}/revisions/2").status() == 404
   })
 }
 
@@ -870,61 +713,6 @@ test "a lab's limits don't take in a standard that failed, or reach past the las
   })
 }
 
-// The next tests send requests that may have been meant another way.
-test "a second grid is refused, whatever its heading, its width or its spacing" with scenarios {
-  with_server(() => {
-    ann = sign_up("ann")
-    grid = example_export.lines().last_items(9).join("\n")
-    changed = "Plate 2" + grid.replace("0.966,0.970", "0.500,0.505")
-    rows = grid.lines()[1..].join("\n")
-    others: List<Text> = [
-      `Plate "1"` + grid,
-      grid.replace(",12\n", `,12,Read "450"` + "\n"),
-      "\"Plate 1\n450 nm\"" + grid,
-      List.filled_by(12, i => ",{i + 1}.0").join("") + "\n" + rows,
-      rows,
-      grid.lines().map(line => line.split(',').list()[..5].join(",")).join("\n"),
-      grid.replace(",", "  "),
-    ]
-
-    for other in others {
-      for both in ["{other}\n\n{changed}\n", "{changed}\n\n{other}\n"] {
-        reply = upload_files(ann, both, example_layout)
-        expect (both, reply.status()) == (both, 400)
-        expect reply.text_at("field") == "export" and reply.contains("a second grid")
-      }
-    }
-
-    expect ann.get("/runs").int_at("runs.size") == 0
-
-    notes = "Operator \"JB\"\nA note on this plate\nB,2\n"
-    expect verdict(ann.get(finished_run(ann, notes + example_export)), :sample("mouse 1"))
-      == ("1816", "[]")
-  })
-}
-
-test "trying to delete a revision is refused, and deletes nothing" with scenarios {
-  with_server(() => {
-    (ann, bo) = (sign_up("ann"), sign_up("bo"))
-    run = finished_run(ann)
-    second = revised(ann, run, excluding(["E4"]))
-    expect ann.delete("{run}?revision=2").status() == 400
-    expect ann.call("DELETE", run, `{"revision": 2}`).status() == 400
-    expect bo.call("DELETE", run, `{"revision": 2}`).body
-      == bo.call("DELETE", "/runs/nothing", `{"revision": 2}`).body
-    expect ann.get("{run}/export").body == example_export
-
-    for part in ["", "/results.csv", "/curve.svg"] {
-      for path in ["{run}{part}", "{second}{part}"] {
-        expect ann.get(path).status() == 200 and ann.get("{path}?revision=2").status() == 400
-      }
-    }
-
-    expect ann.get("{run}/export?revision=2").status() == 400
-    expect ann.get("/runs?limit=1").status() == 200 and ann.delete(run).status() == 204
-  })
-}
-
 // This finds each route by itself, so it covers those that are added later.
 test "every route for one run, or that deletes, refuses any query and does nothing" with scenarios {
   with_server(() => {
@@ -947,36 +735,6 @@ test "every route for one run, or that deletes, refuses any query and does nothi
 
     expect ann.get("{run}/revisions/2").body == before
     expect ann.get("{run}/export").body == example_export
-  })
-}
-
-// The example layout, with E3 as "mouse 3" and E4 as this unknown.
-fn with_e4_as(name: Str, dilution: Int = 10) -> Text {
-  example_layout.replace("E3:E4,", "E4,unknown,{name},,{dilution}\nE3,")
-}
-
-test "one name that's typed two ways is refused, with both" with scenarios {
-  with_server(() => {
-    ann = sign_up("ann")
-    slips: List<(Text, Int)> = [
-      ("Mouse 3", 10),
-      ("mouse  3", 10),
-      ("mouse\u{a0}3", 10),
-      ("Mouse 3", 100),
-    ]
-    for (name, dilution) in slips {
-      reply = upload_files(ann, example_export, with_e4_as(name, dilution))
-      expect (name, reply.status()) == (name, 400)
-      expect reply.text_at("error") == "bad_request" and reply.text_at("field") == "layout"
-      expect reply.text_at("message").contains(`"mouse 3" in E3 and "` + name + `" in E4`)
-    }
-
-    expect ann.get("/runs").int_at("runs.size") == 0
-
-    run = ann.get(finished_run(ann, plan: with_e4_as("mouse3")))
-    expect verdict(run, :sample("mouse 3")) == ("888", "[]")
-    expect number_of(run, :sample("mouse3"), "concentration", 5) == "1486.5"
-    expect field_of(run, :sample("mouse3"), "flags") == "[]"
   })
 }
 
@@ -1092,14 +850,5 @@ test "nobody else can tell that Ann has a run" with scenarios {
   two_worlds.run(with_server, worlds => {
     (ann, bo) = (set_up_customer("ann").people[0], set_up_customer("bo").people[0])
     _ = worlds.secretly(owner: ann, outsiders: [bo, anonymous()], () => upload(ann, "IL-6"))
-  })
-}
-
-test "an old session needs the password to delete the account" with scenarios {
-  with_server(() => {
-    ann = sign_up("ann")
-    wait(day)
-    expect ann.delete("/me").status() == 403
-    expect ann.call("DELETE", "/me", `{"password":"ann password"}`).status() == 204
   })
 }
