@@ -55,6 +55,11 @@ test "a row that's short, long, out of place or missing is refused" {
   expect parse(numbered(",").cut('H').0) fails :bad_row(9, 7)
 }
 
+test "an export that's cut short is refused, unless that's inside its last cell" {
+  expect parse(numbered(",").trim_suffix("095\n")).wells[95] == :density(0.0)
+  expect parse(numbered(",").trim_suffix("4,0.095\n")) fails :bad_row(9, 7)
+}
+
 test "an export needs exactly one grid of 12 columns" {
   expect parse(each("", "A1,0.5", numbered(",").replace(",12\n", ",12,13\n"))) fails :no_grid
   expect parse(numbered(",") + numbered(",")) fails :second_grid(10)

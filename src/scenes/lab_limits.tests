@@ -1,10 +1,13 @@
 // Runs that are reported against a lab's own limits.
 import server/scenarios { power_loss, start }
-import /src/example_plate { bubble_in_d1, example_export, example_layout, top_standard_missed }
+import /src/example_plate {
+  bubble_in_d1, example_export, example_layout, example_with, top_standard_missed,
+}
 import /src/main { with_server }
 import /src/sample_plate { export_text, layout_text }
 import ./replies {
-  lab_limits_in, number_of, range_in, range_in_row, result_in, revision_in_row, sheet_row, verdict,
+  failed_standards, field_of, lab_limits_in, number_of, range_in, range_in_row, result_in,
+  revision_in_row, sheet_row, verdict,
 }
 import ./requests { excluding, finished_run, limits, revised, sign_up, upload_files }
 
@@ -65,6 +68,35 @@ test "a lab's limits don't take in a standard that failed, or reach past the las
     expect ann.get("{apart}/curve.svg").body.contains("No quantifiable range")
     expect verdict(ann.get(apart), :sample("mouse 1")).1 == `["no_quantifiable_range"]`
     expect verdict(ann.get(apart), :sample("QC high")).1 == `["no_quantifiable_range","above_uloq"]`
+  })
+}
+
+test "the lower of two equal stretches is the plate's own range, whatever the lab's limits are" {
+  with_server(() => {
+    ann = sign_up("ann")
+    raw_export = example_with([("D1", "1.000")])
+    plain = ann.get(finished_run(ann, raw_export))
+    expect failed_standards(plain) == [125.0] and range_in(plain) == ("15.625", "62.5")
+    expect verdict(plain, :sample("QC low")) == ("43.58", "[]")
+
+    limited = ann.get(finished_run(ann, raw_export, fields: limits("250", "1000")))
+    expect result_in(limited, "lloq") == "" and result_in(limited, "uloq") == ""
+    expect verdict(limited, :sample("QC high")) == ("742", `["no_quantifiable_range"]`)
+    expect verdict(limited, :sample("mouse 1"))
+      == ("1679", `["no_quantifiable_range","below_lloq"]`)
+  })
+}
+
+test "a limit that only touches the plate's own range leaves that one value" {
+  with_server(() => {
+    ann = sign_up("ann")
+    path = finished_run(ann, fields: limits("1000", none))
+    run = ann.get(path)
+    expect range_in(run) == ("1000", "1000")
+    expect ann.get("{path}/curve.svg").body.contains("quantifiable from 1000 to 1000")
+    expect verdict(run, :well("A1")) == ("1012", `["above_uloq"]`)
+    expect verdict(run, :well("A2")) == ("985.5", `["below_lloq"]`)
+    expect field_of(run, :standard(1000.0), "flags") == `["above_uloq","below_lloq"]`
   })
 }
 

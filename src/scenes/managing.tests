@@ -19,6 +19,37 @@ test "runs are listed newest first, a page at a time" {
   })
 }
 
+test "a query is ignored where it's empty, and by the list of runs" {
+  with_server(() => {
+    ann = sign_up("ann")
+    run = finished_run(ann)
+    expect ann.get("{run}?").status() == 200
+    expect ann.get("/runs?status=rejected").body == ann.get("/runs").body
+  })
+}
+
+test "a query is refused before a revision is looked up, unless the path can't be one" {
+  with_server(() => {
+    ann = sign_up("ann")
+    run = finished_run(ann)
+    expect ann.get("{run}/revisions/3?x=1").status() == 400
+    expect ann.get("{run}/revisions/21?x=1").status() == 404
+  })
+}
+
+test "a chunked request to delete a run is refused, even if its body is empty" {
+  with_server(() => {
+    ann = sign_up("ann")
+    run = finished_run(ann)
+    headers = ann.with_header("transfer-encoding", "chunked").headers
+      .map(((name, value)) => "{name}: {value}\r\n")
+    request = "DELETE {run} HTTP/1.1\r\nhost: 127.0.0.1\r\n{headers.join("")}\r\n0\r\n\r\n"
+    replies = scenarios.write("ann", request, 5s)
+    expect replies[0].status() == 400 and replies[0].contains("takes no body")
+    expect ann.get(run).status() == 200
+  })
+}
+
 test "trying to delete a revision is refused, and deletes nothing" {
   with_server(() => {
     (ann, bo) = (sign_up("ann"), sign_up("bo"))

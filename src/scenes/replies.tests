@@ -62,6 +62,15 @@ pub fn range_in(reply: Reply) -> (Text, Text) {
   (reply.json_at("results.lloq"), reply.json_at("results.uloq"))
 }
 
+pub fn failed_standards(reply: Reply) -> List<F64> {
+  parsed = json.parse(reply.body)
+  levels = parsed
+    .at("results")
+    .at("levels")
+    .list(f: level => (level.at("nominal").float(), level.at("is_acceptable").bool()))
+  levels.filter_map(((nominal, is_acceptable)) => if is_acceptable { none } else { some(nominal) })
+}
+
 pub fn lab_limits_in(reply: Reply) -> (Text, Text) {
   (reply.json_at("lab_lloq"), reply.json_at("lab_uloq"))
 }

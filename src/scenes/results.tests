@@ -4,13 +4,13 @@ import sha256
 import tasks
 import server/scenarios { Reply, TestClient }
 import /src/calibration { LabLimits }
-import /src/example_plate { with_standards }
+import /src/example_plate { example_with, with_standards }
 import /src/main { with_server }
 import /src/random_plate
 import /src/sample_plate { density, export_text, layout_text }
 import /src/shown
-import ./replies { field_of, path_of, range_in, result_in, verdict }
-import ./requests { finished_run, revised, sign_up, upload, upload_files, wait_for_fits }
+import ./replies { failed_standards, field_of, path_of, range_in, result_in, verdict }
+import ./requests { excluding, finished_run, revised, sign_up, upload, upload_files, wait_for_fits }
 
 with scenarios
 
@@ -80,6 +80,34 @@ test "a run's own max_cv decides which replicates are flagged" {
   })
 }
 
+test "a standard with a saturated well is judged by its other one" {
+  with_server(() => {
+    ann = sign_up("ann")
+    run = ann.get(finished_run(ann, example_with([("A2", "OVRFLW")])))
+    expect failed_standards(run) == [] and range_in(run) == ("15.625", "1000")
+    expect verdict(run, :well("A1")) == ("998.3", `["incomplete_replicates"]`)
+    expect verdict(run, :sample("mouse 1")) == ("1818", "[]")
+  })
+}
+
+// These standards show a hook effect, so the top one reads lower than the next three.
+test "a failed standard's own wells get no flag for its failing" {
+  with_server(() => {
+    ann = sign_up("ann")
+    run = ann.get(
+      finished_run(
+        ann,
+        with_standards(
+          "1.400 1.390 2.100 2.080 1.900 1.910 1.500 1.490 0.970 0.960 0.540 0.530 0.280 0.270"
+        ),
+      )
+    )
+
+    expect failed_standards(run).has(1000.0) and range_in(run) == ("31.25", "125")
+    expect field_of(run, :standard(1000.0), "flags") == "[]"
+  })
+}
+
 test "the curve is served as a picture" {
   with_server(() => {
     ann = sign_up("ann")
@@ -99,6 +127,21 @@ test "the results sheet is a CSV download" {
     expect download.header("content-disposition").starts_with("attachment")
     expect download.body.lines()[0].ends_with(",lloq,uloq,revision,weighting,exclusion_reason")
     expect download.body.contains("A10,unknown,serum,,10,1.25,1.2,,30,300,pg/mL,,300,0,,1,64")
+  })
+}
+
+test "a sheet's file is named for its run, and for any revision but the first" {
+  with_server(() => {
+    ann = sign_up("ann")
+    run = finished_run(ann)
+    (id, second) = (ann.get(run).text_at("id"), revised(ann, run, excluding(["E4"])))
+    for (path, name) in [
+      (run, "results-{id}.csv"),
+      ("{run}/revisions/1", "results-{id}.csv"),
+      (second, "results-{id}-revision-2.csv"),
+    ] {
+      expect ann.get("{path}/results.csv").header("content-disposition").contains("\"{name}\"")
+    }
   })
 }
 

@@ -1,11 +1,11 @@
 // Which uploads are accepted, and when two are the same run.
 import tasks
-import server/scenarios { anonymous }
+import server/scenarios { anonymous, server_log }
 import /src/example_plate { example_export, example_layout }
 import /src/main { with_server }
 import /src/sample_plate { export_text, layout_text }
 import ./replies { field_of, number_of, verdict }
-import ./requests { file_parts, finished_run, post_form, sign_up, upload, upload_files }
+import ./requests { file_parts, finished_run, limits, post_form, sign_up, upload, upload_files }
 
 with scenarios
 
@@ -52,6 +52,36 @@ test "the same upload gives the same run, and any difference gives another" {
     ]
 
     expect Set.of(others.map(reply => reply.text_at("id")) + ids).size == 12
+  })
+}
+
+test "a layout's columns may be in any order and case, and its others are ignored" {
+  with_server(() => {
+    ann = sign_up("ann")
+    lines = example_layout.lines().map(line => line.split(',').list().reversed().join(","))
+    plan = lines[0].upper_ascii() + ",NOTES\n" + lines[1..].map(line => "{line},1.000\n").join("")
+    (usual, other) = (finished_run(ann), finished_run(ann, plan: plan))
+    expect other != usual
+    expect ann.get("{other}/results.csv").body == ann.get("{usual}/results.csv").body
+  })
+}
+
+test "an upload with several mistakes is told of max_cv, the layout, the export and then a limit" {
+  with_server(() => {
+    ann = sign_up("ann")
+    no_blank = example_layout.replace("H1:H2,blank", "H1:H2,empty")
+    two_grids = (example_export.lines().last_items(9).join("\n") + "\n").repeat(2)
+    bad_limit = limits("1,000", none)
+    replies = [
+      upload_files(ann, two_grids, no_blank, bad_limit + [("max_cv", "0")]),
+      upload_files(ann, two_grids, no_blank, bad_limit),
+      upload_files(ann, two_grids, example_layout, bad_limit),
+      upload_files(ann, example_export, example_layout, bad_limit),
+    ]
+
+    expect replies.all(reply => reply.status() == 400)
+    expect replies.map(reply => reply.text_at("field"))
+      == ["max_cv", "layout", "export", "lab_lloq"]
   })
 }
 
@@ -173,5 +203,18 @@ test "one name that's typed two ways is refused, with both" {
     expect verdict(run, :sample("mouse 3")) == ("888", "[]")
     expect number_of(run, :sample("mouse3"), "concentration", 5) == "1486.5"
     expect field_of(run, :sample("mouse3"), "flags") == "[]"
+  })
+}
+
+test "those names are sent back just as they were typed, and aren't logged" {
+  with_server(() => {
+    plan = example_layout.replace("QC high", `{names} QC`).replace("mouse 4", `{names} qc`)
+    reply = upload_files(sign_up("ann"), example_export, plan)
+    expect reply.status() == 400
+    expect reply.text_at("message")
+      == `layout: two names differ only in case or spacing: "{names} QC" in A3 and "{names} qc" in F3`
+
+    log = server_log(0).join("\n")
+    expect log.contains("POST /runs") and not log.contains(`{names}`)
   })
 }
