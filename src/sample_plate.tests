@@ -1,7 +1,7 @@
 // A plate whose true concentrations are known, for the tests to share.
 import ./analysis { Report }
 import ./calibration { LabLimits }
-import ./layout
+import ./layout_file
 import ./plate
 import ./readings
 import ./upload { Inputs }
@@ -59,7 +59,7 @@ pub fn inputs_of(raw_export: Str, plan: Str) -> Inputs {
     file_name: "export.csv",
     unit: "",
     max_cv: 20.0,
-    layout: layout.parse(plan),
+    layout: layout_file.parse(plan),
     readings: readings.parse(raw_export),
   }
 }

@@ -7,9 +7,11 @@ import sha256
 import server/http { Request, Response }
 import ./calibration { LabLimit, LabLimits }
 import ./layout { Layout }
+import ./layout_file
 import ./plate
 import ./readings { Readings }
 import ./replicates { MaxCv }
+import ./spelling
 
 pub type Label = Text where it.char_count() <= 200 and it.chars.all(char => can_be_drawn(char))
 
@@ -49,7 +51,7 @@ pub fn read(form: multipart.Form) -> Upload {
     } else {
       default_max_cv
     },
-    layout: layout.parse(layout_text) catch problem { fail bad_layout(problem) },
+    layout: read_layout(layout_text) catch spelling.Clash(clash) { fail two_spellings(clash) },
     readings: readings.parse(export_file.content) catch problem {
       fail invalid("export", problem.message())
     },
@@ -101,6 +103,12 @@ fn label(field: Str, text: Str) -> Label {
   )
 }
 
+fn read_layout(text: Str) -> Layout {
+  layout_file.parse(text) catch layout_file.Problem(problem) {
+    fail invalid("layout", problem.message())
+  }
+}
+
 fn read_max_cv(text: Str) -> MaxCv {
   if plate.parse_number(text.trim()) is some(number) and MaxCv.of(number) is some(max_cv) {
     return max_cv
@@ -124,7 +132,7 @@ fn read_lab_limits(fields: multipart.Fields, layout_text: Str) -> LabLimits {
 fn read_lab_limit(fields: multipart.Fields, field: Str, layout_text: Str) -> LabLimit? {
   text = (try fields.get(field)).trim()
   both = fields.get_all("lab_lloq") + fields.get_all("lab_uloq")
-  if layout.is_ambiguous_in(layout_text, text, both.map(limit => limit.trim())) {
+  if layout_file.is_ambiguous_in(layout_text, text, both.map(limit => limit.trim())) {
     fail invalid(
       field,
       "a number such as 1,000 or 1.000 is ambiguous here, so write 1000, or add a 0 if it's a decimal",
@@ -143,10 +151,11 @@ pub fn invalid(field: Str, why: Sentence) -> error.Error {
 }
 
 // An error's message is logged, so samples' names travel beside it, and `refusal_reply` adds them.
-fn bad_layout(problem: layout.Problem) -> error.Error {
-  refusal = invalid("layout", problem.message())
-  :two_spellings(one, other) = problem else return refusal
-  names = [one, other].map(typed => "\"{typed.name}\" in {plate.name(typed.well)}").join(" and ")
+fn two_spellings(clash: spelling.Clash) -> error.Error {
+  refusal = invalid("layout", "two names differ only in case or spacing")
+  names = [clash.first, clash.second]
+    .map(typed => "\"{typed.name}\" in {plate.name(typed.well)}")
+    .join(" and ")
   error.with_sentence(refusal, `{names}`, [("names", names)])
 }
 

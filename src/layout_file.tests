@@ -11,10 +11,10 @@ const curve_lines = """
 
   """
 
-fn with_lines(lines: Str) -> Text { header + curve_lines + lines }
+pub fn with_lines(lines: Str) -> Text { header + curve_lines + lines }
 
 fn message_for(text: Str) -> Text {
-  _ = parse(text) catch problem { return "{problem.message()}" }
+  _ = parse(text) catch Problem(problem) { return "{problem.message()}" }
   "accepted"
 }
 
@@ -114,7 +114,7 @@ test "a line that comes after a full plate isn't ignored" {
   }
 
   expect message_for(text) == "accepted"
-  expect parse(text + "H12,blank,,,\n".repeat(each(1, 500))) fails :two_roles(95)
+  expect parse(text + "H12,blank,,,\n".repeat(each(1, 500))) fails :bad_plate(:two_roles(95))
 }
 
 test "one concentration counts once, however it's written" {
@@ -122,7 +122,7 @@ test "one concentration counts once, however it's written" {
   expect message_for(text) == "needs 5 distinct standard concentrations, and has 4"
 }
 
-expect parse(with_lines("C1:H12,empty,,,").replace("blank", "empty")) fails :no_blank
+expect parse(with_lines("C1:H12,empty,,,").replace("blank", "empty")) fails :bad_plate(:no_blank)
 expect parse("well,role\nA1,blank") fails :bad_line(1, _)
 
 test "a bad line is refused with its number and the reason" {
@@ -144,65 +144,6 @@ test "a bad line is refused with its number and the reason" {
   expect message_for(with_lines(line)).starts_with("line 8: {reason}")
 }
 
-table Gap        | written: Str {
-  space          | " "
-  two_spaces     | "  "
-  tab            | "\t"
-  line_break     | "\n"
-  no_break       | "\u{a0}"
-  narrow         | "\u{202f}"
-  wide_and_plain | "\u{3000} "
-}
-
-// One way to type a name of three words, and the role that it's given.
-data Typing { capitals: [Bool; 3], gaps: [Gap; 2], is_control: Bool, is_diluted: Bool }
-
-fn Typing.name(self, words: [Str]) -> Text {
-  cased = List.filled_by(3, i => if @capitals[i] { words[i].upper_ascii() } else { copy words[i] })
-  cased[0] + @gaps[0].written + cased[1] + @gaps[1].written + cased[2]
-}
-
-fn Typing.line(self, well: Well, words: [Str]) -> Text {
-  (role, dilution) = if @is_control {
-    ("control", "")
-  } else {
-    ("unknown", if @is_diluted { "100" } else { "1" })
-  }
-
-  "{plate.name(well)},{role},\"{@name(words)}\",,{dilution}\n"
-}
-
-// The first name is in C1, and the second is in the well that's `distance` after it.
-fn with_names(typings: [Typing; 2], words: [[Str; 3]; 2], distance: Int) -> Text {
-  var lines = typings[1].line(24 + distance, words[1]) + typings[0].line(24, words[0])
-  for well in 25..well_count {
-    if well != 24 + distance { lines.add("{plate.name(well)},unknown,serum {well},,1\n") }
-  }
-
-  with_lines(lines)
-}
-
-test "a name is refused unless it's typed the same way each time" (typings: [Typing; 2]) {
-  words = ["mouse", "é", "z3"]
-  (one, other) = (typings[0], each(typings[1], Typing { ..typings[0], is_control: true }))
-  message = message_for(with_names([one, other], [words, words], each(1, 71)))
-  expect (message == "accepted") == (one.name(words) == other.name(words))
-}
-
-test "any other difference makes names separate samples" (typings: [Typing; 2]) {
-  words = each(
-    ["mouse", "É", "z3"],
-    ["mouse", "e", "z3"],
-    ["mouse", "éz", "3"],
-    ["mouse", "é", "z 3"],
-    ["mouse", "é", "z-3"],
-    ["mouse", "é", "z03"],
-  )
-
-  roles = parse(with_names(typings, [["mouse", "é", "z3"], words], 1)).roles
-  expect roles[25].sample_name() == typings[1].name(words)
-}
-
 type Level = Int where 0 <= it < 8
 
 test "a layout is accepted exactly when it has five distinct concentrations" (levels: [Level; 12]) {
@@ -211,13 +152,12 @@ test "a layout is accepted exactly when it has five distinct concentrations" (le
 
   distinct = Set.of(levels).keys().sorted()
   if distinct.size < 5 {
-    expect parse(text) fails :too_few_levels(_)
+    expect parse(text) fails :bad_plate(:too_few_levels(_))
   } else {
     expect parse(text).levels == distinct.map(level => F64(level))
   }
 }
 
 test "no text causes a panic" (text: Text) {
-  _ = message_for(text)
-  _ = message_for(with_lines(text))
+  _ = message_for(each(text, with_lines(text))) catch spelling.Clash(_) { return }
 }
