@@ -49,7 +49,7 @@ Each of these holds for every revision of a run.
 - A layout's columns may be in any order and either case, and its other columns are ignored.
 - Spaces around a name are ignored. In a name, a space is any of Unicode's white space, such as a tab, a line break or a no-break space, but not a zero-width one.
 - A layout's number such as `1,000` is refused as ambiguous. Any other comma in a number is a decimal comma. One such as `1.000` or `15.625` is refused too if another number has a decimal comma, or if the file isn't comma-separated and no number shows a decimal point, as `62.5` does. `15,6250` and `15.6250` are always decimals.
-- A lab's limit is read, or refused as ambiguous, as if both limits were among the layout's numbers. `50` and `50.0` are the same upload.
+- A lab's limit is read, or refused as ambiguous, as if both limits were among the layout's numbers. `50` and `50.0` are the same upload. In a density or in `max_cv`, a point or a comma is always decimal.
 - A line of a second grid has its letter, in either case, as a cell by itself. Where spaces separate the cells, the letter comes first or is followed by a reading. So a plate map lettered A to H is refused, but lines such as `A1,0.5` and `Row A was washed` are ignored.
 - An export that's cut short inside its last cell is accepted, so one that ends in `2.` gives H12 a density of 2. A cut in an earlier cell is refused.
 - Densities are from -100 to 100, concentrations are 0 or from 1e-18 to 1e18, and dilutions are from 1 to 1e18.

@@ -3,6 +3,7 @@ import csv
 import error { Sentence }
 import unicode
 import ./layout { Concentration, Dilution, Entry, Layout, Role, SampleName }
+import ./notation { Notation }
 import ./plate { well_count }
 import ./spelling
 
@@ -15,30 +16,35 @@ pub fn Problem.message(self) -> Sentence {
   }
 }
 
+// `notation` is how the file writes its numbers, which is also how a lab's limits are read.
+pub data LayoutFile { plan: Layout, notation: Notation }
+
 // Fails with a Problem, or with a `spelling.Clash`.
-pub fn parse(text: Str) -> Layout {
-  (entries, _) = read_entries(text) catch csv.ParseError(failure) {
+pub fn parse(text: Str) -> LayoutFile {
+  separator = csv.guess_separator(text)
+  (entries, numbers) = read_entries(text, separator) catch csv.ParseError(failure) {
     fail Problem.bad_line(failure.line, "{failure.kind.message()}")
+  }
+
+  var written_in = Notation(separator)
+  for number in numbers { written_in.learn_from(number.text) }
+  if numbers.first_where(number => written_in.is_ambiguous(number.text)) is some(doubtful) {
+    fail Problem.bad_line(
+      doubtful.line,
+      "a number such as 1.000 is ambiguous here, so write 1000, or add a 0 if it's a decimal",
+    )
   }
 
   plan = layout.assemble(entries) catch problem { fail Problem.bad_plate(problem) }
   spelling.check(plan)
-  plan
-}
-
-// Returns whether `number` would be refused as ambiguous if it and `others` were in this layout.
-pub fn is_ambiguous_in(text: Str, number: Str, others: [Str]) -> Bool {
-  if not may_be_thousands(number, '.') { return may_be_thousands(number, ',') }
-
-  (_, written) = read_entries(text) catch _ { panic("the layout has been parsed") }
-  numbers = written.map(each_one => copy each_one.text) + others.map(other => copy other)
-  may_group_by_points(numbers, csv.guess_separator(text))
+  LayoutFile { plan, notation: written_in }
 }
 
 const columns: List<Text> = ["wells", "role", "sample", "concentration", "dilution"]
 
-fn read_entries(text: Str) -> (List<Entry>, List<WrittenNumber>) {
-  separator = csv.guess_separator(text)
+data WrittenNumber { line: Int, text: Text }
+
+fn read_entries(text: Str, separator: csv.Separator) -> (List<Entry>, List<WrittenNumber>) {
   var reader = csv.named_reader(text, separator, max_cells: 100)
   reader.rename_columns(name => unicode.trim(name).lower_ascii())
   if not columns.all(column => reader.names.has(column)) {
@@ -60,29 +66,7 @@ fn read_entries(text: Str) -> (List<Entry>, List<WrittenNumber>) {
     if entries.size > well_count { break }
   }
 
-  check_points(numbers, separator)
   (entries, numbers)
-}
-
-data WrittenNumber { line: Int, text: Text }
-
-fn check_points(numbers: [WrittenNumber], separator: csv.Separator) {
-  doubtful = numbers.first_where(number => may_be_thousands(number.text, '.')) else return
-  if may_group_by_points(numbers.map(number => copy number.text), separator) {
-    fail Problem.bad_line(
-      doubtful.line,
-      "a number such as 1.000 is ambiguous here, so write 1000, or add a 0 if it's a decimal",
-    )
-  }
-}
-
-// A spreadsheet that writes decimal commas writes a thousand as 1.000. So such a number is taken as
-// a decimal only where the rest of the file shows that it wasn't saved by one.
-fn may_group_by_points(numbers: [Text], separator: csv.Separator) -> Bool {
-  has_decimal_comma = numbers.any(number => number.contains(","))
-  has_decimal_point =
-    numbers.any(number => number.contains(".") and not may_be_thousands(number, '.'))
-  has_decimal_comma or (separator != ',' and not has_decimal_point)
 }
 
 data BadCell { why: Sentence }
@@ -137,19 +121,14 @@ fn read_dilution(row: csv.Reader) -> Dilution {
   fail BadCell { why: "dilution must be a factor from 1 to 1e18, such as 10 for 1 in 10" }
 }
 
+// Whether 1.000 is ambiguous depends on the rest of the file, so `parse` asks that afterward.
 fn read_number(row: csv.Reader, column: Str) -> F64? {
   text = cell(row, column)
-  if may_be_thousands(text, ',') {
+  if notation.is_always_ambiguous(text) {
     fail BadCell {
       why: "a number such as 1,000 is ambiguous, so write 1000, or add a 0 if it's a decimal",
     }
   }
 
-  plate.parse_number(text)
-}
-
-fn may_be_thousands(number: Str, mark: u8) -> Bool {
-  (whole, rest) = number.cut(mark)
-  digits = rest else return false
-  digits.size == 3 and digits.to_u64() is not none and whole.to_int() is some(count) and count > 0
+  notation.parse_number(text)
 }

@@ -65,7 +65,3 @@ pub fn parse_block(text: Str) -> Block? {
     right: max(one % column_count, other % column_count),
   }
 }
-
-// Reads a number that has a decimal point or a decimal comma, since readers and spreadsheets write
-// whichever their computer uses.
-pub fn parse_number(cell: Str) -> F64? { cell.replace(",", ".").to_float() }

@@ -17,5 +17,3 @@ test "a block is the rectangle between its corners" {
 }
 
 expect parse_block("A1:") is none and parse_block("A1:B2:C3") is none
-expect parse_number("0,125") == 0.125 and parse_number("1e-3") == 0.001
-expect parse_number("1,234.5") is none and parse_number("nan") is none

@@ -147,7 +147,7 @@ pub fn Plate.report(
   weighting: Weighting = :equal,
   lab: LabLimits = LabLimits {},
 ) -> Report? {
-  (plan, read) = (layout_file.parse(@layout_text()), readings.parse(@export_text()))
+  (plan, read) = (layout_file.parse(@layout_text()).plan, readings.parse(@export_text()))
   expect plan.roles == @roles and read.wells == @cells
   analysis.analyze(plan, read, @max_cv, excluded, weighting, lab) catch _ { return none }
 }
@@ -167,7 +167,7 @@ test "most are still fitted with wells excluded, and some of those lose a whole 
     excluded = made.wells_to_exclude(u64(seed))
     report = made.report(excluded, :inverse_square) else continue
     fitted += 1
-    lost = layout_file.parse(made.layout_text()).levels_lost_with(excluded)
+    lost = layout_file.parse(made.layout_text()).plan.levels_lost_with(excluded)
     if report.wells.any(well => well.flags.has(:excluded)) and lost.size > 0 {
       with_lost_standard += 1
     }

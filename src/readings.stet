@@ -6,6 +6,7 @@ import csv
 import error { Sentence }
 import unicode
 import server/store
+import ./notation
 import ./plate { Row, Well, column_count, row_count, well_count }
 
 // No reader measures much beyond 6, so a number outside these bounds isn't an optical density.
@@ -167,5 +168,5 @@ fn parse_reading(cell: Str) -> Reading? {
     return :saturated
   }
 
-  :density(try Density.of(try plate.parse_number(cell)))
+  :density(try Density.of(try notation.parse_number(cell)))
 }

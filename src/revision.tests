@@ -4,7 +4,7 @@ import ./sample_plate { at, inputs, layout_text }
 
 fn excluding(entries: [(Str, Str)], plan: Str = layout_text) -> Choices {
   exclude = entries.map(((well, reason)) => AskedExclusion { well, reason })
-  read(Asked { exclude }, layout_file.parse(plan))
+  read(Asked { exclude }, layout_file.parse(plan).plan)
 }
 
 fn refusal(entries: [(Str, Str)], plan: Str = layout_text) -> Text? {
@@ -68,5 +68,6 @@ test "exclusions that leave enough are accepted on any plate" (seed: u64) {
   made = random_plate.from_seed(seed)
   wells = made.wells_to_exclude(seed)
   exclude = wells.reversed().map(well => AskedExclusion { well: well_name(well), reason: "dry" })
-  expect read(Asked { exclude }, layout_file.parse(made.layout_text())).excluded_wells() == wells
+  expect read(Asked { exclude }, layout_file.parse(made.layout_text()).plan).excluded_wells()
+    == wells
 }

@@ -59,7 +59,7 @@ pub fn inputs_of(raw_export: Str, plan: Str) -> Inputs {
     file_name: "export.csv",
     unit: "",
     max_cv: 20.0,
-    layout: layout_file.parse(plan),
+    layout: layout_file.parse(plan).plan,
     readings: readings.parse(raw_export),
   }
 }

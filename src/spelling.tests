@@ -60,6 +60,6 @@ test "any other difference makes names separate samples" (typings: [Typing; 2]) 
     ["mouse", "é", "z03"],
   )
 
-  roles = parse(with_names(typings, [["mouse", "é", "z3"], words], 1)).roles
+  roles = parse(with_names(typings, [["mouse", "é", "z3"], words], 1)).plan.roles
   expect roles[25].sample_name() == typings[1].name(words)
 }

@@ -7,7 +7,8 @@ import sha256
 import server/http { Request, Response }
 import ./calibration { LabLimit, LabLimits }
 import ./layout { Layout }
-import ./layout_file
+import ./layout_file { LayoutFile }
+import ./notation { Notation }
 import ./plate
 import ./readings { Readings }
 import ./replicates { MaxCv }
@@ -37,31 +38,36 @@ const default_max_cv = 20.0
 pub fn read(form: multipart.Form) -> Upload {
   refuse_unread_parts(form)
 
-  export_file = error.check_field("export", form.file("export"), "is needed, as a file")
-  layout_file = error.check_field("layout", form.file("layout"), "is needed, as a file")
-  layout_text = error.check_field("layout", layout_file.content.utf8(), "must be saved as UTF-8")
-  file_name = label("export", export_file.header.client_file_name)
+  export_part = error.check_field("export", form.file("export"), "is needed, as a file")
+  layout_part = error.check_field("layout", form.file("layout"), "is needed, as a file")
+  layout_text = error.check_field("layout", layout_part.content.utf8(), "must be saved as UTF-8")
+
+  // An upload that has several mistakes is told of the first, in this order.
+  file_name = label("export", export_part.header.client_file_name)
+  name = label("name", form.fields.get("name") else file_name)
+  unit = label("unit", form.fields.get("unit") else "")
+  max_cv = read_max_cv(form.fields)
+  layout_read = read_layout(layout_text) catch spelling.Clash(clash) { fail two_spellings(clash) }
+  plate_readings = readings.parse(export_part.content) catch problem {
+    fail invalid("export", problem.message())
+  }
+
+  lab = read_lab_limits(form.fields, layout_read.notation)
 
   inputs = Inputs {
-    name: label("name", form.fields.get("name") else file_name),
+    name,
     file_name,
-    unit: label("unit", form.fields.get("unit") else ""),
-    max_cv: if form.fields.get("max_cv") is some(text) {
-      read_max_cv(text)
-    } else {
-      default_max_cv
-    },
-    layout: read_layout(layout_text) catch spelling.Clash(clash) { fail two_spellings(clash) },
-    readings: readings.parse(export_file.content) catch problem {
-      fail invalid("export", problem.message())
-    },
-    lab: read_lab_limits(form.fields, layout_text),
+    unit,
+    max_cv,
+    layout: layout_read.plan,
+    readings: plate_readings,
+    lab,
   }
 
   Upload {
     inputs,
-    raw_export: export_file.content,
-    fingerprint: fingerprint(inputs, export_file.content, layout_text),
+    raw_export: export_part.content,
+    fingerprint: fingerprint(inputs, export_part.content, layout_text),
   }
 }
 
@@ -103,24 +109,30 @@ fn label(field: Str, text: Str) -> Label {
   )
 }
 
-fn read_layout(text: Str) -> Layout {
+fn read_layout(text: Str) -> LayoutFile {
   layout_file.parse(text) catch layout_file.Problem(problem) {
     fail invalid("layout", problem.message())
   }
 }
 
-fn read_max_cv(text: Str) -> MaxCv {
-  if plate.parse_number(text.trim()) is some(number) and MaxCv.of(number) is some(max_cv) {
+fn read_max_cv(fields: multipart.Fields) -> MaxCv {
+  text = fields.get("max_cv") else return default_max_cv
+  if notation.parse_number(text.trim()) is some(number) and MaxCv.of(number) is some(max_cv) {
     return max_cv
   }
 
   fail invalid("max_cv", "must be a percentage above 0, such as 15")
 }
 
-// The layout has to have been parsed already.
-fn read_lab_limits(fields: multipart.Fields, layout_text: Str) -> LabLimits {
-  lloq = read_lab_limit(fields, "lab_lloq", layout_text)
-  uloq = read_lab_limit(fields, "lab_uloq", layout_text)
+// The limits are read as if they were among the layout's numbers.
+fn read_lab_limits(fields: multipart.Fields, of_layout: Notation) -> LabLimits {
+  var written_in = of_layout
+  for text in fields.get_all("lab_lloq") + fields.get_all("lab_uloq") {
+    written_in.learn_from(text.trim())
+  }
+
+  lloq = read_lab_limit(fields, "lab_lloq", written_in)
+  uloq = read_lab_limit(fields, "lab_uloq", written_in)
   if not calibration.are_in_order(lloq, uloq) {
     fail invalid("lab_lloq", "must be less than lab_uloq")
   }
@@ -129,17 +141,16 @@ fn read_lab_limits(fields: multipart.Fields, layout_text: Str) -> LabLimits {
 }
 
 // Returns none only if the field wasn't sent.
-fn read_lab_limit(fields: multipart.Fields, field: Str, layout_text: Str) -> LabLimit? {
+fn read_lab_limit(fields: multipart.Fields, field: Str, written_in: Notation) -> LabLimit? {
   text = (try fields.get(field)).trim()
-  both = fields.get_all("lab_lloq") + fields.get_all("lab_uloq")
-  if layout_file.is_ambiguous_in(layout_text, text, both.map(limit => limit.trim())) {
+  if written_in.is_ambiguous(text) {
     fail invalid(
       field,
       "a number such as 1,000 or 1.000 is ambiguous here, so write 1000, or add a 0 if it's a decimal",
     )
   }
 
-  if plate.parse_number(text) is some(number) and LabLimit.of(number) is some(limit) {
+  if notation.parse_number(text) is some(number) and LabLimit.of(number) is some(limit) {
     return limit
   }
 

@@ -83,7 +83,7 @@ fn revise_to_the_limit(api: web.Client) {
   }
 }
 
-// Limits that look like thousands are the slowest to read, since the layout is read again for each.
+// This is nearly the largest layout, with limits that are read by how it writes its numbers.
 fn upload_largest_layout(api: web.Client) {
   plan = concat([example_layout, ",,,,\n".repeat(209_000)])
   id = upload(api, example_export, plan, [
