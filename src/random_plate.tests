@@ -5,14 +5,14 @@ import random
 import ./analysis { Report }
 import ./calibration { LabLimit, LabLimits }
 import ./fitting { Weighting }
+import ./flags
+import ./label { Label }
 import ./layout { Concentration, Dilution, Role, SampleName }
 import ./layout_file
 import ./plate { Well }
 import ./readings { Density, Reading, Readings }
 import ./replicates { MaxCv }
 import ./revision { Choices, Exclusion }
-import ./upload { Label }
-import ./flags
 
 // `roles` and `cells` are indexed by well.
 pub data Plate { roles: List<Role>, cells: List<Reading>, max_cv: MaxCv }

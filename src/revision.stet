@@ -3,9 +3,10 @@ import error { Sentence }
 import json { Json }
 import unicode
 import ./fitting { Weighting }
+import ./label { Label }
 import ./layout { Layout, min_levels }
 import ./plate { Well, well_count }
-import ./upload { Label, invalid }
+import ./refusals { invalid }
 
 pub const max_revisions = 20
 

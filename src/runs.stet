@@ -16,6 +16,7 @@ import ./analysis { Report }
 import ./fits
 import ./plot
 import ./queries
+import ./refusals
 import ./revision { Asked, Choices, RevisionNumber, max_revisions }
 import ./run_view { RevisionView, RunView, Status }
 import ./sheet
@@ -30,7 +31,7 @@ const max_revision_bytes = 1 << 20
 
 pub fn add_routes(edit router: http.Router<Text>) {
   router.with(http.Options { max_body: max_upload_bytes }, group => {
-    group.with_errors(upload.refusal_reply, uploads => uploads.write("POST /runs", create))
+    group.write("POST /runs", create)
   })
 
   router.with(http.Options { max_body: max_revision_bytes }, group => {
@@ -52,9 +53,12 @@ data Uploaded is Json { id: Text }
 
 // `attachments.create` ignores idempotency keys, so a retry is recognized by what it uploads, and
 // gets the run that's already there.
-fn create(caller: SignedIn<Text>, request: Request, form: multipart.Form) -> Accepted<Uploaded> {
+fn create(caller: SignedIn<Text>, request: Request, form: multipart.Form) -> Response {
   queries.refuse_any(request, "an upload's settings go in its form, and not in the query")
-  Upload { inputs, raw_export, fingerprint } = request.compute(() => upload.read(form))
+  Upload { inputs, raw_export, fingerprint } = match request.compute(() => upload.read(form)) {
+    :valid(sent) => sent
+    :two_spellings(clash) => return refusals.invalid_reply("layout", clash.message())
+  }
 
   var at: Size = 0
   run_id = attachments.create(
@@ -80,7 +84,7 @@ fn create(caller: SignedIn<Text>, request: Request, form: multipart.Form) -> Acc
   )
 
   fits.enqueue((caller.id, run_id, 1))
-  Accepted(Uploaded { id: run_id })
+  Accepted(Uploaded { id: run_id }).respond()
 }
 
 data Revised is Json { revision: Int }

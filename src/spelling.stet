@@ -8,6 +8,12 @@ pub data Spelling { well: Well, name: SampleName }
 
 pub data Clash { first: Spelling, second: Spelling }
 
+pub fn Clash.message(self) -> Text {
+  "two names differ only in case or spacing: {@first.quoted()} and {@second.quoted()}"
+}
+
+fn Spelling.quoted(self) -> Text { "\"{@name}\" in {plate.name(@well)}" }
+
 // This can't be a claim on Layout, because a run that was saved with such names still has to open.
 pub fn check(plan: Layout) {
   var seen = Map<Text, Spelling>()

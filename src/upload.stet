@@ -1,23 +1,17 @@
 // Reads and checks the form that starts a run, before anything is saved.
 import codec
-import error { Sentence }
-import json
+import error
 import multipart
 import sha256
-import server/http { Request, Response }
 import ./calibration { LabLimit, LabLimits }
+import ./label { Label }
 import ./layout { Layout }
 import ./layout_file { LayoutFile }
 import ./notation { Notation }
-import ./plate
 import ./readings { Readings }
+import ./refusals { invalid }
 import ./replicates { MaxCv }
 import ./spelling
-
-pub type Label = Text where it.char_count() <= 200 and it.chars.all(char => can_be_drawn(char))
-
-// Labels go in the plot, and XML can't hold these even if they're escaped.
-fn can_be_drawn(char: Char) -> Bool { char >= ' ' and char is not '\u{fffe}' | '\u{ffff}' }
 
 // Everything that a run was given. `unit` only labels the concentrations.
 pub data Inputs {
@@ -33,9 +27,12 @@ pub data Inputs {
 // Two uploads have the same `fingerprint` only if their files and settings are the same.
 pub data Upload { inputs: Inputs, raw_export: List<u8>, fingerprint: Text }
 
+// Every other refusal is an error. This one names samples, which have to stay out of the log.
+pub type Received = valid(Upload) | two_spellings(spelling.Clash)
+
 const default_max_cv = 20.0
 
-pub fn read(form: multipart.Form) -> Upload {
+pub fn read(form: multipart.Form) -> Received {
   refuse_unread_parts(form)
 
   export_part = error.check_field("export", form.file("export"), "is needed, as a file")
@@ -43,11 +40,14 @@ pub fn read(form: multipart.Form) -> Upload {
   layout_text = error.check_field("layout", layout_part.content.utf8(), "must be saved as UTF-8")
 
   // An upload that has several mistakes is told of the first, in this order.
-  file_name = label("export", export_part.header.client_file_name)
-  name = label("name", form.fields.get("name") else file_name)
-  unit = label("unit", form.fields.get("unit") else "")
+  file_name = read_label("export", export_part.header.client_file_name)
+  name = read_label("name", form.fields.get("name") else file_name)
+  unit = read_label("unit", form.fields.get("unit") else "")
   max_cv = read_max_cv(form.fields)
-  layout_read = read_layout(layout_text) catch spelling.Clash(clash) { fail two_spellings(clash) }
+  layout_read = read_layout(layout_text) catch spelling.Clash(clash) {
+    return :two_spellings(clash)
+  }
+
   plate_readings = readings.parse(export_part.content) catch problem {
     fail invalid("export", problem.message())
   }
@@ -64,11 +64,11 @@ pub fn read(form: multipart.Form) -> Upload {
     lab,
   }
 
-  Upload {
+  :valid(Upload {
     inputs,
     raw_export: export_part.content,
     fingerprint: fingerprint(inputs, export_part.content, layout_text),
-  }
+  })
 }
 
 // A max_cv that's misspelled, or sent as a file, would otherwise leave the default in force.
@@ -101,7 +101,7 @@ fn fingerprint(inputs: Inputs, raw_export: [u8], layout_text: Str) -> Text {
   codec.hex(whole.digest())
 }
 
-fn label(field: Str, text: Str) -> Label {
+fn read_label(field: Str, text: Str) -> Label {
   error.check_field(
     field,
     Label.of(text),
@@ -155,26 +155,4 @@ fn read_lab_limit(fields: multipart.Fields, field: Str, written_in: Notation) ->
   }
 
   fail invalid(field, "must be a number from 1e-18 to 1e18, with no unit")
-}
-
-pub fn invalid(field: Str, why: Sentence) -> error.Error {
-  error.with_field(error.bad_request(why), field)
-}
-
-// An error's message is logged, so samples' names travel beside it, and `refusal_reply` adds them.
-fn two_spellings(clash: spelling.Clash) -> error.Error {
-  refusal = invalid("layout", "two names differ only in case or spacing")
-  names = [clash.first, clash.second]
-    .map(typed => "\"{typed.name}\" in {plate.name(typed.well)}")
-    .join(" and ")
-  error.with_sentence(refusal, `{names}`, [("names", names)])
-}
-
-pub fn refusal_reply(request: Request, failure: error.Error) -> Response {
-  some((_, [("names", names)])) = failure.sentence() else return http.coded_errors(request, failure)
-  body = json.object()
-    .put("error", http.error_code(request, failure))
-    .put("message", "{failure.public_message()}: {names}")
-    .put("field", error.field_of(failure))
-  http.json(failure.status, body.finish())
 }
