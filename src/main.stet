@@ -5,9 +5,9 @@
 // What must never happen, and what stops it. Check every change against these.
 // - A well has no role or two, or a layout has under five standards. See the claims in
 //   layout.stet and layout_assembly.stet.
-// - An upload is misread without warning. readings.stet refuses a second grid, notation.stet finds
-//   an ambiguous number, spelling.stet refuses a name that's typed two ways, and upload.stet a part
-//   that it wouldn't read. Their tests draw such cases.
+// - An upload is misread without warning. It's refused for a second grid (second_grid.stet), an
+//   ambiguous number (notation.stet), a name that's typed two ways (spelling.stet), or a part that
+//   wouldn't be read (upload.stet). Their tests draw such cases.
 // - A request that was meant for one revision shows or deletes something else. Each route for one
 //   run calls `queries.refuse_any`, and main.tests tries that on every such route, even a new one.
 // - A curve is shown that didn't converge or isn't monotone. Only `fitting.fit` can make a Fit, and

@@ -2,6 +2,8 @@
 //
 // Readers put a grid of 8 rows and 12 columns among lines about the instrument and the protocol.
 // This finds the grid by its column numbers, and ignores the rest unless it has another grid.
+part second_grid
+
 import csv
 import error { Sentence }
 import unicode
@@ -32,18 +34,21 @@ pub fn Problem.message(self) -> Sentence {
 pub fn parse(bytes: [u8]) -> Readings {
   text = decode(bytes).replace("\r\n", "\n").replace("\r", "\n")
   lines = text.lines()
-  (at, header) = find_header(lines)
+  heading = only_heading(lines) else fail Problem.no_grid
+  if not heading.is_readable { fail Problem.no_grid }
 
-  var wells = List<Reading>()
+  var wells = List<Reading>(), margins = List<Text>()
   for row in 0..row_count {
-    line = at + 1 + row
-    cells = header.cells_of(row, lines.get(line) else "") else fail Problem.bad_row(line + 1, row)
+    at = heading.at + 1 + row
+    GridRow { margin, cells } =
+      heading.read_row(row, lines.get(at) else "") else fail Problem.bad_row(at + 1, row)
+    margins.push(margin)
     for column, cell in cells {
       wells.push(parse_reading(cell) else fail Problem.bad_cell(plate.well_at(row, column)))
     }
   }
 
-  if find_other_rows(lines, header, at + 1) is some(line) { fail Problem.second_grid(line + 1) }
+  refuse_other_rows(lines, heading.at + 1, margins)
   Readings { wells }
 }
 
@@ -59,31 +64,27 @@ fn decode(bytes: [u8]) -> Text {
   text
 }
 
-// The line of column numbers. Each row's letter is in the cell at `letter_at`, just before
-// column 1.
-data Header { separator: csv.Separator, letter_at: Size }
+// The column numbers 1 to 12, which are in the line at `at`, from the cell at `first` on. The grid
+// below them can be read only if there's room before them for its letters, and nothing after them.
+data Heading { at: Size, separator: csv.Separator, first: Size, is_readable: Bool }
 
 const separators: List<csv.Separator> = ['\t', ';', ',']
 
-// Returns the position of the only header. Choosing among several grids could read the wrong
-// wavelength, so each run of column numbers counts as one, even if that grid couldn't be read.
-fn find_header(lines: [Str]) -> (Int, Header) {
-  var found: (Int, Header)? = none, has_grid = false
+fn find_headings(lines: [Str], at_most: Int) -> List<Heading> {
+  var found = List<Heading>()
   for at, line in lines {
     for separator in separators {
       cells = split(line, separator) else continue
       for first in 0..cells.size {
         if not starts_with_column_numbers(cells[first..]) { continue }
-        if has_grid { fail Problem.second_grid(at + 1) }
-        has_grid = true
-
-        is_last = cells[first + column_count..].all(cell => cell.is_empty())
-        if is_last and first > 0 { found = (at, Header { separator, letter_at: first - 1 }) }
+        is_readable = first > 0 and are_empty(cells[first + column_count..])
+        found.push(Heading { at, separator, first, is_readable })
+        if found.size == at_most { return found }
       }
     }
   }
 
-  found else fail Problem.no_grid
+  found
 }
 
 fn starts_with_column_numbers(cells: [Text]) -> Bool {
@@ -94,60 +95,27 @@ fn starts_with_column_numbers(cells: [Text]) -> Bool {
   true
 }
 
-// Returns the row's 12 cells. A row with more is refused, because a stray separator would move
-// every reading after it to the wrong well.
-fn Header.cells_of(self, row: Row, line: Str) -> List<Text>? {
+fn are_empty(cells: [Text]) -> Bool { cells.all(cell => cell.is_empty()) }
+
+// `cells` has the row's 12 readings. `margin` is what's far enough to their left to hold another
+// grid's letter and a cell after it. That grid may have a separator of its own, so the margin is
+// kept as a line of text, to be searched as any other line is.
+data GridRow { margin: Text, cells: List<Text> }
+
+// A row with more than 12 cells is refused, because a stray separator would move every reading
+// after it to the wrong well.
+fn Heading.read_row(self, row: Row, line: Str) -> GridRow? {
+  require @is_readable
+
   cells = try split(line, @separator)
-  (first, end) = (@letter_at + 1, @letter_at + 1 + column_count)
-  if cells.size < end or not cells[end..].all(cell => cell.is_empty()) { return none }
-  if not cells[@letter_at].equals_no_case_ascii("{plate.row_letter(row)}") { return none }
-  copy cells[first..end]
-}
-
-// Returns where another eight lines lettered A to H begin. They're a grid whatever their heading
-// is. The rows that were read begin at `own_at`, and another grid may be to the left of them.
-fn find_other_rows(lines: [Str], header: Header, own_at: Int) -> Int? {
-  for at in 0..=lines.size - row_count {
-    is_grid = every row in 0..row_count {
-      line = lines[at + row]
-      if at == own_at { is_lettered(header.margin_of(line), row) } else { is_lettered(line, row) }
-    }
-
-    if is_grid { return at }
-  }
-
-  none
-}
-
-// Returns the part of a row where another grid's letter could be, with a cell after it.
-fn Header.margin_of(self, line: Str) -> Text {
-  cells = split(line, @separator) else panic("the row has been read")
-  cells[..max(@letter_at - 1, 0)].join("\t")
-}
-
-// Whether the row's letter is a cell by itself. This doesn't need the line to be CSV. Among spaces,
-// the letter has to come first or be followed by a reading, or it may be a word in a sentence.
-fn is_lettered(line: Str, row: Row) -> Bool {
-  // Most lines needn't be split at all.
-  letter = plate.row_letter(row).text()[0]
-  if not line.has(letter) and not line.has(letter.lower_ascii()) { return false }
-
-  text = line.trim_prefix("\u{feff}")
-  if separators.any(separator => text.split(separator).any(cell => is_letter_of(row, cell))) {
-    return true
-  }
-
-  words = unicode
-    .split_where(text, char => char.is_space() and char != '\t')
-    .filter(word => not word.is_empty())
-  any at, word in words {
-    is_letter_of(row, word)
-      and (at == 0 or (words.get(at + 1) is some(next) and parse_reading(next) is not none))
-  }
+  (letter_at, end) = (@first - 1, @first + column_count)
+  if cells.size < end or not are_empty(cells[end..]) { return none }
+  if not is_letter_of(row, cells[letter_at]) { return none }
+  GridRow { margin: cells[..max(letter_at - 1, 0)].join("\t"), cells: copy cells[@first..end] }
 }
 
 fn is_letter_of(row: Row, cell: Str) -> Bool {
-  unicode.trim(cell).trim_chars(`"`).trim().equals_no_case_ascii(plate.row_letter(row).text())
+  cell.equals_no_case_ascii(plate.row_letter(row).text())
 }
 
 // Returns none for a line that isn't CSV, as the instrument's own lines needn't be.
