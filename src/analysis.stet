@@ -62,21 +62,21 @@ pub fn analyze(
   // those that were excluded.
   claim if succeeds {
     points = standards_on(plan, plate_readings, excluded, result.blank_mean)
-    lost = layout.excluded_standards(plan, excluded)
+    lost = layout.lost_nominals(plan, excluded)
     identical(
       some(result.blank_mean),
       replicates.mean_of(blanks_on(plan, plate_readings, excluded)),
     )
       and identical(result.calibration.fit, fitting.fit(points, weighting))
-      and calibration.is_calibrated_by(result.calibration, points, plan.levels, max_cv, lost, lab)
+      and calibration.is_calibrated_by(result.calibration, points, plan.nominals, max_cv, lost, lab)
   }
 
   claim if succeeds {
     points = standards_on(plan, plate_readings, excluded, result.blank_mean)
-    lost = plan.levels_lost_with(excluded)
+    lost = plan.nominals_lost_with(excluded)
     identical(
       result.calibration,
-      calibration.calibrate(points, plan.levels, max_cv, lost, weighting, lab),
+      calibration.calibrate(points, plan.nominals, max_cv, lost, weighting, lab),
     )
   }
 
@@ -142,9 +142,9 @@ pub fn analyze(
   blank_mean = replicates.mean(blank_densities(plan, plate_readings, excluded))
     else fail Rejection.no_blank_reading
   points = standard_points(plan, plate_readings, excluded, blank_mean)
-  lost = plan.levels_lost_with(excluded)
+  lost = plan.nominals_lost_with(excluded)
   calibrated = calibration.calibrate(
-    points, plan.levels, max_cv, lost, weighting, lab,
+    points, plan.nominals, max_cv, lost, weighting, lab,
   ) catch failure {
     fail rejection_for(failure)
   }

@@ -19,8 +19,8 @@ pub fn are_in_order(lloq: LabLimit?, uloq: LabLimit?) -> Bool {
   low < high
 }
 
-// How well one non-zero standard reads back off the curve. It has no recovery unless it has points,
-// and every one of them reads back.
+// The verdict on one non-zero standard, by how well it reads back off the curve. It has no recovery
+// unless it has points, and every one of them reads back.
 pub data Level { concentration: F64, recovery_percent: F64?, is_acceptable: Bool }
 
 // `range` is the part of the plate's own range that's within the lab's limits.
@@ -34,13 +34,13 @@ pub type Calibration {
 pub Calibration is store.Row
 
 // `nominals` has each of the layout's standard concentrations, from lowest to highest. One whose
-// wells were all saturated or unread has no points, and isn't acceptable. `excluded` has those
-// whose wells were all excluded, which aren't judged at all.
+// wells were all saturated or unread has no points, and isn't acceptable. `lost` has those whose
+// wells were all excluded, which aren't judged at all.
 pub fn calibrate(
   points: [Point],
   nominals: [Concentration],
   max_cv: MaxCv,
-  excluded: [Concentration] = [],
+  lost: [Concentration] = [],
   weighting: Weighting = :equal,
   lab: LabLimits = LabLimits {},
 ) -> Calibration {
@@ -49,7 +49,7 @@ pub fn calibrate(
   claim if fitting.fit(points, weighting) returns _ { succeeds }
   claim if succeeds { identical(result.fit, fitting.fit(points, weighting)) }
   claim if succeeds {
-    is_calibrated_by(result, points, nominals, max_cv, excluded, lab)
+    is_calibrated_by(result, points, nominals, max_cv, lost, lab)
   }
 
   // However the range is chosen, it never takes in a standard that failed.
@@ -59,10 +59,10 @@ pub fn calibrate(
     }
   }
 
-  // Nor does it end at a standard that was excluded, unless the lab put its own limit there, or
+  // Nor does it end at a standard that was lost, unless the lab put its own limit there, or
   // take in two neighbors that were.
   claim if succeeds and result.range is some(limits) {
-    every nominal in excluded {
+    every nominal in lost {
       (nominal != limits.lloq or lab.lloq == limits.lloq)
         and (nominal != limits.uloq or lab.uloq == limits.uloq)
     }
@@ -70,7 +70,7 @@ pub fn calibrate(
 
   claim if succeeds {
     every i in 1..nominals.size {
-      if excluded.has(nominals[i - 1]) and excluded.has(nominals[i]) {
+      if lost.has(nominals[i - 1]) and lost.has(nominals[i]) {
         not (is_quantifiable(result.range, nominals[i - 1])
           and is_quantifiable(result.range, nominals[i]))
       }
@@ -79,7 +79,7 @@ pub fn calibrate(
 
   fit = fitting.fit(points, weighting)
   levels = nominals
-    .filter(concentration => concentration > 0.0 and not excluded.has(concentration))
+    .filter(concentration => concentration > 0.0 and not lost.has(concentration))
     .map(concentration => judge_level(fit.curve, points, concentration, max_cv))
 
   prove every i in 0..nominals.size {
@@ -92,11 +92,11 @@ pub fn calibrate(
 
   range = quantifiable_range(levels, nominals)
   prove every i in 1..nominals.size {
-    if excluded.has(nominals[i - 1]) and excluded.has(nominals[i]) {
+    if lost.has(nominals[i - 1]) and lost.has(nominals[i]) {
       not (is_quantifiable(range, nominals[i - 1]) and is_quantifiable(range, nominals[i]))
     }
   } by {
-    if excluded.has(nominals[i - 1]) and excluded.has(nominals[i]) {
+    if lost.has(nominals[i - 1]) and lost.has(nominals[i]) {
       range_stops_short(range, levels, nominals, i)
     }
   }
@@ -139,18 +139,18 @@ proof fn range_stops_short(range: Range?, levels: [Level], nominals: [Concentrat
   }
 }
 
-// Each standard above zero has its level unless it was excluded, and the range is what both those
+// Each standard above zero has its level unless it was lost, and the range is what both those
 // levels and the lab allow.
 pub spec fn is_calibrated_by(
   calibrated: Calibration,
   points: [Point],
   nominals: [Concentration],
   max_cv: F64,
-  excluded: [Concentration],
+  lost: [Concentration],
   lab: LabLimits,
 ) -> Bool {
   levels = calibrated.levels
-  judged = nominals.filter(nominal => nominal > 0.0 and not excluded.has(nominal))
+  judged = nominals.filter(nominal => nominal > 0.0 and not lost.has(nominal))
   levels.size == judged.size
     and (every i, level in levels {
       level.concentration == judged[i] and is_judged(level, calibrated.fit.curve, points, max_cv)
@@ -241,7 +241,7 @@ fn judge_level(fitted: Curve, points: [Point], concentration: F64, max_cv: MaxCv
   Level { concentration, recovery_percent: recovery, is_acceptable }
 }
 
-// The range spans the longest run of two or more acceptable levels, or the lowest of equal runs.
+// The range spans the longest stretch of two or more acceptable levels, or the lowest of equals.
 fn quantifiable_range(levels: [Level], nominals: [Concentration]) -> Range? {
   claim is_range_of(result, levels, nominals)
 
@@ -282,7 +282,7 @@ fn quantifiable_range(levels: [Level], nominals: [Concentration]) -> Range? {
   range
 }
 
-// Any standard that lies between two levels in a row was excluded. A run may reach across one.
+// Any standard that lies between two levels in a row was lost. A stretch may reach across one.
 fn skips_two(lower: Level, upper: Level, nominals: [Concentration]) -> Bool {
   claim result != are_near(lower, upper, nominals)
 

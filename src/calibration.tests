@@ -55,7 +55,7 @@ test "a level with a point beyond an asymptote has no recovery" {
     == Level { concentration: 20.0, recovery_percent: none, is_acceptable: false }
 }
 
-type Verdict = acceptable | failed | excluded
+type Verdict = acceptable | failed | lost
 
 // This tries every span of standards, lowest first, and keeps the one with the most acceptable.
 fn plain_range(verdicts: [Verdict]) -> Range? {
@@ -64,8 +64,8 @@ fn plain_range(verdicts: [Verdict]) -> Range? {
     for high in low..verdicts.size {
       span = verdicts[low..high + 1]
       words = span.map(verdict => verdict.name).join(" ")
-      if words.contains("failed") or words.contains("excluded excluded") { continue }
-      if words.starts_with("excluded") or words.ends_with("excluded") { continue }
+      if words.contains("failed") or words.contains("lost lost") { continue }
+      if words.starts_with("lost") or words.ends_with("lost") { continue }
 
       length = span.count(verdict => verdict is :acceptable)
       if length > most {
@@ -78,14 +78,14 @@ fn plain_range(verdicts: [Verdict]) -> Range? {
   best
 }
 
-// This tries every pattern of eight standards. One that's excluded adds nothing to the length.
-test "the range is the longest stretch, which reaches across one excluded standard at a time" {
+// This tries every pattern of eight standards. One that's lost adds nothing to the length.
+test "the range is the longest stretch, which reaches across one lost standard at a time" {
   series = List.filled_by(8, at => Concentration(F64(at)))
   for pattern in 0..3.pow(8) {
     verdicts = List.filled_by(8, at => Verdict.all[pattern / 3.pow(at) % 3])
     var levels = List<Level>()
     for at, verdict in verdicts {
-      if verdict is :excluded { continue }
+      if verdict is :lost { continue }
       is_acceptable = verdict is :acceptable
       levels.push(Level { concentration: series[at], recovery_percent: none, is_acceptable })
     }
@@ -94,10 +94,10 @@ test "the range is the longest stretch, which reaches across one excluded standa
   }
 }
 
-test "a standard that was excluded has no level, and is never a limit" {
-  excluded: List<Concentration> = [0.0, 1.0, 8.0, 128.0]
-  points = standards((nominal, _) => nominal).filter(point => not excluded.has(point.concentration))
-  calibration = calibrate(points, nominals, 20.0, excluded)
+test "a standard that was lost has no level, and is never a limit" {
+  lost: List<Concentration> = [0.0, 1.0, 8.0, 128.0]
+  points = standards((nominal, _) => nominal).filter(point => not lost.has(point.concentration))
+  calibration = calibrate(points, nominals, 20.0, lost)
   expect calibration.levels.map(level => level.concentration) == [2.0, 4.0, 16.0, 32.0, 64.0]
   expect calibration.range == Range { lloq: 2.0, uloq: 64.0 }
 }

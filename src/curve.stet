@@ -49,16 +49,19 @@ pub fn Curve.invert(self, response: F64) -> Inverse {
   :concentration((@c.ln() + ln_power / @b).exp())
 }
 
-// Returns whether the response only rises, or only falls, through `levels`, which are in order. The
-// formula always does unless it's flat, but a curve that's nearly a step is flat to a float too.
-pub fn Curve.is_monotone_over(self, levels: [F64]) -> Bool {
+// Returns whether the response only rises, or only falls, through `nominals`, which are in order.
+// The formula always does unless it's flat, but a curve that's nearly a step is flat to a float
+// too.
+pub fn Curve.is_monotone_over(self, nominals: [F64]) -> Bool {
   claim result
-    == ((every i in 1..levels.size { @response_at(levels[i - 1]) < @response_at(levels[i]) })
-      or (every i in 1..levels.size { @response_at(levels[i - 1]) > @response_at(levels[i]) }))
+    == ((every i in 1..nominals.size { @response_at(nominals[i - 1]) < @response_at(nominals[i]) })
+      or (every i in 1..nominals.size {
+        @response_at(nominals[i - 1]) > @response_at(nominals[i])
+      }))
 
   var rises = true, falls = true
-  for i in 1..levels.size {
-    (lower, higher) = (@response_at(levels[i - 1]), @response_at(levels[i]))
+  for i in 1..nominals.size {
+    (lower, higher) = (@response_at(nominals[i - 1]), @response_at(nominals[i]))
     rises = rises and lower < higher
     falls = falls and lower > higher
   }

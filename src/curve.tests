@@ -22,8 +22,8 @@ test "a response at or beyond an asymptote says which" {
 }
 
 test "a flat curve and a step aren't monotone" {
-  levels = [0.0, 1.0, 5.0, 20.0, 100.0]
-  expect each(rising, falling).is_monotone_over(levels)
-  expect not Curve { ..rising, d: 0.5 }.is_monotone_over(levels)
-  expect not Curve { ..rising, b: 500.0 }.is_monotone_over(levels)
+  nominals = [0.0, 1.0, 5.0, 20.0, 100.0]
+  expect each(rising, falling).is_monotone_over(nominals)
+  expect not Curve { ..rising, d: 0.5 }.is_monotone_over(nominals)
+  expect not Curve { ..rising, b: 500.0 }.is_monotone_over(nominals)
 }

@@ -4,7 +4,7 @@
 import extra/dual { Dual }
 import server/store
 import ./curve { Curve, Finite, Positive }
-import ./layout { Concentration, min_levels }
+import ./layout { Concentration, min_nominals }
 
 // One standard's well. Its response is its density less the mean of the blanks.
 pub data Point { concentration: Concentration, response: F64 }
@@ -35,16 +35,16 @@ pub fn fit(
   max_iterations: Int = usual_max_iterations,
 ) -> Fit {
   claim if succeeds { has_converged(weigh(points, weighting), result.curve) }
-  claim if succeeds { result.curve.is_monotone_over(levels_of(points)) }
-  claim if succeeds { levels_of(points).size >= 5 }
+  claim if succeeds { result.curve.is_monotone_over(nominals_of(points)) }
+  claim if succeeds { nominals_of(points).size >= 5 }
 
-  levels = levels_of(points)
-  if levels.size < min_levels { fail Failure.too_few_standards }
+  nominals = nominals_of(points)
+  if nominals.size < min_nominals { fail Failure.too_few_standards }
 
   weighted = weigh(points, weighting)
-  (best, iterations) = search(weighted, levels, first_guess(points, levels), max_iterations)
+  (best, iterations) = search(weighted, nominals, first_guess(points, nominals), max_iterations)
   if not has_converged(weighted, best) { fail Failure.not_converged }
-  if not best.is_monotone_over(levels) { fail Failure.not_monotone }
+  if not best.is_monotone_over(nominals) { fail Failure.not_monotone }
   Fit { curve: best, iterations, sum_of_squares: sum_of_squares(weighted, best) }
 }
 
@@ -67,47 +67,50 @@ fn weigh(points: [Point], weighting: Weighting) -> List<WeightedPoint> {
 }
 
 // Returns each concentration once, from lowest to highest.
-pub fn levels_of(points: [Point]) -> List<F64> {
+pub fn nominals_of(points: [Point]) -> List<F64> {
   claim every i in 1..result.size { result[i - 1] < result[i] }
-  claim every point in points { result.any(level => level == point.concentration) }
-  claim every level in result { points.any(point => point.concentration == level) }
+  claim every point in points { result.any(nominal => nominal == point.concentration) }
+  claim every nominal in result { points.any(point => point.concentration == nominal) }
 
-  var levels = points.map(point => F64(point.concentration)).sorted_by(level => level)
-  levels.dedup()
-  levels
+  var nominals = points.map(point => F64(point.concentration)).sorted_by(nominal => nominal)
+  nominals.dedup()
+  nominals
 }
 
 // Puts the asymptotes at the lowest and highest standards' responses, and the midpoint at the
 // standard that's nearest to halfway between them.
-fn first_guess(points: [Point], levels: [F64]) -> Curve {
-  (a, d) = (mean_response(points, levels[0]), mean_response(points, levels[levels.size - 1]))
-  c = levels[1..].min_by(level => (mean_response(points, level) - (a + d) / 2.0).abs())
-    else panic("there are several levels")
+fn first_guess(points: [Point], nominals: [F64]) -> Curve {
+  (a, d) = (mean_response(points, nominals[0]), mean_response(points, nominals[nominals.size - 1]))
+  c = nominals[1..].min_by(nominal => (mean_response(points, nominal) - (a + d) / 2.0).abs())
+    else panic("there are several nominals")
   Curve { a, b: 1.0, c, d }
 }
 
-fn mean_response(points: [Point], level: F64) -> F64 {
-  replicates = points.filter(point => point.concentration == level)
+fn mean_response(points: [Point], nominal: F64) -> F64 {
+  replicates = points.filter(point => point.concentration == nominal)
   replicates.sum(point => point.response) / F64(replicates.size)
 }
 
-// Returns the best curve that it found, and how many steps led to it. It may not have converged.
+// Makes three descents. Returns the best curve that it found, and how many steps led to it. It may
+// not have converged.
 fn search(
   points: [WeightedPoint],
-  levels: [F64],
+  nominals: [F64],
   guess: Curve,
   max_iterations: Int,
 ) -> (Curve, Int) {
-  // Damped steps get the closest to standards that never level off, but they may never settle.
+  // Damped steps get the closest to standards that never level off, but they may never settle. So
+  // the second descent goes on from where the first stopped, with exact asymptotes.
   (rough, rough_steps) = descend(points, guess, :damped, max_iterations)
   (settled, settling_steps) = descend(points, rough, :exact, max_iterations)
 
-  // Uneven weights can also lead them to a curve that misses the upper standards altogether. So a
-  // second descent wins if it's far closer, but not by a little, as either may be with an outlier.
+  // Uneven weights can also lead damped steps to a curve that misses the upper standards
+  // altogether. So the third starts again from the guess. It wins if it's far closer, but not by a
+  // little, as either may be with an outlier.
   (other, other_steps) = descend(points, guess, :exact, max_iterations)
   if sum_of_squares(points, other) < sum_of_squares(points, settled) / 2.0
       and has_converged(points, other)
-      and other.is_monotone_over(levels) {
+      and other.is_monotone_over(nominals) {
     return (other, other_steps)
   }
 

@@ -7,21 +7,21 @@ fn textbook(truth: Curve, x: F64) -> F64 {
 
 data Assay { truth: Curve, points: List<Point> }
 
-// Makes up a plausible assay: sandwich or competitive, in any unit, with 5 to 12 levels in a serial
-// dilution. Its midpoint may lie beyond the top standard, so that it never reaches a plateau.
+// Makes up a plausible assay: sandwich or competitive, in any unit, with 5 to 12 serially
+// diluted standards. Its midpoint may lie beyond the top one, so that it never reaches a plateau.
 fn random_assay(seed: u64, noise: F64) -> Assay {
   var rng = random.new(seed)
-  (level_count, factor) = (5 + rng.below(8), 2.0 + F64(rng.below(2)))
+  (nominal_count, factor) = (5 + rng.below(8), 2.0 + F64(rng.below(2)))
   top = 10.0.powi(rng.below(19) - 9)
   (low, high) = (0.1 * rng.float(), 0.5 + 3.0 * rng.float())
   (a, d) = if rng.below(3) == 0 { (high, low) } else { (low, high) }
-  c = top / factor.pow(F64(level_count) * rng.float() - 1.5)
+  c = top / factor.pow(F64(nominal_count) * rng.float() - 1.5)
   truth = Curve { a, b: 0.6 + 1.4 * rng.float(), c, d }
 
-  var levels = List.filled_by(level_count, i => top / factor.powi(i)), points = List<Point>()
-  if rng.below(2) == 0 { levels.push(0.0) }
+  var nominals = List.filled_by(nominal_count, i => top / factor.powi(i)), points = List<Point>()
+  if rng.below(2) == 0 { nominals.push(0.0) }
   replicates = 1 + rng.below(3)
-  for x in levels {
+  for x in nominals {
     for _ in 0..replicates {
       y = textbook(truth, x)
       points.push(Point {

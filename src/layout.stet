@@ -5,7 +5,7 @@ import error { Sentence }
 import server/store
 import ./plate { Block, Well, well_count }
 
-pub const min_levels = 5
+pub const min_nominals = 5
 
 // These bounds suit any unit, and keep the arithmetic far from overflow.
 pub type Concentration = F64 where it == 0.0 or 1e-18 <= it <= 1e18
@@ -40,37 +40,37 @@ pub fn Role.dilution(self) -> F64? {
   if self is :unknown(_, factor) { factor } else { none }
 }
 
-// `roles` is indexed by well, and `levels` has the standards' concentrations.
-pub type Layout { pub readonly roles: List<Role>, pub readonly levels: List<Concentration> }
+// `roles` is indexed by well, and `nominals` has the standards' known concentrations.
+pub type Layout { pub readonly roles: List<Role>, pub readonly nominals: List<Concentration> }
   claim @roles.size == well_count
   // There are at least five different concentrations, and each one is really on the plate.
-  claim @levels.size >= 5
-  claim is_increasing(@levels)
+  claim @nominals.size >= 5
+  claim is_increasing(@nominals)
   // allow(slow-guard): a plate has only 96 wells.
-  claim every level in @levels {
-    @roles.any(role => role is :standard(known) and known == level)
+  claim every nominal in @nominals {
+    @roles.any(role => role is :standard(known) and known == nominal)
   }
 
-pub Layout is store.Row
+pub Layout is store.Row { nominals as "levels" }
 
 // If this is written out in Layout's claim, or made a spec function, the rules in state.stet are no
 // longer proved for a change that removes a run.
-fn is_increasing(levels: [Concentration]) -> Bool {
-  every i in 1..levels.size { levels[i - 1] < levels[i] }
+fn is_increasing(nominals: [Concentration]) -> Bool {
+  every i in 1..nominals.size { nominals[i - 1] < nominals[i] }
 }
 
-// The concentrations of the standards that have no well left once these are taken out.
-pub fn Layout.levels_lost_with(self, excluded: [Well]) -> List<Concentration> {
-  claim identical(result[..], excluded_standards(self, excluded))
+// Returns the standards that are lost, which means that all of their wells are excluded.
+pub fn Layout.nominals_lost_with(self, excluded: [Well]) -> List<Concentration> {
+  claim identical(result[..], lost_nominals(self, excluded))
 
-  @levels.filter(level => not @has_well_left(level, excluded))
+  @nominals.filter(nominal => not @has_well_left(nominal, excluded))
 }
 
-fn Layout.has_well_left(self, level: Concentration, excluded: [Well]) -> Bool {
-  claim result != is_all_excluded(self, level, excluded)
+fn Layout.has_well_left(self, nominal: Concentration, excluded: [Well]) -> Bool {
+  claim result != is_all_excluded(self, nominal, excluded)
 
   for well in 0..well_count {
-    if @roles[well] is :standard(known) and known == level and not excluded.has(well) {
+    if @roles[well] is :standard(known) and known == nominal and not excluded.has(well) {
       return true
     }
   }
@@ -79,12 +79,12 @@ fn Layout.has_well_left(self, level: Concentration, excluded: [Well]) -> Bool {
 }
 
 // The same, for claims.
-pub spec fn excluded_standards(plan: Layout, excluded: [Well]) -> [Concentration] {
-  plan.levels.filter(level => is_all_excluded(plan, level, excluded))
+pub spec fn lost_nominals(plan: Layout, excluded: [Well]) -> [Concentration] {
+  plan.nominals.filter(nominal => is_all_excluded(plan, nominal, excluded))
 }
 
-spec fn is_all_excluded(plan: Layout, level: F64, excluded: [Well]) -> Bool {
+spec fn is_all_excluded(plan: Layout, nominal: F64, excluded: [Well]) -> Bool {
   every well in 0..well_count {
-    if plan.roles.get(well) is some(:standard(known)) and known == level { excluded.has(well) }
+    if plan.roles.get(well) is some(:standard(known)) and known == nominal { excluded.has(well) }
   }
 }

@@ -4,13 +4,14 @@ part of layout
 // One line of a layout file.
 pub data Entry { wells: Block, role: Role }
 
-pub type Problem = no_role(Well) | two_roles(Well) | too_few_levels(Int) | no_blank
+pub type Problem = no_role(Well) | two_roles(Well) | too_few_nominals(Int) | no_blank
 
 pub fn Problem.message(self) -> Sentence {
   match self {
     :no_role(well) => "well {plate.name(well)} has no role (mark an unused well as empty)"
     :two_roles(well) => "well {plate.name(well)} is listed more than once"
-    :too_few_levels(count) => "needs {min_levels} distinct standard concentrations, and has {count}"
+    :too_few_nominals(count) =>
+      "needs {min_nominals} distinct standard concentrations, and has {count}"
     :no_blank => "needs at least one blank"
   }
 }
@@ -26,15 +27,15 @@ pub fn assemble(entries: [Entry]) -> Layout {
     }
   }
 
-  claim if succeeds { lists_every_standard(result.levels, result.roles) }
+  claim if succeeds { lists_every_standard(result.nominals, result.roles) }
 
   var roles = List<Role>()
   for well in 0..well_count { roles.push(role_of(well, entries)) }
 
-  levels = distinct_levels(roles)
-  if levels.size < min_levels { fail Problem.too_few_levels(levels.size) }
+  nominals = distinct_nominals(roles)
+  if nominals.size < min_nominals { fail Problem.too_few_nominals(nominals.size) }
   if not roles.has(:blank) { fail Problem.no_blank }
-  Layout { roles, levels }
+  Layout { roles, nominals }
 }
 
 fn role_of(well: Well, entries: [Entry]) -> Role {
@@ -44,29 +45,29 @@ fn role_of(well: Well, entries: [Entry]) -> Role {
 }
 
 // Returns each standard concentration once, from lowest to highest.
-fn distinct_levels(roles: [Role]) -> List<Concentration> {
+fn distinct_nominals(roles: [Role]) -> List<Concentration> {
   claim every i in 1..result.size { result[i - 1] < result[i] }
-  claim every level in result { has_standard(roles, level) }
+  claim every nominal in result { has_standard(roles, nominal) }
   claim lists_every_standard(result, roles)
 
-  var levels = List<Concentration>()
-  while next_level(roles, above: levels.last() else -1.0) is some(level) {
+  var nominals = List<Concentration>()
+  while next_nominal(roles, above: nominals.last() else -1.0) is some(nominal) {
     invariant every role in roles {
-      if role is :standard(known) and known <= (levels.last() else -1.0) {
-        levels.any(each_level => each_level == known)
+      if role is :standard(known) and known <= (nominals.last() else -1.0) {
+        nominals.any(each_nominal => each_nominal == known)
       }
     }
 
-    levels.push(level)
+    nominals.push(nominal)
   }
 
-  levels
+  nominals
 }
 
-fn next_level(roles: [Role], above: F64) -> Concentration? {
-  claim if result is some(level) { level > above and has_standard(roles, level) }
+fn next_nominal(roles: [Role], above: F64) -> Concentration? {
+  claim if result is some(nominal) { nominal > above and has_standard(roles, nominal) }
   claim every role in roles {
-    if role is :standard(known) and known > above { result is some(level) and level <= known }
+    if role is :standard(known) and known > above { result is some(nominal) and nominal <= known }
   }
 
   var lowest: Concentration? = none
@@ -78,12 +79,12 @@ fn next_level(roles: [Role], above: F64) -> Concentration? {
   lowest
 }
 
-spec fn lists_every_standard(levels: [Concentration], roles: [Role]) -> Bool {
+spec fn lists_every_standard(nominals: [Concentration], roles: [Role]) -> Bool {
   every role in roles {
-    if role is :standard(known) { levels.any(level => level == known) }
+    if role is :standard(known) { nominals.any(nominal => nominal == known) }
   }
 }
 
-spec fn has_standard(roles: [Role], level: F64) -> Bool {
-  roles.any(role => role is :standard(known) and known == level)
+spec fn has_standard(roles: [Role], nominal: F64) -> Bool {
+  roles.any(role => role is :standard(known) and known == nominal)
 }

@@ -27,7 +27,7 @@ test "each well gets the role of its line" {
   expect layout.roles[24] == :control("QC low")
   expect layout.roles[25..36].all(role => role == :unknown("serum 1", 10.0))
   expect layout.roles[36..].all(role => role == :empty)
-  expect layout.levels == [0.0, 1.0, 10.0, 100.0, 1000.0]
+  expect layout.nominals == [0.0, 1.0, 10.0, 100.0, 1000.0]
 }
 
 test "a spreadsheet's semicolons, decimal commas and byte-order mark are read" {
@@ -85,17 +85,19 @@ test "a bad line is refused with its number and the reason" {
   expect message_for(with_lines(line)).starts_with("line 8: {reason}")
 }
 
-type Level = Int where 0 <= it < 8
+type Nominal = Int where 0 <= it < 8
 
-test "a layout is accepted exactly when it has five distinct concentrations" (levels: [Level; 12]) {
+test "a layout is accepted exactly when it has five distinct concentrations" (
+  nominals: [Nominal; 12],
+) {
   var text = header + "B1:H12,blank,,,\n"
-  for column, level in levels { text.add("A{column + 1},standard,,{level},\n") }
+  for column, nominal in nominals { text.add("A{column + 1},standard,,{nominal},\n") }
 
-  distinct = Set.of(levels).keys().sorted()
+  distinct = Set.of(nominals).keys().sorted()
   if distinct.size < 5 {
-    expect parse(text) fails :bad_plate(:too_few_levels(_))
+    expect parse(text) fails :bad_plate(:too_few_nominals(_))
   } else {
-    expect parse(text).plan.levels == distinct.map(level => F64(level))
+    expect parse(text).plan.nominals == distinct.map(nominal => F64(nominal))
   }
 }
 

@@ -80,7 +80,7 @@ pub fn of(report: Report, title: Str, unit: Str, number: RevisionNumber, choices
     <text x="{left}" y="24" font-size="16" font-weight="bold">{title}</text>
     <text x="{left}" y="43">{equation(report)}</text>
     <text x="{left}" y="60">{range_caption(report, unit)}</text>
-    {range_band(report, x)}{y_axis}{misfit_axis}{level_ticks(standards, x)}
+    {range_band(report, x)}{y_axis}{misfit_axis}{nominal_ticks(standards, x)}
     <line x1="{left}" x2="{right}" y1="{px(misfit.at(0.0))}" y2="{px(misfit.at(0.0))}" stroke="#1f5fa8"/>
     <polyline points="{path.join(" ")}" fill="none" stroke="#1f5fa8" stroke-width="2"/>
     {dots}{crosses(report, x, y)}
@@ -190,7 +190,7 @@ fn round_step(rough: F64) -> F64 {
 }
 
 // Labels the standards' concentrations, leaving out any that would overlap the last.
-fn level_ticks(standards: [Standard], x: Scale) -> List<Html> {
+fn nominal_ticks(standards: [Standard], x: Scale) -> List<Html> {
   var ticks = List<Html>(), last_x = 0.0
   for standard in standards.sorted_by(each_standard => each_standard.nominal) {
     at = x.x_of(standard.nominal)

@@ -44,8 +44,8 @@ pub fn from_seed(seed: u64) -> Plate {
 
 fn scattered_roles(edit rng: random.Rng, lowest: F64) -> List<Role> {
   var roles = List<Role>.filled(1 + rng.below(3), :blank)
-  for level in rng.below(2)..6 + rng.below(4) {
-    known = if level == 0 { 0.0 } else { lowest * 2.0.powi(level) }
+  for step in rng.below(2)..6 + rng.below(4) {
+    known = if step == 0 { 0.0 } else { lowest * 2.0.powi(step) }
     roles.grow_by(1 + rng.below(3), :standard(Concentration(known)))
   }
 
@@ -167,7 +167,7 @@ test "most are still fitted with wells excluded, and some of those lose a whole 
     excluded = made.wells_to_exclude(u64(seed))
     report = made.report(excluded, :inverse_square) else continue
     fitted += 1
-    lost = layout_file.parse(made.layout_text()).plan.levels_lost_with(excluded)
+    lost = layout_file.parse(made.layout_text()).plan.nominals_lost_with(excluded)
     if report.wells.any(well => well.flags.has(:excluded)) and lost.size > 0 {
       with_lost_standard += 1
     }

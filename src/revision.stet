@@ -4,7 +4,7 @@ import json { Json }
 import unicode
 import ./fitting { Weighting }
 import ./label { Label }
-import ./layout { Layout, min_levels }
+import ./layout { Layout, min_nominals }
 import ./plate { Well, well_count }
 import ./refusals { invalid }
 
@@ -97,10 +97,10 @@ fn check_what_is_left(plan: Layout, excluded: [Well]) {
     fail bad_exclusion("the exclusions leave no blank")
   }
 
-  left = plan.levels.size - plan.levels_lost_with(excluded).size
-  if left < min_levels {
+  left = plan.nominals.size - plan.nominals_lost_with(excluded).size
+  if left < min_nominals {
     fail bad_exclusion(
-      "the exclusions leave {left} distinct standard concentrations, and {min_levels} are needed"
+      "the exclusions leave {left} distinct standard concentrations, and {min_nominals} are needed"
     )
   }
 }
