@@ -1,5 +1,5 @@
 // Turns a plate's densities into concentrations.
-part report_rules, exclusion_rule, lab_limits_rule
+part report_rules, report_comparison, exclusion_rule, lab_limits_rule
 
 import server/store
 import ./calibration { Calibration, LabLimits, is_between_asymptotes, is_quantifiable }
@@ -41,6 +41,8 @@ pub Report is store.Row
 
 pub type Rejection = no_blank_reading | too_few_standards | not_converged | not_monotone
 
+// The claims come in three kinds: when a plate is rejected, exactly what its report says, and the
+// harm that's ruled out even if one of those rules is wrong. report_rules.stet defines their terms.
 pub fn analyze(
   plan: Layout,
   plate_readings: Readings,
@@ -49,8 +51,6 @@ pub fn analyze(
   weighting: Weighting = :equal,
   lab: LabLimits = LabLimits {},
 ) -> Report {
-  claim if succeeds { result.wells.size == well_count }
-
   // A plate is rejected only if no blank that counts was read, or its standards can't be fitted.
   claim (fails Rejection.no_blank_reading) == (blanks_on(plan, plate_readings, excluded).size == 0)
   claim if replicates.mean_of(blanks_on(plan, plate_readings, excluded)) is some(mean)
@@ -58,8 +58,8 @@ pub fn analyze(
     succeeds
   }
 
-  // The blanks' mean and the curve come from this plate's own blanks and standards, apart from
-  // those that were excluded.
+  // The blanks' mean, the curve and the range come from this plate's own blanks and standards,
+  // apart from those that were excluded.
   claim if succeeds {
     points = standards_on(plan, plate_readings, excluded, result.blank_mean)
     lost = layout.lost_nominals(plan, excluded)
@@ -71,6 +71,8 @@ pub fn analyze(
       and calibration.is_calibrated_by(result.calibration, points, plan.nominals, max_cv, lost, lab)
   }
 
+  // The same standards always give the same calibration, which exclusion_rule.stet relies on. The
+  // last claim says what a calibration has to be like, but not outright that only one is.
   claim if succeeds {
     points = standards_on(plan, plate_readings, excluded, result.blank_mean)
     lost = plan.nominals_lost_with(excluded)
@@ -80,9 +82,9 @@ pub fn analyze(
     )
   }
 
-  // Each well has its role in the layout, and the numbers and the flags that its reading gives.
+  // Every well is reported, with its role, and the numbers and the flags that its reading gives.
   claim if succeeds {
-    every at, well in result.wells {
+    result.wells.size == well_count and every at, well in result.wells {
       (reading, is_excluded) = (plate_readings.wells[at], excluded.has(at))
       identical(well.role, plan.roles[at])
         and follows_from(
@@ -93,14 +95,10 @@ pub fn analyze(
     }
   }
 
-  // Each standard, control and unknown is in exactly one group, with all of its replicates.
-  claim if succeeds {
-    every at, role in plan.roles {
-      result.groups.count(group => group.wells.has(at))
-        == if role is :blank | :empty { 0 } else { 1 }
-    }
-  }
+  // Each standard, control and unknown is in exactly one group.
+  claim if succeeds { groups_each_well_once(result.groups, plan) }
 
+  // A group has all of its replicates, and its mean, CV and flags follow from them.
   claim if succeeds {
     every group in result.groups {
       has_its_wells(group, plan)
@@ -108,35 +106,26 @@ pub fn analyze(
     }
   }
 
-  // Whatever those rules say, nothing doubtful is left without a flag.
+  // The rest are about harm. No doubtful well or group is left without a flag.
   claim if succeeds {
-    every well in result.wells { is_sound(well, result.calibration) }
+    (every well in result.wells { is_sound(well, result.calibration) })
+      and (every group in result.groups { is_sound_group(group, result.calibration, max_cv) })
   }
 
+  // Nothing outside the lab's limits is left without the flag that says so.
   claim if succeeds {
     (every well in result.wells { heeds(lab, well.amount, well.flags) })
       and (every group in result.groups { heeds(lab, group.mean, group.flags) })
   }
 
+  // Someone who reads just one well's row still learns that its replicates disagree.
   claim if succeeds {
-    every at in excluded {
-      WellResult { role, residual, amount, flags, .. } = result.wells[at]
-      residual is none and amount is none and (role is :empty or flags.has(:excluded))
-    }
+    every group in result.groups { warns_of_spread(group, result.wells, max_cv) }
   }
 
+  // An excluded well can't be taken for a result.
   claim if succeeds {
-    every group in result.groups { is_sound_group(group, result.calibration, max_cv) }
-  }
-
-  claim if succeeds {
-    every group in result.groups {
-      if replicates.is_spread(measured_in(group, result.wells), max_cv) {
-        every at in group.wells {
-          result.wells[at].amount is none or result.wells[at].flags.has(:high_cv)
-        }
-      }
-    }
+    every at in excluded { is_left_out(result.wells[at]) }
   }
 
   blank_mean = replicates.mean(blank_densities(plan, plate_readings, excluded))
@@ -258,10 +247,7 @@ fn groups_of(
 ) -> List<Group> {
   proved require are_ungrouped(wells)
 
-  claim every at, role in plan.roles {
-    result.count(group => group.wells.has(at)) == if role is :blank | :empty { 0 } else { 1 }
-  }
-
+  claim groups_each_well_once(result, plan)
   claim every group in result {
     has_its_wells(group, plan)
       and sums_up(group, wells, excluded, calibrated, max_cv)

@@ -33,8 +33,9 @@ pub proof fn excluded_readings_change_nothing(
       }
     } by {
       if group.role == twin.role {
-        same_summary(
-          plan, group, twin, first.wells, second.wells, excluded, first.calibration, max_cv,
+        same_numbers(plan, group, twin, first, second, excluded, max_cv)
+        same_group_flags(
+          group, twin, first.wells, second.wells, excluded, first.calibration, max_cv,
         )
       }
     }
@@ -45,7 +46,7 @@ pub proof fn excluded_readings_change_nothing(
     prove every at in 0..well_count {
       are_same_flags(first.wells[at].flags, second.wells[at].flags)
     } by {
-      same_flags(first.wells[at], second.wells[at], at, first.groups, second.groups)
+      same_well_flags(first.wells[at], second.wells[at], at, first.groups, second.groups)
     }
   }
 }
@@ -71,11 +72,7 @@ spec fn have_same_groups(one: [Group], other: [Group]) -> Bool {
 }
 
 spec fn is_same_group(one: Group, other: Group) -> Bool {
-  one.role == other.role
-    and one.wells == other.wells
-    and identical(one.mean, other.mean)
-    and identical(one.cv_percent, other.cv_percent)
-    and are_same_flags(one.flags, other.flags)
+  has_same_numbers(one, other) and are_same_flags(one.flags, other.flags)
 }
 
 spec fn are_same_flags(one: [Flag], other: [Flag]) -> Bool {
@@ -98,8 +95,7 @@ proof fn same_inputs(plan: Layout, one: Readings, other: Readings, excluded: [We
   }
 }
 
-proof fn same_summary(
-  plan: Layout,
+proof fn same_group_flags(
   group: Group,
   twin: Group,
   wells: [WellResult],
@@ -110,36 +106,16 @@ proof fn same_summary(
 ) {
   require wells.size == well_count, twins_wells.size == well_count
   require every at in 0..well_count { look_alike(wells[at], twins_wells[at]) }
-  require group.role == twin.role, has_its_wells(group, plan), has_its_wells(twin, plan)
+  require has_same_numbers(group, twin)
   require sums_up(group, wells, excluded, calibrated, max_cv)
   require sums_up(twin, twins_wells, excluded, calibrated, max_cv)
 
-  claim is_same_group(group, twin)
+  claim are_same_flags(group.flags, twin.flags)
 
-  prove group.wells == twin.wells
   prove identical(measured_in(group, wells), measured_in(twin, twins_wells))
 }
 
-proof fn roles_have_groups(plan: Layout, one: [Group], other: [Group]) {
-  require every group in one { has_its_wells(group, plan) }
-  require every group in other { has_its_wells(group, plan) }
-  require every at, role in plan.roles {
-    other.count(group => group.wells.has(at)) == if role is :blank | :empty { 0 } else { 1 }
-  }
-
-  claim every group in one {
-    any twin in other { group.role == twin.role }
-  }
-
-  prove every group in one {
-    any twin in other { group.role == twin.role }
-  } by {
-    at = group.wells[0]
-    prove any twin in other { twin.wells.has(at) }
-  }
-}
-
-proof fn same_flags(
+proof fn same_well_flags(
   well: WellResult,
   twin: WellResult,
   at: Well,

@@ -44,34 +44,6 @@ pub proof fn lab_limits_change_no_number(
   }
 }
 
-spec fn has_same_numbers(one: Group, other: Group) -> Bool {
-  one.role == other.role
-    and one.wells == other.wells
-    and identical(one.mean, other.mean)
-    and identical(one.cv_percent, other.cv_percent)
-}
-
-proof fn same_numbers(
-  plan: Layout,
-  group: Group,
-  twin: Group,
-  first: Report,
-  second: Report,
-  excluded: [Well],
-  max_cv: F64,
-) {
-  require first.wells.size == well_count, second.wells.size == well_count
-  require every at in 0..well_count { identical(first.wells[at].amount, second.wells[at].amount) }
-  require group.role == twin.role, has_its_wells(group, plan), has_its_wells(twin, plan)
-  require sums_up(group, first.wells, excluded, first.calibration, max_cv)
-  require sums_up(twin, second.wells, excluded, second.calibration, max_cv)
-
-  claim has_same_numbers(group, twin)
-
-  prove group.wells == twin.wells
-  prove identical(measured_in(group, first.wells), measured_in(twin, second.wells))
-}
-
 // A plate that's fitted with one lab's limits is never rejected with another's, or with none. The
 // call of `fit` is the one that `first` came from, and only tells the prover that it didn't panic.
 pub proof fn lab_limits_reject_no_plate(

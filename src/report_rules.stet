@@ -111,6 +111,13 @@ spec fn has_its_wells(group: Group, plan: Layout) -> Bool {
     and group.wells == range_list(0, well_count).filter(at => plan.roles[at] == group.role)
 }
 
+// Blanks and empty wells are in no group, and every other well is in just one.
+spec fn groups_each_well_once(groups: [Group], plan: Layout) -> Bool {
+  every at, role in plan.roles {
+    groups.count(group => group.wells.has(at)) == if role is :blank | :empty { 0 } else { 1 }
+  }
+}
+
 // What was measured in those of a group's wells that have a concentration.
 spec fn measured_in(group: Group, wells: [WellResult]) -> [F64] {
   group.wells.filter_map(at => wells.get(at)?.amount?.measured)
@@ -177,4 +184,20 @@ spec fn heeds(lab: LabLimits, amount: Amount?, flags: [Flag]) -> Bool {
   Amount { measured, .. } = amount else return true
   (if lab.lloq is some(lloq) and measured < lloq { flags.has(:below_lloq) })
     and (if lab.uloq is some(uloq) and measured > uloq { flags.has(:above_uloq) })
+}
+
+// If a group spreads too far, each of its wells that has a concentration says so.
+spec fn warns_of_spread(group: Group, wells: [WellResult], max_cv: F64) -> Bool {
+  require wells.size == well_count
+
+  if replicates.is_spread(measured_in(group, wells), max_cv) {
+    every at in group.wells { wells[at].amount is none or wells[at].flags.has(:high_cv) }
+  }
+}
+
+// A well has no residual or concentration, and a flag says why unless it's empty.
+spec fn is_left_out(well: WellResult) -> Bool {
+  well.residual is none
+    and well.amount is none
+    and (well.role is :empty or well.flags.has(:excluded))
 }
