@@ -7,11 +7,11 @@ import error
 import server/http
 import server/private_rows { Private, Reader }
 import server/saved_state { Operator, Tx }
-import ./revision { Choices, RevisionNumber }
+import ./revision { Choices, RevisionNumber, first_number }
 import ./state { Outcome, Revision, RevisionKey, Run, RunKey, State }
 import ./upload { Inputs }
 
-// Who is asking. The field is private, so that handlers can't test a role or read a row themselves.
+// Who is asking. The field is private, so that handlers can't read a row themselves.
 pub check Viewer { reader: Reader }
 
 pub fn viewer_for(caller: http.SignedIn<Text>) -> Viewer {
@@ -28,18 +28,16 @@ pub fn writer_for(tx: Tx) -> Viewer {
   Viewer { reader: private_rows.read_as(tx.user_id) }
 }
 
-// The customer whose rows the viewer works with, which here is one member. To list them, use
-// `all().under(viewer.customer())`.
-pub fn Viewer.customer(self) -> Str { @reader.owner }
+// The scientist whose runs the viewer works with. Every key of theirs begins with this.
+pub fn Viewer.owner(self) -> Str { @reader.owner }
 
-// The key of one of those rows.
-pub fn Viewer.key(self, id: Str) -> RunKey { (@customer(), id) }
+pub fn Viewer.run_key(self, id: Str) -> RunKey { (@owner(), id) }
 
 pub fn Viewer.revision_key(self, id: Str, number: RevisionNumber) -> RevisionKey {
-  (@customer(), id, number)
+  (@owner(), id, number)
 }
 
-// Returns none if the viewer may not see this run. Lists and searches call this for each row.
+// Returns none if the viewer may not see this run. The list of runs calls this for each row.
 pub fn read_run(viewer: Viewer, stored: Private<Run>) -> Run? {
   claim if result is not none { stored.owner == viewer.reader.owner }
 
@@ -48,18 +46,18 @@ pub fn read_run(viewer: Viewer, stored: Private<Run>) -> Run? {
 
 // Someone else's run gets 404, as if it didn't exist.
 pub fn run(state: State, viewer: Viewer, id: Str) -> Run {
-  stored = error.found(state.runs.get(viewer.key(id)))
+  stored = error.found(state.runs.get(viewer.run_key(id)))
   error.found(read_run(viewer, stored))
 }
 
-// Returns none if the viewer has no such revision.
+// Returns none if the viewer has no such revision. The first is the run itself, so it has no row.
 pub fn find_revision(state: State, viewer: Viewer, id: Str, number: RevisionNumber) -> Revision? {
-  if number > 1 {
-    return (try state.revisions.get(viewer.revision_key(id, number))).read(viewer.reader)
+  if number == first_number {
+    uploaded = try (try state.runs.get(viewer.run_key(id))).read(viewer.reader)
+    return Revision { created_at: uploaded.uploaded_at, choices: Choices {} }
   }
 
-  uploaded = try read_run(viewer, try state.runs.get(viewer.key(id)))
-  Revision { created_at: uploaded.uploaded_at, choices: Choices {} }
+  (try state.revisions.get(viewer.revision_key(id, number))).read(viewer.reader)
 }
 
 // Returns none while the revision is waiting for its fit, or if the viewer has no such revision.
@@ -67,14 +65,26 @@ pub fn outcome(state: State, viewer: Viewer, id: Str, number: RevisionNumber) ->
   (try state.outcomes.get(viewer.revision_key(id, number))).read(viewer.reader)
 }
 
+// A run, with what one of its revisions chose, and its outcome unless that's pending.
+pub data RunAtRevision { run: Run, choices: Choices, outcome: Outcome? }
+
+// Fails with 404 unless the viewer has such a revision.
+pub fn run_at(state: State, viewer: Viewer, id: Str, number: RevisionNumber) -> RunAtRevision {
+  RunAtRevision {
+    run: run(state, viewer, id),
+    choices: error.found(find_revision(state, viewer, id, number)).choices,
+    outcome: outcome(state, viewer, id, number),
+  }
+}
+
 // Returns what a pending revision was given, whoever owns it. Only background work has an Operator.
 pub fn inputs_to_fit(state: State, _operator: Operator, key: RevisionKey) -> (Inputs, Choices)? {
   if not state.pending.has(key) { return none }
-  stored = state.runs.get((key.0, key.1)) else panic("a pending revision's run exists")
-  reader = private_rows.read_as(stored.owner)
-  inputs = (try stored.read(reader)).inputs
-  if key.2 == 1 { return (inputs, Choices {}) }
+  (owner, id, number) = key
+  viewer = Viewer { reader: private_rows.read_as(owner) }
+  found = run_at(state, viewer, id, number) catch _ {
+    panic("a pending revision and its run exist")
+  }
 
-  revised = state.revisions.get(key) else panic("a pending revision exists")
-  (inputs, (try revised.read(reader)).choices)
+  (found.run.inputs, found.choices)
 }

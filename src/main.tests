@@ -13,8 +13,8 @@ import ./scenes/requests {
 
 pub fn with_server(scenario: fn()) { scenarios.run(main, scenario) }
 
-// Creates one customer, which here is a single scientist. The next three tests find each route by
-// themselves, but can't make up an upload.
+// Creates what the library calls a customer, which here is a single scientist. The next three tests
+// find each route by themselves, but can't make up an upload.
 fn set_up_customer(name: Str) -> Customer {
   (owner, spare) = (sign_up(name), log_in(name))
   plan = layout_text.replace("serum", "{name}'s serum")
@@ -25,8 +25,8 @@ fn set_up_customer(name: Str) -> Customer {
   Customer { people: [owner], leavers: [(spare, spare.new_request("POST", "/logout", ""))] }
 }
 
-// This fails if one customer can see or change another's data.
-test "each route keeps customers apart" with scenarios {
+// This fails if one scientist can see or change another's data.
+test "each route keeps scientists apart" with scenarios {
   set_time_limit(5m)
   access_test.run(with_server, set_up_customer)
 }

@@ -37,11 +37,12 @@ pub fn others_runs_change_no_reply(
 ) -> ProofOnly<Bool> fails nothing {
   claim result
 
-  if key.0 == viewer.customer() { return proof_only(true) }
+  (owner, _, _) = key
+  if owner == viewer.owner() { return proof_only(true) }
 
   before = answer_to(state, viewer, get, id, number)
   spec was = state
-  run_key = (key.0, key.1)
+  run_key = run_key_of(key)
   if run is some(row) { state.runs.put(run_key, row) } else { state.runs.remove(run_key) }
   if revised is some(row) { state.revisions.put(key, row) } else { state.revisions.remove(key) }
   if is_pending { state.pending.put(key, Pending {}) } else { state.pending.remove(key) }

@@ -10,8 +10,10 @@ import ./refusals { invalid }
 
 pub const max_revisions = 20
 
-// Revision 1 is the upload's own analysis.
 pub type RevisionNumber = Int where 1 <= it <= max_revisions
+
+// The upload's own analysis.
+pub const first_number: RevisionNumber = 1
 
 pub const all_numbers: List<RevisionNumber> =
   List.filled_by(max_revisions, i => RevisionNumber(i + 1))

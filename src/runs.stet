@@ -11,16 +11,16 @@ import server/private_rows { Private }
 import server/rules
 import server/sheets
 import server/verbs { Verbs }
-import ./access { Viewer }
+import ./access { RunAtRevision, Viewer }
 import ./analysis { Report }
 import ./fits
 import ./plot
 import ./queries
 import ./refusals
-import ./revision { Asked, Choices, RevisionNumber, max_revisions }
+import ./revision { Asked, Choices, RevisionNumber, first_number, max_revisions }
 import ./run_view { RevisionView, RunView, Status }
 import ./sheet
-import ./state { database, Outcome, Pending, Revision, RevisionKey, Run, State }
+import ./state { database, Outcome, Pending, Revision, RevisionKey, Run, State, run_key_of }
 import ./upload { Upload }
 
 // An export of one plate is a few kilobytes.
@@ -70,20 +70,20 @@ fn create(caller: SignedIn<Text>, request: Request, form: multipart.Form) -> Res
     database,
     (state, tx, file) => {
       viewer = access.writer_for(tx)
-      if state.runs.find(it => it.owner_and_fingerprint, (viewer.customer(), fingerprint))
+      if state.runs.find(it => it.owner_and_fingerprint, (viewer.owner(), fingerprint))
           is some(((_, earlier_id), _)) {
         return earlier_id
       }
 
       id = tx.new_id()
       run = Run { inputs, uploaded_at: tx.now, raw_export: file, fingerprint }
-      state.runs.insert(viewer.key(id), Private(tx.user_id, run))
-      state.pending.insert(viewer.revision_key(id, 1), Pending {})
+      state.runs.insert(viewer.run_key(id), Private(tx.user_id, run))
+      state.pending.insert(viewer.revision_key(id, first_number), Pending {})
       id
     },
   )
 
-  fits.enqueue((caller.id, run_id, 1))
+  fits.enqueue((caller.id, run_id, first_number))
   Accepted(Uploaded { id: run_id }).respond()
 }
 
@@ -134,15 +134,15 @@ fn list(caller: SignedIn<Text>, request: Request, wanted: Wanted) -> RunList {
 
 // Lists the viewer's runs, newest first.
 fn list_reply(state: State, viewer: Viewer, wanted: Wanted) -> RunList {
-  rows = state.runs.all().under(viewer.customer()).reversed()
+  rows = state.runs.all().under(viewer.owner()).reversed()
   page = rows.page(wanted.from, wanted.limit, ((_, id), stored) => {
     run = try access.read_run(viewer, stored)
     Summary {
       id,
       name: run.inputs.name,
       uploaded_at: run.uploaded_at,
-      status: run_view.status_of(access.outcome(state, viewer, id, 1)),
-      revision_count: state.revision_count(viewer.key(id)),
+      status: run_view.status_of(access.outcome(state, viewer, id, first_number)),
+      revision_count: state.revision_count(viewer.run_key(id)),
     }
   })
 
@@ -152,7 +152,7 @@ fn list_reply(state: State, viewer: Viewer, wanted: Wanted) -> RunList {
 // privacy.stet covers `run_reply`, `plot_reply` and `sheet_reply`, so put any new logic in them and
 // not in their handlers.
 fn show(caller: SignedIn<Text>, request: Request, id: Str) -> RunView {
-  show_revision(caller, request, id, 1)
+  show_revision(caller, request, id, first_number)
 }
 
 fn show_revision(caller: SignedIn<Text>, request: Request, id: Str, n: RevisionNumber) -> RunView {
@@ -161,9 +161,7 @@ fn show_revision(caller: SignedIn<Text>, request: Request, id: Str, n: RevisionN
 }
 
 fn run_reply(state: State, viewer: Viewer, id: Str, number: RevisionNumber) -> RunView {
-  run = access.run(state, viewer, id)
-  choices = error.found(access.find_revision(state, viewer, id, number)).choices
-  outcome = access.outcome(state, viewer, id, number)
+  RunAtRevision { run, choices, outcome } = access.run_at(state, viewer, id, number)
   run_view.of(id, run, number, choices, outcome, history(state, viewer, id))
 }
 
@@ -178,7 +176,7 @@ fn history_entry(state: State, viewer: Viewer, id: Str, number: RevisionNumber) 
 }
 
 fn show_plot(caller: SignedIn<Text>, request: Request, id: Str) -> Response {
-  show_revision_plot(caller, request, id, 1)
+  show_revision_plot(caller, request, id, first_number)
 }
 
 fn show_revision_plot(
@@ -198,7 +196,7 @@ fn plot_reply(state: State, viewer: Viewer, id: Str, number: RevisionNumber) -> 
 }
 
 fn download_sheet(caller: SignedIn<Text>, request: Request, id: Str) -> Response {
-  download_revision_sheet(caller, request, id, 1)
+  download_revision_sheet(caller, request, id, first_number)
 }
 
 fn download_revision_sheet(
@@ -213,7 +211,12 @@ fn download_revision_sheet(
 
 fn sheet_reply(state: State, viewer: Viewer, id: Str, number: RevisionNumber) -> Response {
   (run, choices, report) = fitted_revision(state, viewer, id, number)
-  name = if number == 1 { "results-{id}.csv" } else { "results-{id}-revision-{number}.csv" }
+  name = if number == first_number {
+    "results-{id}.csv"
+  } else {
+    "results-{id}-revision-{number}.csv"
+  }
+
   sheets.download(name, sheet.of(report, run.inputs.unit, number, choices))
 }
 
@@ -223,9 +226,8 @@ fn fitted_revision(
   id: Str,
   number: RevisionNumber,
 ) -> (Run, Choices, Report) {
-  run = access.run(state, viewer, id)
-  choices = error.found(access.find_revision(state, viewer, id, number)).choices
-  match access.outcome(state, viewer, id, number) {
+  RunAtRevision { run, choices, outcome } = access.run_at(state, viewer, id, number)
+  match take outcome {
     some(:fitted(report)) => (run, choices, report)
     some(:rejected(why)) => fail error.conflict("the fit was rejected: {why}", code: "rejected")
     none => fail error.conflict("the run hasn't been fitted yet", code: "pending")
@@ -254,7 +256,7 @@ fn delete(caller: SignedIn<Text>, request: Request, id: Str) -> Response {
   database.write(request, caller, (state, tx) => {
     viewer = access.writer_for(tx)
     _ = access.run(state, viewer, id)  // This fails unless the viewer has such a run.
-    state.remove_run(viewer.key(id))
+    state.remove_run(viewer.run_key(id))
     http.empty(204)
   })
 }

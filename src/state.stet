@@ -5,7 +5,7 @@ import server/private_rows { Private }
 import server/saved_state { Tx }
 import server/store
 import ./analysis { Rejection, Report }
-import ./revision { Choices, RevisionNumber }
+import ./revision { Choices, RevisionNumber, first_number }
 import ./upload { Inputs }
 
 // A run's owner, and its id.
@@ -13,6 +13,11 @@ pub type RunKey = (Text, Text)
 
 // The same, and the number of one of the run's revisions.
 pub type RevisionKey = (Text, Text, RevisionNumber)
+
+pub fn run_key_of(key: RevisionKey) -> RunKey {
+  (owner, id, _) = key
+  (owner, id)
+}
 
 // One plate, as it was uploaded. `raw_export` is the reader's file, byte for byte.
 pub data Run {
@@ -53,7 +58,10 @@ pub State is store.Tables {
 }
 
 // Before there were revisions, those two tables had a run's key.
-fn first_revision_of(run: RunKey) -> RevisionKey? { (run.0, run.1, 1) }
+fn first_revision_of(run: RunKey) -> RevisionKey? {
+  (owner, id) = run
+  (owner, id, 1)
+}
 
 pub const database = saved_state.Database<State>.new()
 
@@ -94,11 +102,13 @@ pub fn State.remove_some_runs(edit self, member_id: Str) -> Bool {
 // Nothing has changed since `before`, except that some of this member's runs have gone altogether.
 spec fn State.only_lost_runs_of(self, member_id: Str, before: State) -> Bool {
   (every key: RunKey {
+    (owner, _) = key
     identical(@runs.row(key), before.runs.row(key))
-      or (key.0 == member_id and @runs.row(key) is none)
+      or (owner == member_id and @runs.row(key) is none)
   })
     and every key: RevisionKey {
-      is_gone = key.0 == member_id and @runs.row((key.0, key.1)) is none
+      (owner, id, _) = key
+      is_gone = owner == member_id and @runs.row((owner, id)) is none
       (identical(@revisions.row(key), before.revisions.row(key))
           or (is_gone and @revisions.row(key) is none))
         and (identical(@pending.row(key), before.pending.row(key))
@@ -111,7 +121,8 @@ spec fn State.only_lost_runs_of(self, member_id: Str, before: State) -> Bool {
 // A revision is either waiting for its fit or has its outcome, and a deleted run leaves nothing
 // behind.
 fn State.is_accounted_for(self, key: RevisionKey) -> Bool {
-  (has_run, is_first) = (@runs.has((key.0, key.1)), key.2 == 1)
+  (_, _, number) = key
+  (has_run, is_first) = (@runs.has(run_key_of(key)), number == first_number)
   if @revisions.has(key) and (is_first or not has_run) { return false }
 
   (is_pending, has_outcome) = (@pending.has(key), @outcomes.has(key))
@@ -119,12 +130,14 @@ fn State.is_accounted_for(self, key: RevisionKey) -> Bool {
   if exists { is_pending != has_outcome } else { not is_pending and not has_outcome }
 }
 
+// The same, for claims. It's kept apart so that a slip in the code can't change both.
 spec fn State.accounts_for_all(self) -> Bool {
   every key: RevisionKey {
-    (has_run, has_row) = (@runs.row((key.0, key.1)) is not none, @revisions.row(key) is not none)
+    (owner, id, number) = key
+    (has_run, has_row) = (@runs.row((owner, id)) is not none, @revisions.row(key) is not none)
     (is_pending, has_outcome) = (@pending.row(key) is not none, @outcomes.row(key) is not none)
-    (if has_row { has_run and key.2 > 1 })
-      and (has_row or (has_run and key.2 == 1)) == (is_pending or has_outcome)
+    (if has_row { has_run and number > 1 })
+      and (has_row or (has_run and number == 1)) == (is_pending or has_outcome)
       and not (is_pending and has_outcome)
   }
 }
@@ -161,7 +174,7 @@ pub State is saved_state.Stored {
 
     revisions_are_final = revisions.all_changes(
       before.revisions,
-      (key, was, _) => was is none or not runs.has((key.0, key.1)),
+      (key, was, _) => was is none or not runs.has(run_key_of(key)),
     )
     kept_revisions_are_final =
       tx.keeps_rule("a revision stays as it is until its run is deleted", revisions_are_final)
@@ -169,7 +182,7 @@ pub State is saved_state.Stored {
 
     outcomes_are_final = outcomes.all_changes(
       before.outcomes,
-      (key, was, _) => was is none or not runs.has((key.0, key.1)),
+      (key, was, _) => was is none or not runs.has(run_key_of(key)),
     )
     kept_outcomes_are_final =
       tx.keeps_rule("an outcome stays as it is until its run is deleted", outcomes_are_final)
