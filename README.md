@@ -1,22 +1,50 @@
 # Plate Reader Curve Fitter
 
-An HTTP service that turns a 96-well plate's optical densities into concentrations. It subtracts the blanks, fits a four-parameter logistic curve to the standards by Levenberg-Marquardt, reads the other wells back off it, and flags what can't be trusted. The raw export stays with the run, which can be revised to exclude wells or to weight the fit.
+This is an HTTP service for scientists who run immunoassays on 96-well plates. A plate reader gives optical densities, and the service turns them into concentrations.
 
-## Running it
+You upload the reader's export, and a layout that says what's in each well. That upload is called a run. The service subtracts the blanks, fits a four-parameter logistic curve to the standards, and reads the other wells back off it. It flags each result that can't be trusted, and gives you a plot of the curve and a sheet for your notebook. The raw export stays with the run, which you can revise to exclude wells or to weight the fit.
+
+## Analyzing the example plate
+
+You'll need `stet`, `curl` and `jq`. Run these commands in one shell, from the top of the project. First build the server, start it in the background, and wait until it answers:
 
     stet build
-    tmp/main
+    tmp/main &
+    until curl -sf 127.0.0.1:8080/healthz > /dev/null; do sleep 1; done
 
-It listens on 127.0.0.1:8080 and saves in data/. `HOST`, `PORT` and `DATA` change those. Data from an earlier release is upgraded as it's opened, and going back then takes a backup. Sign up, and upload the example plate with the token that comes back:
+Sign up, and keep the token that comes back. If you've signed up before, use `/login` in place of `/join`.
 
-    curl 127.0.0.1:8080/join --json '{"name": "ann", "password": "a long password"}'
-    curl 127.0.0.1:8080/runs -H "Authorization: Bearer $TOKEN" -F export=@example/export.csv -F layout=@example/layout.csv -F unit=pg/mL
+    TOKEN=$(curl -s 127.0.0.1:8080/join --json '{"name": "ann", "password": "a long password"}' | jq -r .token)
 
-That returns the run's id. The fit takes a moment, and then:
+Upload the example's export and layout, and keep the run's id:
 
-    curl 127.0.0.1:8080/runs/$ID -H "Authorization: Bearer $TOKEN"
-    curl 127.0.0.1:8080/runs/$ID/curve.svg -H "Authorization: Bearer $TOKEN" -o curve.svg
-    curl 127.0.0.1:8080/runs/$ID/results.csv -H "Authorization: Bearer $TOKEN" -o results.csv
+    ID=$(curl -s 127.0.0.1:8080/runs -H "Authorization: Bearer $TOKEN" -F export=@example/export.csv -F layout=@example/layout.csv -F unit=pg/mL | jq -r .id)
+
+The fit takes a moment. Wait for it, and then download the plot and the sheet:
+
+    while curl -s 127.0.0.1:8080/runs/$ID -H "Authorization: Bearer $TOKEN" | jq -e '.status == "pending"' > /dev/null; do sleep 1; done
+    curl -s 127.0.0.1:8080/runs/$ID/curve.svg -H "Authorization: Bearer $TOKEN" -o tmp/curve.svg
+    curl -s 127.0.0.1:8080/runs/$ID/results.csv -H "Authorization: Bearer $TOKEN" -o tmp/results.csv
+
+The sheet has a row for each well. This picks out a few of its columns, for two of the samples:
+
+    grep -E 'well,|mouse [13]' tmp/results.csv | cut -d, -f1,3,10-12
+
+It prints the lines below. Mouse 1 has about 1816 pg/mL, and mouse 3 is flagged because its two wells disagree.
+
+```text
+well,sample,concentration,unit,flags
+C3,mouse 1,1811.21,pg/mL,
+C4,mouse 1,1821.25,pg/mL,
+E3,mouse 3,888.015,pg/mL,high_cv
+E4,mouse 3,1486.5,pg/mL,high_cv
+```
+
+The later examples use the same server, `$TOKEN` and `$ID`. When you've finished, `kill %1` stops the server.
+
+It listens on 127.0.0.1:8080 and saves in data/, unless you set `HOST`, `PORT` or `DATA`. Data from an earlier release is upgraded as it's opened, so you need a backup to go back to that release.
+
+## The routes
 
 | Route | What it does |
 |-|-|
@@ -39,7 +67,7 @@ An upload or a request for a revision may be 1 MiB. Each scientist may keep 10,0
 
 **The export** has one grid: a line with the column numbers 1 to 12, and then rows A to H, each after its letter. Cells are separated by commas, semicolons or tabs, and other lines are ignored. A cell is a density, is empty, or marks a saturated well, as `OVRFLW`, `OVER`, `#Sat`, `>4.0` and `****` do.
 
-An export with a second grid, above, below or beside the first, is refused. Another run of the column numbers 1 to 12 counts as one. So do any other eight consecutive lines that are lettered A to H, as a grid's rows are, whatever heading they have or lack, however many columns they have, and even if they're lined up with spaces. Densities in any other form or encoding are ignored.
+An export with a second grid, above, below or beside the first, is refused. The column numbers 1 to 12 count as one wherever they appear again. So do any other eight consecutive lines that are lettered A to H, as a grid's rows are, whatever heading they have or lack, however many columns they have, and even if they're lined up with spaces. Densities in any other form or encoding are ignored.
 
 **The layout** is a CSV file like [example/layout.csv](example/layout.csv), with the columns `wells`, `role`, `sample`, `concentration` and `dilution`. `wells` is one well or a block, such as `A1:B3`, and every well has to be listed once, with the role `empty` if it isn't used. It needs a blank, and five distinct standard concentrations.
 
@@ -70,6 +98,8 @@ A standard is acceptable if its wells read back within 20% of its nominal concen
 | `saturated`, `no_reading` | No concentration, as the export has no density |
 | `excluded` | No concentration, as this revision leaves the well out. On a group, it leaves out one or more of its wells |
 
+[NOTES.md](NOTES.md) has the finer rules on files, fits and flags.
+
 ## Your lab's limits
 
 To report a plate against the limits that your assay was validated for, upload it with `lab_lloq`, `lab_uloq` or both. Each is a number from 1e-18 to 1e18, in the standards' unit, and needn't be one of the standards. `lab_lloq` has to be less than `lab_uloq`.
@@ -90,57 +120,66 @@ An excluded well keeps its role, density and response, and has no residual or co
 
 Whatever its status, a reply has its `revision`, `weighting` and `exclude`, in plate order. Its `revisions` lists all of the run's, oldest first, each with those three, its `created_at` and its `status`. An excluded well has its `exclusion_reason`. Every sheet ends with the columns `revision`, `weighting` and `exclusion_reason`. The plot names its revision and weighting, lists the excluded wells, and marks the standards among them with crosses.
 
-## What's proved, and what isn't
+## What's proved, and what's only tested
 
-**Proved**
+A proof covers every input, and a test covers just the inputs that it tries. `stet prove --thorough` checks the proofs, and `stet test --thorough --scripts` runs the tests.
 
-Reading a request, analyzing a plate and showing the results are proved separately. That each is handed the right files, settings and exclusions is only tested. So it's proved that a reply names your lab's limits, and that an analysis keeps to the limits it's given, but only tested that they're the same limits.
+### Proved
 
-*The layout*
-- In an accepted layout, exactly one line covers each well and gives it its role, and there are at least five distinct standard concentrations. Reading those lines from the CSV, and that a good layout is accepted, are only tested.
+**Layouts and revisions that are accepted**
+- Exactly one of the layout's lines covers each well, and gives it its role.
+- The layout has at least five distinct standard concentrations.
+- A revision has the weighting that you asked for. It excludes just the wells that you named, each with its reason, and none of them is `empty`.
 
-*A request for a revision*
-- If it's accepted, the revision has the weighting that you asked for, and excludes just the wells that you named, each with its reason. None of them is `empty`. The other refusals, reading a well's name, and that a good request is accepted, are only tested.
-
-*The analysis of any plate, in any revision* (src/report_rules.stet, src/exclusion_rule.stet, src/lab_limits_rule.stet and src/calibration.stet)
-- The blanks' mean and the curve come from that plate's own blanks and standards, apart from those that are excluded.
-- A plate is rejected only if every blank is unread, saturated or excluded, or if the fit fails. That good standards get a fit is only tested.
-- Each well has its role in the layout. Its response is its density less the blanks' mean, `measured` is that response read back by the curve's formula, and its concentration is `measured` times its dilution.
+**The numbers, for any plate and any revision**
+- The blanks' mean and the curve come from that plate's own blanks and standards that aren't excluded.
+- A plate is rejected only if every blank is unread, saturated or excluded, or if the fit fails.
+- Each well has its role in the layout. Its `response`, `measured` and `concentration` follow from its density by the formulas above.
 - A response at or beyond either asymptote gets no concentration.
-- Each well and each group has just the flags that apply to it. So a concentration or a group's mean that's outside the quantifiable range, before dilution, is flagged.
-- Each standard, control and unknown is in exactly one group, with all of its replicates. Their names have to match exactly. The group's mean and CV come from its wells that have a concentration, and if the CV is over `max_cv`, the group and each of those wells has `high_cv`.
-- The quantifiable range is the longest stretch of acceptable standards, cut down to the lab's limits. It never takes in a standard that failed.
-- The range never ends at a standard whose wells are all excluded, unless the lab's limit is there. Nor does it take in two such standards that are neighbors.
+- Each standard, control and unknown is in exactly one group, with all of its replicates, whose names match exactly.
+- A group's mean and CV come from its wells that have a concentration.
+
+**The range and the flags**
+- The quantifiable range is the longest stretch of acceptable standards, cut down to your lab's limits.
+- It never takes in a standard that failed, or two neighboring standards whose wells are all excluded.
+- Only your lab's limit can end it at a standard whose wells are all excluded.
+- Each well and each group has just the flags that apply to it.
+- A concentration or a group's mean that's outside the range, before dilution, is flagged.
+- One that's outside your lab's limits has `below_lloq` or `above_uloq`, even if the plate has no range.
+- If a group's CV is over `max_cv`, the group has `high_cv`, and so does each of its wells that has a concentration.
+
+**Exclusions and your lab's limits**
 - An excluded well keeps its density and response, and has no residual or concentration. Its only flag is `excluded`, which its group carries too.
-- What an excluded well read makes no difference to the blanks' mean, the curve, the range, any group or any other well. That it makes none to whether the plate gets a fit is only tested.
-- A concentration or a group's mean that's outside the lab's limits, before dilution, has `below_lloq` or `above_uloq`, even if the plate has no range.
-- A lab's limits never get a plate rejected, and never change the blanks' mean, the curve, `levels`, or any well's or group's numbers.
+- What an excluded well read makes no difference to the blanks' mean, the curve, the range, any group or any other well.
+- Your lab's limits never get a plate rejected. They never change the blanks' mean, the curve, `levels`, or any well's or group's numbers.
 
-These say which formulas are used, and not how much their rounding matters. They don't cover outcomes that an earlier version saved.
-
-*What's shown*
-- The JSON's results have the curve, the range, and every well and group, each with its own numbers and all of its flags.
-- Whatever its status, a reply has the lab's limits, its revision's number and weighting, and every excluded well with its reason.
+**What goes into a reply and a sheet**
+- A reply's results have the curve, the range, and every well and group, each with its own numbers and all of its flags.
+- Whatever its status, a reply has your lab's limits, its revision's number and weighting, and every excluded well with its reason.
 - A well's row in the sheet has its concentration, its flags, any reason for excluding it, the range, and its group's mean, CV and flags, each under its heading.
 
-In both, the labels that say whose result it is are only tested: the well, sample, role, nominal concentration, dilution and unit, and the wells that a group lists. So are the other fields and columns, such as `status`, and writing it all out as text.
-
-*Stored runs.* These trust sign-in and the store.
-- A run or a revision can be opened only for its owner, or by the background worker for fitting.
-- Other scientists' runs make no difference to what you get when you ask for a run or a revision, its plot or its sheet, or to which export you're sent. That includes refusals, but not timing. The proof trusts each route to pass on who is asking.
-- Runs are added, revised and deleted only on their owner's behalf. A saved run, revision or outcome is never edited, and a revision is deleted only with its run.
+**Stored runs**
+- A run or a revision can be opened only for its owner, or by the background worker that fits it.
+- Other scientists' runs make no difference to what you get when you ask for a run, a revision, a plot or a sheet, even if that's a refusal. Nor do they change which export you're sent.
+- Runs are added, revised and deleted only on their owner's behalf.
+- A saved run, revision or outcome is never edited, and a revision is deleted only with its run.
 - Starting from an empty store, every revision is either pending or has its outcome, and none outlasts its run.
 
-**Checked as it runs**
-- On every fit: it's reported only if it passes the tests of convergence and of being monotone over the standards that were read.
-- On every change to the data: the rules on changing runs again, and the limit of 10,000 runs.
+### Where the proofs stop
+- Reading a request, analyzing a plate and showing its results are proved separately. It's only tested that each step is handed the right files, settings, limits and exclusions.
+- The proofs say which formulas are used, and not how much their rounding matters.
+- They don't cover outcomes that an earlier release saved.
+- The proofs about stored runs trust sign-in and the store, and trust each route to pass on who is asking. They don't cover what a reply's timing may reveal.
 
-**Only tested**
-- The fit itself, its weights, its test of convergence and the curve's value at a concentration, which gives the residuals. They're tested against R's fit of a published ELISA, and against generated plates whose true curves are known, including steep ones and ones that are nearly straight on a log axis.
-- That the formula for reading a response back doesn't overflow, so that `off_scale` is only given to what's really off scale.
-- Reading exports and an upload's settings, including the lab's limits, refusing what's ambiguous in them, and drawing the plot.
-- Refusing a second grid, a name that's typed two ways, a query on a route for one run, and a body when deleting one.
-- That each upload and revision gets the analysis of its own files, settings and choices, and that the JSON and the sheet that are sent show it, for every well and group of generated plates.
-- That the list of runs, uploading, revising and deleting reveal nothing of anyone else's runs.
-- That a repeated revision gets its number, even if both are sent at once, and that a 21st gets 409.
-- That an accepted upload is kept, byte for byte, and that it and each accepted revision are fitted once, through crashes, power failures, a full disk and retries.
+### Checked as it runs
+- Every fit is checked before it's reported. It has to have converged, and to be monotone over the standards that were read.
+- Every change to the data is checked against the rules on changing runs, and against the limit of 10,000 runs.
+
+### Only tested
+- **The fit.** The search, its weights, its test of convergence and the residuals are tested against R's fit of a published ELISA, and against generated plates whose true curves are known. Those include steep plates, and ones that are nearly straight on a log axis. Tests also check that good standards get a fit, that what an excluded well read makes no difference to whether they do, and that `off_scale` is only given to what's really off scale.
+- **Reading what you send.** Tests cover the export, the layout's CSV, an upload's settings and a well's name. They also check that good layouts and revisions are accepted.
+- **Refusals.** Tests cover a second grid, an ambiguous number, a name that's typed two ways, a query on a route for one run, a body when deleting one, and the other reasons to refuse a revision.
+- **What you're shown.** Tests cover the plot, and writing the JSON and the sheet as text. They cover the labels that say whose result it is: the well, sample, role, nominal concentration, dilution and unit, and the wells that a group lists. They also cover the fields and columns that aren't named above, such as `status`.
+- **Privacy on the other routes.** Tests check that listing, uploading, revising and deleting reveal nothing of anyone else's runs.
+- **Repeats.** Tests check that a repeated revision gets its number, even if both are sent at once, and that a 21st gets 409.
+- **Failures.** Tests check that an accepted upload is kept byte for byte, and that it and each accepted revision are fitted once. They do so through crashes, power failures, a full disk and retries.

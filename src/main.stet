@@ -23,6 +23,8 @@
 // - A concentration outside the lab's limits has no flag, or those limits change a result.
 //   `analyze` claims that it's flagged, and lab_limits_rule.stet proves that they can't.
 // - What an excluded well read changes another result. exclusion_rule.stet proves that it can't.
+// - A sample's name gets into the log. An error's message can't quote one, so a refusal that does
+//   is sent by `refusals.invalid_reply`.
 // - A result is shown without its flags, or an excluded well without its reason. See the claims in
 //   revision.stet, run_view.stet and sheet.stet.
 // - An accepted upload or revision is never fitted, or it or its outcome changes. `State.rules`
