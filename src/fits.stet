@@ -56,9 +56,9 @@ fn fit_revision(operator: Operator, key: RevisionKey) {
   outcome = cores.compute(() => outcome_of(inputs, choices))
     else fail error.unavailable("the fit was interrupted")
 
-  (owner, _, _) = key
   database.change(rules.no_caller(), (state, tx) => {
     if not state.pending.has(key) { return }
+    (owner, _, _) = key
     tx.act_for(operator, owner)
     state.pending.remove(key)
     state.outcomes.insert(key, Private(tx.user_id, outcome))
